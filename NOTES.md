@@ -1,0 +1,15 @@
+# Notes
+
+## Open questions
+- **Does an object that only fields reach move, if it lies on a held page?** The spec says both that the page stays and that such objects are copied. As in Bartlett's method, it stays with its page. If any part of it is on a page that isn't held, it's copied.
+- **Who is charged when several words hold back the same space?** The first of them on the stack, so that the report's rows add up to its totals. Clearing that word may just move the charge to a later one.
+- **Is "space held back" the pages that were held, or the objects that were kept alive?** The report gives both.
+
+## Rules that must always hold
+1. A collection never changes a word of my stack.
+2. If a stack word lands anywhere inside an object, that object and its pages stay where they are.
+3. Whatever I could reach before a collection is still there afterward, with the same contents, and two references to one object still agree.
+4. A dead object keeps nothing alive, even if it shares a held page, and no later word brings it back.
+5. Every other live object is copied to fresh pages, and packed tightly.
+6. Checking a word takes constant time, however large the heap or the object is.
+7. The report charges each held page and each surviving byte to exactly one word.
