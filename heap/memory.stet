@@ -1,0 +1,92 @@
+// The heap's words, and the two tables that find the object under any of them in constant time.
+//
+// A position, always named `at`, counts words from the start of the heap. An address counts bytes,
+// and is what the runtime sees.
+
+import ./header { Layout }
+
+pub const word_bytes = 8
+
+// With 64 words in a page, one u64 has a bit for each.
+pub const page_words = 64
+
+pub type Address = u64
+
+pub const null: Address = 0
+
+// This is far from small integers, timestamps and the bits of everyday floats, so that few numbers
+// are mistaken for references.
+const base: Address = 0x5a00_0000_0000
+
+pub data Memory {
+  words: List<u64> = [],
+
+  // For each page, a bit for each word at which an object starts. An object exists only while its
+  // bit is set.
+  starts: List<u64> = [],
+
+  // For each page, the position of the last object that ran into it from an earlier page. An entry
+  // is never cleared, so it counts only if that object still exists and still reaches the page.
+  crossings: List<Size> = [],
+}
+
+pub fn address_of(at: Size) -> Address {
+  claim position_of(result) == at
+  claim result != null and not header.is_forwarding(result)
+
+  base + u64(at) * word_bytes
+}
+
+pub fn position_of(address: Address) -> Size { Int((address - base) / word_bytes) }
+
+// The bit that stands for a position in its page's entry of `starts`.
+fn start_bit(at: Size) -> u64 { u64(1) << (at % page_words) }
+
+// Returns the highest bit of `bits` that's set and isn't above `limit`.
+fn last_bit_up_to(bits: u64, limit: Int) -> Int? {
+  require 0 <= limit < page_words
+
+  from_limit_down = bits <<% (63 - limit)
+  if from_limit_down == 0 { none } else { limit - from_limit_down.leading_zeros() }
+}
+
+pub fn Memory.grow_to(edit self, page_count: Size) {
+  @words.grow_to(page_count * page_words, 0)
+  @starts.grow_to(page_count, 0)
+  @crossings.grow_to(page_count, 0)
+}
+
+pub fn Memory.has_object(self, at: Size) -> Bool { (@starts[at / page_words] & start_bit(at)) != 0 }
+
+pub fn Memory.layout(self, at: Size) -> Layout { header.decode(@words[at]) }
+
+// Enters an object of `size` words in the tables, so that `find` can find it.
+pub inline fn Memory.register(edit self, at: Size, size: Int) {
+  first_page = at / page_words
+  @starts[first_page] |= start_bit(at)
+  for page in first_page + 1..(at + size).ceil_div(page_words) { @crossings[page] = at }
+}
+
+// Makes an object whose references are null and whose numbers are 0.
+pub inline fn Memory.create(edit self, at: Size, layout: Layout) {
+  @words[at] = header.encode(layout)
+  @words[at + 1..at + layout.words()].fill(0)
+  @register(at, layout.words())
+}
+
+// Returns the position of the object that has the byte at address `word`, if there is one.
+pub fn Memory.find(self, word: u64) -> Size? {
+  target = try @position_under(word)
+  page = target / page_words
+  at: Size = match last_bit_up_to(@starts[page], target % page_words) {
+    some(bit) => page * page_words + bit
+    none => @crossings[page]
+  }
+
+  if @has_object(at) and target < at + @layout(at).words() { at } else { none }
+}
+
+fn Memory.position_under(self, word: u64) -> Size? {
+  if word < base or (word - base) / word_bytes >= u64(@words.size) { return none }
+  position_of(word)
+}
