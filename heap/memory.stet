@@ -86,6 +86,15 @@ pub fn Memory.find(self, word: u64) -> Size? {
   if @has_object(at) and target < at + @layout(at).words() { at } else { none }
 }
 
+// Returns the position of the object that starts at an address, and panics if none does.
+pub fn Memory.locate(self, object: Address) -> Size {
+  if @position_under(object) is some(at) and object % word_bytes == 0 and @has_object(at) {
+    return at
+  }
+
+  panic("no object starts at this address: was it kept off the stack during a collection?")
+}
+
 fn Memory.position_under(self, word: u64) -> Size? {
   if word < base or (word - base) / word_bytes >= u64(@words.size) { return none }
   position_of(word)
