@@ -3,6 +3,7 @@
 
 pub module
 
+import ./heap/collector { Collector }
 import ./heap/header
 import ./heap/memory { Memory, address_of, word_bytes }
 import ./heap/pages { Pages }
@@ -22,15 +23,28 @@ pub const page_bytes = memory.page_words * word_bytes
 
 // A heap of objects, which grows as it needs to. A method that takes an `object` panics if no
 // object starts at that address, or if the object has no such field.
-pub type Heap { space: Memory, pages: Pages }
+pub type Heap { space: Memory, pages: Pages, collector: Collector }
 
-pub fn Heap.new() -> Heap { Heap { space: Memory {}, pages: Pages.new() } }
+pub fn Heap.new() -> Heap {
+  Heap { space: Memory {}, pages: Pages.new(), collector: Collector.new() }
+}
 
 // Makes an object whose references are null and whose numbers are 0. It never moves another.
 pub fn Heap.allocate(edit self, layout: Layout) -> Address {
   at = @pages.reserve(edit @space, layout.words())
   @space.create(at, layout)
   address_of(at)
+}
+
+// Frees every object that can't be reached from `stack`, which has to include the runtime's
+// registers and globals. An object that one of its words lands inside stays where it is. Any other
+// may move, so an address that's kept anywhere but in `stack` or a reference field goes stale.
+pub fn Heap.collect(edit self, stack: [u64]) {
+  tested claim every word in stack {
+    @find(word) == (old self).find(word) or (old self).find(word) is none
+  }
+
+  @collector.collect(edit @space, edit @pages, stack)
 }
 
 // Returns the object that a word lands inside, if there is one, in constant time. Any byte of the

@@ -1,0 +1,102 @@
+// A collection, which has four phases:
+//
+// 1. Hold the pages of each object that a stack word lands in. Nothing moves until every word has
+//    been checked.
+// 2. Forget every object, by clearing its start bit. Its words are still there to be read.
+// 3. Trace from the objects of phase 1, and give each object that's reached a start bit again:
+//    where it is if its pages are held, or else at its copy. So start bits double as mark bits, and
+//    a dead object on a held page is never scanned, and can't be found later.
+// 4. Free the old pages that aren't held.
+
+import ./header
+import ./memory { Address, Memory, address_of, null, page_words, position_of }
+import ./pages { Pages, Run }
+
+// Scratch space, which is kept so that a small collection needn't pay for a large heap.
+pub type Collector {
+  // An entry for each page. Between collections, they're all false.
+  is_held: List<Bool> = [],
+
+  // The surviving objects whose references haven't been updated yet.
+  pending: List<Size> = [],
+}
+
+// An object that a stack word landed in, and those of its pages that no earlier word held.
+type Root { at: Size, run: Run }
+
+pub fn Collector.new() -> Collector { Collector {} }
+
+pub fn Collector.collect(edit self, edit space: Memory, edit pool: Pages, stack: [u64]) {
+  roots = @hold_pages(space, stack)
+
+  for run in pool.begin_collection() { space.starts[run.first..run.end].fill(0) }
+
+  for root in roots { @trace(edit space, edit pool, address_of(root.at)) }
+
+  held = roots.map(root => root.run)
+  for run in held { @is_held[run.first..run.end].fill(false) }
+  pool.end_collection(held)
+}
+
+fn Collector.hold_pages(edit self, space: Memory, stack: [u64]) -> List<Root> {
+  @is_held.grow_to(space.starts.size, false)
+  var roots = List<Root>()
+  for word in stack {
+    at = space.find(word) else continue
+    run = @unheld_pages(at, space.layout(at).words())
+    @is_held[run.first..run.end].fill(true)
+    roots.push(Root { at, run })
+  }
+
+  roots
+}
+
+// Returns the pages of an object that aren't held, in constant time. A neighbor can hold only the
+// first or the last of them, so if one between those is held, they all are.
+inline fn Collector.unheld_pages(self, at: Size, size: Int) -> Run {
+  var first = at / page_words, end = (at + size).ceil_div(page_words)
+  if @is_held[first] { first += 1 }
+  if first < end and @is_held[end - 1] { end -= 1 }
+  if first < end and @is_held[first] { end = first }
+  Run { first, end }
+}
+
+// Saves all that can be reached from a root. It doesn't recurse, so a chain can be of any length.
+fn Collector.trace(edit self, edit space: Memory, edit pool: Pages, root: Address) {
+  _ = @save(edit space, edit pool, root)
+  while @pending.pop() is some(at) {
+    for field in at + 1..at + 1 + space.layout(at).references {
+      target = space.words[field]
+      if target == null { continue }
+      saved = @save(edit space, edit pool, target)
+      space.words[field] = saved
+    }
+  }
+}
+
+// Makes an object survive, unless it already has, and returns its address after the collection.
+inline fn Collector.save(
+  edit self,
+  edit space: Memory,
+  edit pool: Pages,
+  object: Address,
+) -> Address {
+  at = position_of(object)
+  first_word = space.words[at]
+  if header.is_forwarding(first_word) { return first_word }
+
+  layout = header.decode(first_word)
+  size = layout.words()
+  var to = at
+  if @unheld_pages(at, size).page_count() > 0 {
+    to = pool.reserve(edit space, size)
+    space.words.copy_items(at, to, size)
+    space.words[at] = address_of(to)
+  } else if space.has_object(at) {
+    return object
+  }
+
+  space.register(to, size)
+  if layout.references > 0 { @pending.push(to) }
+  address_of(to)
+}

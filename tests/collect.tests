@@ -1,0 +1,117 @@
+import ../mostlycopy { Address, Heap, Layout, null }
+
+// Allocates an object of `words` words, with one reference.
+fn block(edit heap: Heap, words: Int) -> Address {
+  heap.allocate(Layout { references: 1, numbers: words - 2 })
+}
+
+test "any byte of an object keeps it in place, and what it refers to is copied" {
+  var heap = Heap.new()
+  root = block(edit heap, 192)
+  child = block(edit heap, 3)
+  heap.set_reference(root, 0, child)
+  heap.set_number(child, 0, 42)
+
+  heap.collect([root + each(0, 1, 8, 511, 512, 1100, 1535)])
+  moved = heap.reference(root, 0)
+  expect moved != child and heap.number(moved, 0) == 42 and heap.find(child) is none
+}
+
+test "a later word holds an object that an earlier word reaches through a field" {
+  var heap = Heap.new()
+  parent = block(edit heap, 64)
+  child = block(edit heap, 64)
+  heap.set_reference(parent, 0, child)
+  heap.collect([parent, child + 17])
+  expect heap.reference(parent, 0) == child
+}
+
+test "a dead object on a held page keeps nothing alive, and can't be brought back" {
+  var heap = Heap.new()
+  live = block(edit heap, 32)
+  dead = block(edit heap, 32)
+  baggage = block(edit heap, 640)
+  heap.set_reference(dead, 0, baggage)
+
+  heap.collect([live])
+  expect heap.find(dead) is none and heap.find(baggage) is none and heap.used_bytes() == 512
+  heap.collect([dead])
+  expect heap.used_bytes() == 0
+}
+
+test "a live neighbor stays with a held page, unless part of it is on another" {
+  var heap = Heap.new()
+  words = each(32, 33)
+  root = block(edit heap, 32)
+  neighbor = block(edit heap, words)
+  heap.set_reference(root, 0, neighbor)
+  heap.collect([root])
+  expect (heap.reference(root, 0) == neighbor) == (words == 32)
+}
+
+test "a large object is copied from between two held pages" {
+  var heap = Heap.new()
+  before = block(edit heap, 32)
+  large = block(edit heap, 128)
+  after = block(edit heap, 32)
+  heap.set_reference(before, 0, large)
+  heap.collect([before, after])
+  expect heap.reference(before, 0) != large and heap.find(after - 1) is none
+}
+
+test "two references to one object agree, even around a cycle" {
+  var heap = Heap.new()
+  left = block(edit heap, 32)
+  right = block(edit heap, 32)
+  ring = block(edit heap, 3)
+  for object in [left, right, ring] { heap.set_reference(object, 0, ring) }
+
+  heap.collect([left, right])
+  moved = heap.reference(left, 0)
+  expect moved != ring and heap.reference(right, 0) == moved and heap.reference(moved, 0) == moved
+}
+
+test "a number field that looks like an address is neither followed nor changed" {
+  var heap = Heap.new()
+  root = block(edit heap, 64)
+  live = block(edit heap, 3)
+  dead = block(edit heap, 3)
+  heap.set_reference(root, 0, live)
+  heap.set_number(root, 0, live)
+  heap.set_number(root, 1, dead)
+
+  heap.collect([root])
+  expect heap.number(root, 0) == live and heap.number(root, 1) == dead and heap.find(dead) is none
+}
+
+test "scattered survivors end up side by side" {
+  var heap = Heap.new()
+  root = block(edit heap, 64)
+  var last = root
+  for _ in 0..64 {
+    next = block(edit heap, 33)
+    heap.set_reference(last, 0, next)
+    last = next
+    _ = block(edit heap, 50)
+  }
+
+  heap.collect([root])
+  expect heap.used_bytes() == 512 + 64 * 33 * 8
+}
+
+test "freed pages are used again, and new objects in them are blank" {
+  var heap = Heap.new()
+  first = block(edit heap, 3)
+  heap.set_reference(first, 0, first)
+  heap.set_number(first, 0, 9)
+  heap.collect([])
+
+  second = block(edit heap, 3)
+  expect second == first and heap.reference(second, 0) == null and heap.number(second, 0) == 0
+}
+
+test "an empty heap can be collected" {
+  var heap = Heap.new()
+  heap.collect([0, 1, u64.max_value()])
+  expect heap.used_bytes() == 0 and heap.reserved_bytes() == 0
+}
