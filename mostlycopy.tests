@@ -56,3 +56,15 @@ test "a bad address or index panics before it can damage the heap" {
   misuse = each(Misuse.all)
   expect tasks.isolated(() => commit(misuse)) fails tasks.StopReport { .. }
 }
+
+test "collect keeps its claims on a chain, under any stack" (sizes: List<u8>, offsets: List<u16>) {
+  var heap = Heap.new(), last = null
+  for numbers in sizes {
+    object = heap.allocate(Layout { references: 1, numbers })
+    heap.set_reference(object, 0, last)
+    last = object
+  }
+
+  stack = offsets.map(offset => address_of(0) + u64(offset))
+  for _ in 0..2 { heap.collect(stack) }
+}

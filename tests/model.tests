@@ -1,0 +1,185 @@
+// Compares the heap with a slow, plain model that's written from the spec's words. The model keeps
+// objects in a list, links them by their places in it, and searches it for every word.
+
+import random
+
+import ../mostlycopy { Heap, Layout }
+
+type Object { address: u64, references: List<Size?>, numbers: List<u64> }
+
+fn Object.bytes(self) -> Int { 8 * (1 + @references.size + @numbers.size) }
+
+fn Object.end(self) -> u64 { @address + u64(@bytes()) }
+
+fn Object.pages(self) -> List<Int> {
+  first = Int(@address / 512)
+  List.filled_by(Int((@end() - 1) / 512) - first + 1, index => first + index)
+}
+
+// An object's id is its place in `objects`, where it stays after it has been collected.
+type Model { objects: List<Object> = [], existing: List<Size> = [], stack: List<u64> = [] }
+
+fn Model.find(self, word: u64) -> Size? {
+  @existing.first_where(id => @objects[id].address <= word < @objects[id].end())
+}
+
+fn Model.reachable(self, roots: [Size]) -> List<Size> {
+  var found = List<Size>(), done = 0
+  for id in roots { found.push_unique(id) }
+  while done < found.size {
+    for reference in @objects[found[done]].references {
+      if reference is some(id) { found.push_unique(id) }
+    }
+
+    done += 1
+  }
+
+  found
+}
+
+fn Model.pick(self, choice: u8) -> Size? {
+  if @existing.is_empty() { none } else { @existing[Int(choice) % @existing.size] }
+}
+
+// Learns where each survivor is now by following the heap's fields. It expects that no root has
+// moved, that no contents have changed, and that all the references to an object agree.
+fn new_addresses(model: Model, heap: Heap, roots: [Size]) -> Map<Size, u64> {
+  var addresses = Map.of(roots, id => (id, model.objects[id].address))
+  for id in model.reachable(roots) {
+    object = model.objects[id]
+    address = addresses.get(id) else panic("an object comes after one that refers to it")
+    layout = Layout { references: object.references.size, numbers: object.numbers.size }
+    expect heap.layout(address) == layout
+    for index, number in object.numbers { expect heap.number(address, index) == number }
+    for index, reference in object.references {
+      actual = heap.reference(address, index)
+      match reference {
+        some(target) => expect addresses.get_or_insert(target, actual) == actual
+        none => expect actual == 0
+      }
+    }
+  }
+
+  addresses
+}
+
+// Each copy starts a page or follows another copy, and a gap is too small for the largest of them.
+// The last page to be filled is the one exception.
+fn expect_tight(copies: [Object]) {
+  ends = Set.of(copies.map(object => object.end()))
+  starts = Set.of(copies.map(object => object.address))
+  expect starts.all(start => start % 512 == 0 or ends.has(start))
+
+  largest = copies.map(object => object.bytes()).max() else return
+  expect ends.difference(starts).count(end => Int(end.round_up(512) - end) >= largest) <= 1
+}
+
+fn collect_and_compare(edit model: Model, edit heap: Heap) {
+  roots = model.stack.filter_map(word => model.find(word))
+  held = Set.of(roots.flat_map(id => model.objects[id].pages()))
+  old_pages = Set.of(model.existing.flat_map(id => model.objects[id].pages()))
+  var probes = edges(model)
+
+  heap.collect(model.stack)
+
+  var copies = List<Object>()
+  for id, address in new_addresses(model, heap, roots) {
+    edit object = model.objects[id]
+    if object.pages().all(page => held.has(page)) {
+      expect address == object.address
+    } else {
+      object.address = address
+      expect not object.pages().any(page => old_pages.has(page))
+      copies.push(object)
+    }
+  }
+
+  expect_tight(copies)
+  fresh_pages = Set.of(copies.flat_map(object => object.pages()))
+  expect heap.used_bytes() == 512 * (held.size + fresh_pages.size)
+
+  model.existing = model.reachable(roots)
+  probes.append(edges(model))
+  for word in probes {
+    expect heap.find(word) == model.find(word).map(id => model.objects[id].address)
+  }
+}
+
+// The addresses just inside and just outside each end of every object.
+fn edges(model: Model) -> List<u64> {
+  model.existing.flat_map(id => {
+    object = model.objects[id]
+    [object.address - 1, object.address, object.end() - 1, object.end()]
+  })
+}
+
+type Step =
+  | allocate_small(u8, u8)
+  | allocate_large(u8, u8)
+  | link(u8, u8, u8)
+  | push_near(u8, u16)
+  | push_number(u64)
+  | drop_word(u8)
+  | collect
+
+fn allocate(edit model: Model, edit heap: Heap, references: Int, count: Int) {
+  address = heap.allocate(Layout { references, numbers: count })
+
+  // Every other number looks like an address nearby, and the rest have to start as 0.
+  numbers = List.filled_by(count, i => if i % 2 == 0 { address - u64(4 * i) } else { u64(0) })
+  for index in 0..count by 2 { heap.set_number(address, index, numbers[index]) }
+  model.existing.push(model.objects.size)
+  model.objects.push(Object { address, references: List.filled(references, none), numbers })
+}
+
+fn take_step(edit model: Model, edit heap: Heap, step: Step) {
+  match step {
+    :allocate_small(references, numbers) =>
+      allocate(edit model, edit heap, references % 4, numbers % 20)
+    :allocate_large(references, numbers) =>
+      allocate(edit model, edit heap, references % 70, numbers)
+    :link(from, field, to) => {
+      source = model.pick(from) else return
+      target = model.pick(to) else return
+      address = model.objects[target].address
+      edit object = model.objects[source]
+      if object.references.is_empty() { return }
+      index = Int(field) % object.references.size
+      object.references[index] = target
+      heap.set_reference(object.address, index, address)
+    }
+    :push_near(choice, offset) => {
+      object = model.objects[model.pick(choice) else return]
+      model.stack.push(object.address - 1 + u64(Int(offset) % (object.bytes() + 2)))
+    }
+    :push_number(number) => model.stack.push(number)
+    :drop_word(choice) => if model.stack.size > 0 {
+      model.stack.remove(Int(choice) % model.stack.size)
+    }
+    :collect => collect_and_compare(edit model, edit heap)
+  }
+}
+
+test "the heap agrees with the model" (steps: List<Step>) {
+  var model = Model {}, heap = Heap.new()
+  for step in steps { take_step(edit model, edit heap, step) }
+  collect_and_compare(edit model, edit heap)
+}
+
+// Generated lists are short, and seldom build a tangled graph or a heap that's full of holes.
+test "the heap agrees with the model over a long run" {
+  var model = Model {}, heap = Heap.new(), rng = random.new(u64(each(0..12)))
+  for _ in 0..2000 {
+    [a, b, c] = rng.bytes(3) else panic("three bytes were asked for")
+    step: Step = match rng.below(100) {
+      0..=19 => :allocate_small(a, b)
+      20..=23 => :allocate_large(a, b)
+      24..=87 => :link(a, b, c)
+      88..=92 => :push_near(a, u16(rng.below(4096)))
+      93..=97 => :drop_word(a)
+      else => :collect
+    }
+
+    take_step(edit model, edit heap, step)
+  }
+}
