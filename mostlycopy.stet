@@ -7,6 +7,7 @@ import ./heap/collector { Collector }
 import ./heap/header
 import ./heap/memory { Memory, address_of, word_bytes }
 import ./heap/pages { Pages }
+import ./heap/report
 
 pub type FieldCount = header.FieldCount
 
@@ -15,6 +16,10 @@ pub type Address = memory.Address
 
 // How many references and numbers an object has, as in `Layout { references: 2, numbers: 1 }`.
 pub type Layout = header.Layout
+
+// What `collect` returns: how much space each stack word held back.
+pub type Report = report.Report
+pub type DoubtfulWord = report.DoubtfulWord
 
 // The reference that refers to nothing. It's 0.
 pub const null: Address = memory.null
@@ -39,7 +44,7 @@ pub fn Heap.allocate(edit self, layout: Layout) -> Address {
 // Frees every object that can't be reached from `stack`, which has to include the runtime's
 // registers and globals. An object that one of its words lands inside stays where it is. Any other
 // may move, so an address that's kept anywhere but in `stack` or a reference field goes stale.
-pub fn Heap.collect(edit self, stack: [u64]) {
+pub fn Heap.collect(edit self, stack: [u64]) -> ignorable Report {
   tested claim every word in stack {
     @find(word) == (old self).find(word) or (old self).find(word) is none
   }

@@ -9,8 +9,9 @@
 // 4. Free the old pages that aren't held.
 
 import ./header
-import ./memory { Address, Memory, address_of, null, page_words, position_of }
+import ./memory { Address, Memory, address_of, null, page_words, position_of, word_bytes }
 import ./pages { Pages, Run }
+import ./report { DoubtfulWord, Report }
 
 // Scratch space, which is kept so that a small collection needn't pay for a large heap.
 pub type Collector {
@@ -19,33 +20,57 @@ pub type Collector {
 
   // The surviving objects whose references haven't been updated yet.
   pending: List<Size> = [],
+
+  // The size of the objects that the current root was the first to reach.
+  saved_words: Size = 0,
 }
 
 // An object that a stack word landed in, and those of its pages that no earlier word held.
-type Root { at: Size, run: Run }
+type Root { slot: Size, at: Size, run: Run, live_words: Size = 0 }
 
 pub fn Collector.new() -> Collector { Collector {} }
 
-pub fn Collector.collect(edit self, edit space: Memory, edit pool: Pages, stack: [u64]) {
-  roots = @hold_pages(space, stack)
+pub fn Collector.collect(edit self, edit space: Memory, edit pool: Pages, stack: [u64]) -> Report {
+  var roots = @hold_pages(space, stack)
 
   for run in pool.begin_collection() { space.starts[run.first..run.end].fill(0) }
 
-  for root in roots { @trace(edit space, edit pool, address_of(root.at)) }
+  for edit root in roots {
+    @saved_words = 0
+    @trace(edit space, edit pool, address_of(root.at))
+    root.live_words = @saved_words
+  }
 
   held = roots.map(root => root.run)
   for run in held { @is_held[run.first..run.end].fill(false) }
   pool.end_collection(held)
+
+  Report { words: roots.map(root => root.charges(space, stack)) }
+}
+
+// This has to wait until every root is traced, since a later one may keep a neighbor alive.
+fn Root.charges(self, space: Memory, stack: [u64]) -> DoubtfulWord {
+  var wasted_words = 0
+  for page in @run.first..@run.end { wasted_words += page_words - space.occupied_words(page) }
+
+  DoubtfulWord {
+    slot: @slot,
+    word: stack[@slot],
+    object: address_of(@at),
+    held_bytes: @run.page_count() * page_words * word_bytes,
+    wasted_bytes: wasted_words * word_bytes,
+    live_bytes: @live_words * word_bytes,
+  }
 }
 
 fn Collector.hold_pages(edit self, space: Memory, stack: [u64]) -> List<Root> {
   @is_held.grow_to(space.starts.size, false)
   var roots = List<Root>()
-  for word in stack {
+  for slot, word in stack {
     at = space.find(word) else continue
     run = @unheld_pages(at, space.layout(at).words())
     @is_held[run.first..run.end].fill(true)
-    roots.push(Root { at, run })
+    roots.push(Root { slot, at, run })
   }
 
   roots
@@ -97,6 +122,7 @@ inline fn Collector.save(
   }
 
   space.register(to, size)
+  @saved_words += size
   if layout.references > 0 { @pending.push(to) }
   address_of(to)
 }

@@ -99,3 +99,21 @@ fn Memory.position_under(self, word: u64) -> Size? {
   if word < base or (word - base) / word_bytes >= u64(@words.size) { return none }
   position_of(word)
 }
+
+// Counts the words of a page that belong to objects.
+pub fn Memory.occupied_words(self, page: Size) -> Int {
+  first = page * page_words
+  end = first + page_words
+  var total = 0, bits = @starts[page]
+  if @find(address_of(first)) is some(at) and at < first {
+    total = min(at + @layout(at).words(), end) - first
+  }
+
+  while bits != 0 {
+    at = first + bits.trailing_zeros()
+    total += min(@layout(at).words(), end - at)
+    bits &= bits - 1
+  }
+
+  total
+}

@@ -115,3 +115,21 @@ test "an empty heap can be collected" {
   heap.collect([0, 1, u64.max_value()])
   expect heap.used_bytes() == 0 and heap.reserved_bytes() == 0
 }
+
+test "the report charges shared space to the first word, and lists the costliest first" {
+  var heap = Heap.new()
+  small = block(edit heap, 4)
+  neighbor = block(edit heap, 6)
+  large = block(edit heap, 1000)
+  heap.set_reference(neighbor, 0, large)
+
+  report = heap.collect([7, small, neighbor + 3, small + 8])
+  expect report.words.map(word => word.slot) == [1, 2, 3]
+  expect "{report}" == """
+      slot  word                  held      wasted        live   held back
+         2  0x5a0000000023           0           0       8,048       8,048
+         1  0x5a0000000000         512         432          32         464
+         3  0x5a0000000008           0           0           0           0
+    8,080 bytes live (8,000 copied), 512 held (432 wasted)
+    """
+}

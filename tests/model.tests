@@ -3,7 +3,7 @@
 
 import random
 
-import ../mostlycopy { Heap, Layout }
+import ../mostlycopy { DoubtfulWord, Heap, Layout }
 
 type Object { address: u64, references: List<Size?>, numbers: List<u64> }
 
@@ -14,6 +14,10 @@ fn Object.end(self) -> u64 { @address + u64(@bytes()) }
 fn Object.pages(self) -> List<Int> {
   first = Int(@address / 512)
   List.filled_by(Int((@end() - 1) / 512) - first + 1, index => first + index)
+}
+
+fn Object.bytes_on(self, page: Int) -> Int {
+  max(0, min(Int(@end()), 512 * (page + 1)) - max(Int(@address), 512 * page))
 }
 
 // An object's id is its place in `objects`, where it stays after it has been collected.
@@ -74,13 +78,44 @@ fn expect_tight(copies: [Object]) {
   expect ends.difference(starts).count(end => Int(end.round_up(512) - end) >= largest) <= 1
 }
 
+// Charges each doubtful word with what it adds to the words before it. The model has been
+// collected.
+fn expected_rows(model: Model, slots: [Int]) -> List<DoubtfulWord> {
+  var rows = List<DoubtfulWord>(), roots = List<Size>(), held = Set<Int>(), live_before = 0
+  for slot in slots {
+    word = model.stack[slot]
+    root = model.find(word) else panic("a doubtful word's object has moved")
+    roots.push(root)
+    pages = model.objects[root].pages().filter(page => not held.has(page))
+    held.extend(pages)
+    live = model.reachable(roots).sum(id => model.objects[id].bytes())
+    rows.push(DoubtfulWord {
+      slot,
+      word,
+      object: model.objects[root].address,
+      held_bytes: 512 * pages.size,
+      wasted_bytes: pages.sum(
+        page => 512 - model.existing.sum(id => model.objects[id].bytes_on(page))
+      ),
+      live_bytes: live - live_before,
+    })
+
+    live_before = live
+  }
+
+  rows
+}
+
 fn collect_and_compare(edit model: Model, edit heap: Heap) {
   roots = model.stack.filter_map(word => model.find(word))
+  slots = List
+    .filled_by(model.stack.size, slot => slot)
+    .filter(slot => model.find(model.stack[slot]) is not none)
   held = Set.of(roots.flat_map(id => model.objects[id].pages()))
   old_pages = Set.of(model.existing.flat_map(id => model.objects[id].pages()))
   var probes = edges(model)
 
-  heap.collect(model.stack)
+  report = heap.collect(model.stack)
 
   var copies = List<Object>()
   for id, address in new_addresses(model, heap, roots) {
@@ -99,6 +134,9 @@ fn collect_and_compare(edit model: Model, edit heap: Heap) {
   expect heap.used_bytes() == 512 * (held.size + fresh_pages.size)
 
   model.existing = model.reachable(roots)
+  expect report.words == expected_rows(model, slots)
+  expect report.copied_bytes() == copies.sum(object => object.bytes())
+
   probes.append(edges(model))
   for word in probes {
     expect heap.find(word) == model.find(word).map(id => model.objects[id].address)
