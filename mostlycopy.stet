@@ -28,10 +28,25 @@ pub const page_bytes = memory.page_words * word_bytes
 
 // A heap of objects, which grows as it needs to. A method that takes an `object` panics if no
 // object starts at that address, or if the object has no such field.
-pub type Heap { space: Memory, pages: Pages, collector: Collector }
+pub type Heap {
+  space: Memory,
+  pages: Pages,
+  collector: Collector,
+  min_budget_bytes: Size,
 
-pub fn Heap.new() -> Heap {
-  Heap { space: Memory {}, pages: Pages.new(), collector: Collector.new() }
+  // A collection is due when `used_bytes` reaches this.
+  due_at_bytes: Int,
+}
+
+// `min_budget_bytes` is the least that's allocated before `should_collect` asks for a collection.
+pub fn Heap.new(min_budget_bytes: Size = 1 << 20) -> Heap {
+  Heap {
+    space: Memory {},
+    pages: Pages.new(),
+    collector: Collector.new(),
+    min_budget_bytes,
+    due_at_bytes: min_budget_bytes,
+  }
 }
 
 // Makes an object whose references are null and whose numbers are 0. It never moves another.
@@ -49,8 +64,15 @@ pub fn Heap.collect(edit self, stack: [u64]) -> ignorable Report {
     @find(word) == (old self).find(word) or (old self).find(word) is none
   }
 
-  @collector.collect(edit @space, edit @pages, stack)
+  charges = @collector.collect(edit @space, edit @pages, stack)
+  budget = max(@min_budget_bytes, @used_bytes() + stack.size * word_bytes)
+  @due_at_bytes = @used_bytes() + budget
+  charges
 }
+
+// Whether enough has been allocated to pay for a collection: as much as the last one kept, plus the
+// stack that it read. A runtime asks this wherever its stack is complete.
+pub fn Heap.should_collect(self) -> Bool { @used_bytes() >= @due_at_bytes }
 
 // Returns the object that a word lands inside, if there is one, in constant time. Any byte of the
 // header or the fields counts, but the address just past the end doesn't.

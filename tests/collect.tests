@@ -1,3 +1,5 @@
+import random
+
 import ../mostlycopy { Address, Heap, Layout, null }
 
 // Allocates an object of `words` words, with one reference.
@@ -132,4 +134,37 @@ test "the report charges shared space to the first word, and lists the costliest
          3  0x5a0000000008           0           0           0           0
     8,080 bytes live (8,000 copied), 512 held (432 wasted)
     """
+}
+
+test "a collection is due after the least budget, or as much as the last one kept and read" {
+  var heap = Heap.new(min_budget_bytes: 1024)
+  root = block(edit heap, 127)
+  expect not heap.should_collect()
+  child = block(edit heap, 128)
+  heap.set_reference(root, 0, child)
+  expect heap.should_collect()
+
+  heap.collect([root, 0])
+  _ = block(edit heap, 256)
+  expect not heap.should_collect()
+  _ = block(edit heap, 2)
+  expect heap.should_collect()
+}
+
+test "a steady turnover of mixed sizes among held pages doesn't keep growing the heap" {
+  var heap = Heap.new(min_budget_bytes: 0), stack = List.filled(40, null), rng = random.new(1)
+  var most_kept = 0
+  for _ in 0..30_000 {
+    if heap.should_collect() {
+      heap.collect(stack)
+      most_kept = max(most_kept, heap.used_bytes())
+    }
+
+    root = block(edit heap, rng.between(2, 10))
+    child = block(edit heap, rng.between(2, if rng.chance(0.1) { 3000 } else { 60 }))
+    heap.set_reference(root, 0, child)
+    stack[rng.below(40)] = root
+  }
+
+  expect heap.reserved_bytes() <= 4 * most_kept
 }
