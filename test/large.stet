@@ -1,0 +1,125 @@
+// Runs the collector at real sizes, checks what survives, and prints how long each job took.
+
+import mostlycopy { Address, Heap, Layout, null }
+
+fn check(is_right: Bool, what: Str) {
+  if not is_right { panic("expected that {what}") }
+}
+
+fn print_time(job: Str, start: MonotonicTime, count: Int) {
+  elapsed = Clock.monotonic() - start
+  each = elapsed.float_seconds() * 1e9 / F64(count)
+  Console.print("{job}: {count.with_commas()} in {elapsed.ms()} ms, {each.to_fixed(1)} ns each")
+}
+
+fn long_chain(length: Size) {
+  var heap = Heap.new(), head = null
+  for item in 0..length {
+    cell = heap.allocate(Layout { references: 1, numbers: 1 })
+    heap.set_reference(cell, 0, head)
+    heap.set_number(cell, 0, u64(item))
+    head = cell
+  }
+
+  for pages in ["new", "reused"] {
+    start = Clock.monotonic()
+    report = heap.collect([head])
+    print_time("cells of a chain copied to {pages} memory", start, length)
+    check(report.live_bytes() == 24 * length, "the whole chain is live")
+    check(heap.used_bytes() <= 24 * length + 2048, "the chain is packed tightly")
+  }
+
+  for item in reverse 0..length {
+    check(heap.number(head, 0) == u64(item), "each cell keeps its item")
+    head = heap.reference(head, 0)
+  }
+}
+
+fn short_lived(count: Size) {
+  var heap = Heap.new(), last = null
+  start = Clock.monotonic()
+  for _ in 0..count {
+    if heap.should_collect() { heap.collect([last]) }
+    last = heap.allocate(Layout { references: 2 })
+  }
+
+  print_time("short-lived pairs allocated", start, count)
+  check(heap.reserved_bytes() < 2 << 20, "garbage doesn't pile up")
+}
+
+// Pushes a full binary tree.
+fn push_tree(edit heap: Heap, edit stack: List<u64>, depth: Int) {
+  children = if depth == 0 { 0 } else { 2 }
+  for _ in 0..children { push_tree(edit heap, edit stack, depth - 1) }
+  if heap.should_collect() { heap.collect(stack) }
+  node = heap.allocate(Layout { references: 2 })
+  for side in 0..children {
+    heap.set_reference(node, side, stack.pop() else panic("no child"))
+  }
+
+  stack.push(node)
+}
+
+fn node_count(heap: Heap, tree: Address) -> Int {
+  if tree == null { return 0 }
+  1 + node_count(heap, heap.reference(tree, 0)) + node_count(heap, heap.reference(tree, 1))
+}
+
+fn binary_trees(rounds: Size) {
+  var heap = Heap.new(), stack = List<u64>(), nodes = 0
+  start = Clock.monotonic()
+  push_tree(edit heap, edit stack, 19)
+  for _ in 0..rounds {
+    push_tree(edit heap, edit stack, 15)
+    nodes += node_count(heap, stack.remove(1))
+  }
+
+  nodes += node_count(heap, stack[0])
+  print_time("tree nodes built, walked and collected", start, nodes)
+  check(nodes == (1 << 20) - 1 + rounds * ((1 << 16) - 1), "no node is lost")
+}
+
+fn word_checks(numbers: Size, count: Size) {
+  var heap = Heap.new(), found = 0
+  object = heap.allocate(Layout { numbers })
+  last_field = object + u64(8 * numbers)
+  start = Clock.monotonic()
+  for index in 0..count {
+    found += Int(heap.find(last_field - u64(index % 16)) == object)
+  }
+
+  print_time("words checked at the end of {numbers.with_commas()} fields", start, count)
+  check(found == count, "every word finds the object")
+
+  // This would take minutes if each word paid for each of the object's pages.
+  report = heap.collect(List.filled(1_000_000, last_field))
+  check(report.words.count(word => word.held_bytes > 0) == 1, "only one word is charged")
+}
+
+// Every other page is held by a word of its own, which leaves as many holes as there can be.
+fn deep_stack(depth: Size) {
+  var heap = Heap.new(), stack = List<u64>()
+  for _ in 0..depth {
+    root = heap.allocate(Layout { references: 1, numbers: 62 })
+    heap.set_reference(root, 0, heap.allocate(Layout { numbers: 63 }))
+    stack.push(root + 100)
+  }
+
+  start = Clock.monotonic()
+  for _ in 0..4 {
+    report = heap.collect(stack)
+    check(report.held_bytes() == 512 * depth, "each word holds a page")
+    check(report.copied_bytes() == 512 * depth, "each child is copied")
+  }
+
+  print_time("stack words that each hold a page and copy another", start, 4 * depth)
+}
+
+fn main() {
+  short_lived(50_000_000)
+  long_chain(10_000_000)
+  binary_trees(300)
+  word_checks(2, 20_000_000)
+  word_checks(20_000_000, 20_000_000)
+  deep_stack(250_000)
+}
