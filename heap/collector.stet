@@ -8,6 +8,7 @@
 //    a dead object on a held page is never scanned, and can't be found later.
 // 4. Free the old pages that aren't held.
 
+import hint
 import ./header
 import ./memory { Address, Memory, address_of, null, page_words, position_of, word_bytes }
 import ./pages { Pages, Run }
@@ -18,8 +19,8 @@ pub type Collector {
   // An entry for each page. Between collections, they're all false.
   is_held: List<Bool> = [],
 
-  // The surviving objects whose references haven't been updated yet.
-  pending: List<Size> = [],
+  // The references of surviving objects that haven't been updated yet, as ranges of positions.
+  pending: List<(Size, Size)> = [],
 
   // The size of the objects that the current root was the first to reach.
   saved_words: Size = 0,
@@ -88,9 +89,10 @@ inline fn Collector.unheld_pages(self, at: Size, size: Int) -> Run {
 
 // Saves all that can be reached from a root. It doesn't recurse, so a chain can be of any length.
 fn Collector.trace(edit self, edit space: Memory, edit pool: Pages, root: Address) {
+  hint.no_inline()  // This leaves more registers for the loop.
   _ = @save(edit space, edit pool, root)
-  while @pending.pop() is some(at) {
-    for field in at + 1..at + 1 + space.layout(at).references {
+  while @pending.pop() is some((first, end)) {
+    for field in first..end {
       target = space.words[field]
       if target == null { continue }
       saved = @save(edit space, edit pool, target)
@@ -113,7 +115,9 @@ inline fn Collector.save(
   layout = header.decode(first_word)
   size = layout.words()
   var to = at
-  if @unheld_pages(at, size).page_count() > 0 {
+
+  // The second test would do alone, but the first is quicker, and settles almost every object.
+  if not @is_held[at / page_words] or @unheld_pages(at, size).page_count() > 0 {
     to = pool.reserve(edit space, size)
     space.words.copy_items(at, to, size)
     space.words[at] = address_of(to)
@@ -123,6 +127,6 @@ inline fn Collector.save(
 
   space.register(to, size)
   @saved_words += size
-  if layout.references > 0 { @pending.push(to) }
+  if layout.references > 0 { @pending.push((to + 1, to + 1 + layout.references)) }
   address_of(to)
 }

@@ -64,6 +64,7 @@ pub fn Memory.layout(self, at: Size) -> Layout { header.decode(@words[at]) }
 pub inline fn Memory.register(edit self, at: Size, size: Int) {
   first_page = at / page_words
   @starts[first_page] |= start_bit(at)
+  if at % page_words + size <= page_words { return }
   for page in first_page + 1..(at + size).ceil_div(page_words) { @crossings[page] = at }
 }
 
