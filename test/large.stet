@@ -48,7 +48,10 @@ fn short_lived(count: Size) {
 }
 
 // Pushes a full binary tree.
-fn push_tree(edit heap: Heap, edit stack: List<u64>, depth: Int) {
+// allow(deep-input): the deepest tree here has 20 levels.
+fn push_tree(edit heap: Heap, edit stack: List<u64>, depth: Size) {
+  decreases depth
+
   children = if depth == 0 { 0 } else { 2 }
   for _ in 0..children { push_tree(edit heap, edit stack, depth - 1) }
   if heap.should_collect() { heap.collect(stack) }
@@ -60,6 +63,7 @@ fn push_tree(edit heap: Heap, edit stack: List<u64>, depth: Int) {
   stack.push(node)
 }
 
+// allow(may-not-terminate): push_tree makes no cycles, and its trees are shallow.
 fn node_count(heap: Heap, tree: Address) -> Int {
   if tree == null { return 0 }
   1 + node_count(heap, heap.reference(tree, 0)) + node_count(heap, heap.reference(tree, 1))
