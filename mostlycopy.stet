@@ -3,6 +3,8 @@
 
 pub module
 
+import cost
+
 import ./heap/collector { Collector }
 import ./heap/header
 import ./heap/memory { Memory, address_of, word_bytes }
@@ -60,6 +62,7 @@ pub fn Heap.allocate(edit self, layout: Layout) -> Address {
 // registers and globals. An object that one of its words lands inside stays where it is. Any other
 // may move, so an address that's kept anywhere but in `stack` or a reference field goes stale.
 pub fn Heap.collect(edit self, stack: [u64]) -> ignorable Report {
+  tested claim (old self).space.has_sound_tables() and @space.has_sound_tables()
   tested claim every word in stack {
     @find(word) == (old self).find(word) or (old self).find(word) is none
   }
@@ -76,7 +79,11 @@ pub fn Heap.should_collect(self) -> Bool { @used_bytes() >= @due_at_bytes }
 
 // Returns the object that a word lands inside, if there is one, in constant time. Any byte of the
 // header or the fields counts, but the address just past the end doesn't.
-pub fn Heap.find(self, word: u64) -> Address? { address_of(try @space.find(word)) }
+pub fn Heap.find(self, word: u64) -> Address? {
+  claim cost.steps() <= 10
+
+  address_of(try @space.find(word))
+}
 
 pub fn Heap.layout(self, object: Address) -> Layout { @space.layout(@space.locate(object)) }
 

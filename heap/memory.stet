@@ -32,7 +32,7 @@ pub data Memory {
 
 pub fn address_of(at: Size) -> Address {
   claim position_of(result) == at
-  claim result != null and not header.is_forwarding(result)
+  claim result != null and header.is_forwarding(result)
 
   base + u64(at) * word_bytes
 }
@@ -42,9 +42,15 @@ pub fn position_of(address: Address) -> Size { Int((address - base) / word_bytes
 // The bit that stands for a position in its page's entry of `starts`.
 fn start_bit(at: Size) -> u64 { u64(1) << (at % page_words) }
 
+spec fn is_set(bits: u64, bit: Int) -> Bool { 0 <= bit < 64 and ((bits >> bit) & 1) == 1 }
+
 // Returns the highest bit of `bits` that's set and isn't above `limit`.
 fn last_bit_up_to(bits: u64, limit: Int) -> Int? {
   require 0 <= limit < page_words
+  claim if result is some(bit) { 0 <= bit <= limit and is_set(bits, bit) }
+  claim every other in 0..64 {
+    if other <= limit and is_set(bits, other) { result is some(bit) and other <= bit }
+  }
 
   from_limit_down = bits <<% (63 - limit)
   if from_limit_down == 0 { none } else { limit - from_limit_down.leading_zeros() }
@@ -77,6 +83,14 @@ pub inline fn Memory.create(edit self, at: Size, layout: Layout) {
 
 // Returns the position of the object that has the byte at address `word`, if there is one.
 pub fn Memory.find(self, word: u64) -> Size? {
+  claim if @has_sound_tables() {
+    if result is some(at) {
+      @covers(at, word)
+    } else {
+      every at in 0..@words.size { not @covers(at, word) }
+    }
+  }
+
   target = try @position_under(word)
   page = target / page_words
   at: Size = match last_bit_up_to(@starts[page], target % page_words) {
@@ -117,4 +131,33 @@ pub fn Memory.occupied_words(self, page: Size) -> Int {
   }
 
   total
+}
+
+// The claim on `find` is written in these terms.
+
+spec fn Memory.starts_at(self, at: Int) -> Bool {
+  0 <= at < @words.size and at / 64 < @starts.size and is_set(@starts[at / 64], at % 64)
+}
+
+spec fn Memory.end_of(self, at: Int) -> Int {
+  layout = header.decode(@words.get(at) else 0)
+  at + 1 + layout.references + layout.numbers
+}
+
+// Whether an object starts at `at`, and has the byte at address `word`.
+spec fn Memory.covers(self, at: Int, word: u64) -> Bool {
+  @starts_at(at) and base + 8 * at <= word < base + 8 * @end_of(at)
+}
+
+// Objects lie inside the heap and don't overlap, and each is recorded for the pages it runs into.
+pub spec fn Memory.has_sound_tables(self) -> Bool {
+  @words.size == 64 * @crossings.size
+    and (every page, at in @crossings { at <= 64 * page })
+    and every at in 0..@words.size {
+      if @starts_at(at) {
+        @end_of(at) <= @words.size and every inner in at + 1..@end_of(at) {
+          not @starts_at(inner) and (at / 64 == inner / 64 or @crossings[inner / 64] == at)
+        }
+      }
+    }
 }
