@@ -13,3 +13,8 @@
 5. Every other live object is copied to fresh pages, and packed tightly.
 6. Checking a word takes constant time, however large the heap or the object is.
 7. The report charges each held page and each surviving byte to exactly one word.
+
+## Other rules
+- An object that crosses pages holds all of them, wherever in it the word lands.
+- A word that lands in a gap, a free page or a collected object holds nothing, and has no row in the report.
+- Addresses start at 0x5a00_0000_0000, so that everyday numbers don't land in the heap.
