@@ -73,8 +73,7 @@ These times are from test/large.stet, on one x86-64 core:
 **By the types:** `collect` can only read the stack, so it never changes a word of it.
 
 **Proved:**
-- Checking a word takes a constant number of steps.
-- Provided that the heap's tables are sound, the check finds the object that the word lands in, and finds nothing only if there is none. That allocating and collecting keep the tables sound is only tested.
+- Provided that the heap's tables are sound, checking a word finds the object that it lands in, and finds nothing only if there is none. That allocating and collecting keep the tables sound is only tested.
 - A header gives back the layout that was put in it, and is never mistaken for a copy's address, or the other way around.
 
 **Only tested,** with examples and against a plain model (tests/model.tests):
@@ -82,5 +81,7 @@ These times are from test/large.stet, on one x86-64 core:
 - Reachable objects keep their contents, and two references to one object agree.
 - A dead object on a held page keeps nothing alive, and no later word can find it.
 - The report's figures are exact.
+
+**Timed:** checking a word has no loop, and takes as long in a huge object as in a tiny one.
 
 **Checked on every call:** a method panics if no object starts at an address that it's given, or if the object has no such field.

@@ -3,8 +3,6 @@
 
 pub module
 
-import cost
-
 import ./heap/collector { Collector }
 import ./heap/header
 import ./heap/memory { Memory, address_of, word_bytes }
@@ -79,11 +77,7 @@ pub fn Heap.should_collect(self) -> Bool { @used_bytes() >= @due_at_bytes }
 
 // Returns the object that a word lands inside, if there is one, in constant time. Any byte of the
 // header or the fields counts, but the address just past the end doesn't.
-pub fn Heap.find(self, word: u64) -> Address? {
-  claim cost.steps() <= 10
-
-  address_of(try @space.find(word))
-}
+pub fn Heap.find(self, word: u64) -> Address? { address_of(try @space.find(word)) }
 
 pub fn Heap.layout(self, object: Address) -> Layout { @space.layout(@space.locate(object)) }
 

@@ -8,7 +8,6 @@
 //    a dead object on a held page is never scanned, and can't be found later.
 // 4. Free the old pages that aren't held.
 
-import hint
 import ./header
 import ./memory { Address, Memory, address_of, null, page_words, position_of, word_bytes }
 import ./pages { Pages, Run }
@@ -89,7 +88,6 @@ inline fn Collector.unheld_pages(self, at: Size, size: Int) -> Run {
 
 // Saves all that can be reached from a root. It doesn't recurse, so a chain can be of any length.
 fn Collector.trace(edit self, edit space: Memory, edit pool: Pages, root: Address) {
-  hint.no_inline()  // This leaves more registers for the loop.
   _ = @save(edit space, edit pool, root)
   while @pending.pop() is some((first, end)) {
     for field in first..end {

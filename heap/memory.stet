@@ -81,7 +81,8 @@ pub inline fn Memory.create(edit self, at: Size, layout: Layout) {
   @register(at, layout.words())
 }
 
-// Returns the position of the object that has the byte at address `word`, if there is one.
+// Returns the position of the object that has the byte at address `word`, if there is one. It has
+// to take constant time, so neither it nor its helpers may loop.
 pub fn Memory.find(self, word: u64) -> Size? {
   claim if @has_sound_tables() {
     if result is some(at) {

@@ -3,7 +3,6 @@
 // Objects go end to end in a run of free pages, and cross from one page to the next, so large ones
 // need no special case. A gap is left only when an object doesn't fit in the rest of its run.
 
-import hint
 import sorted { SortedSet }
 
 import ./memory { Memory, page_words }
@@ -49,7 +48,6 @@ pub inline fn Pages.reserve(edit self, edit space: Memory, size: Int) -> Size {
 // Opens the smallest hole that fits, which saves the large holes for large objects, or else raises
 // the top.
 fn Pages.make_room(edit self, edit space: Memory, size: Int) {
-  hint.no_inline()
   needed = size.ceil_div(page_words)
   if @holes.iter().at_least((needed, 0)).first() is some((count, first)) {
     _ = @holes.remove((count, first))
