@@ -5,6 +5,11 @@ import random
 
 import mostlycopy { Address, Heap, Layout, null }
 
+const full_run = 100_000_000
+
+// What a full run came to before the package was tuned.
+const plain_checksum = 0x6126_5a09_a934_5080
+
 // About 100 MB stays alive: 48 in the table and its entries, 25 in trees and 27 in lists.
 const table_size = 1_000_000
 const tree_count = 24
@@ -30,6 +35,8 @@ type Machine {
   stack: List<u64>,
   rng: random.Rng,
   allocations: Int = 0,
+
+  // This covers every number that's read and every report, and so where the objects are.
   checksum: u64 = 0,
   collections: Int = 0,
   collecting_time: Duration = 0s,
@@ -42,9 +49,13 @@ fn check(is_right: Bool, what: Str) {
 
 fn Machine.collect(edit self) {
   start = Clock.monotonic()
-  @live_bytes = @heap.collect(@stack).live_bytes()
+  report = @heap.collect(@stack)
   @collecting_time += Clock.monotonic() - start
   @collections += 1
+  @live_bytes = report.live_bytes()
+  for row in report.words {
+    @checksum = @checksum *% 31 +% row.object +% u64(row.held_bytes + 3 * row.held_back_bytes())
+  }
 }
 
 fn Machine.allocate(edit self, layout: Layout) -> Address {
@@ -170,7 +181,7 @@ fn Machine.step(edit self, count: Int) {
 }
 
 fn main() {
-  goal = Env.args().first()?.to_int() else 100_000_000
+  goal = Env.args().first()?.to_int() else full_run
   start = Clock.monotonic()
   var machine = Machine { heap: Heap.new(), stack: List.filled(stack_size, 0), rng: random.new(1) }
   machine.load_globals()
@@ -185,6 +196,7 @@ fn main() {
   for index in 0..list_count { machine.check_list(index) }
   reserved = machine.heap.reserved_bytes()
   check(reserved < 400_000_000, "garbage doesn't pile up")
+  check(goal != full_run or machine.checksum == plain_checksum, "no answer has changed")
 
   Console.print("{machine.allocations.with_commas()} objects, checksum {machine.checksum.hex(16)}")
   Log.line("{machine.live_bytes / 1_000_000} MB live, in a heap of {reserved / 1_000_000} MB")

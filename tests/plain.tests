@@ -1,0 +1,203 @@
+// The heap as it was before it was tuned, with no short cuts and no packed tables. Unlike the
+// model, it chooses where each object goes, so it has an exact answer for every call.
+
+import ../mostlycopy { Address, DoubtfulWord, Layout }
+
+const base: Address = 0x5a00_0000_0000
+
+fn address_of(at: Size) -> Address { base + 8 * u64(at) }
+
+fn position_of(address: Address) -> Size { Int((address - base) / 8) }
+
+type Object { references: List<Address>, numbers: List<u64> }
+
+fn Object.size(self) -> Size { 1 + @references.size + @numbers.size }
+
+fn pages_of(at: Size, size: Size) -> List<Int> {
+  List.filled_by((at + size).ceil_div(64) - at / 64, index => at / 64 + index)
+}
+
+pub type PlainHeap {
+  min_budget_bytes: Size,
+  due_at_bytes: Int,
+
+  // Each object, by the position of its first word.
+  objects: Map<Size, Object> = Map(),
+
+  // The pages in use, apart from the open run's, and the free runs as (page count, first page).
+  closed: Set<Int> = Set(),
+  holes: List<(Int, Int)> = [],
+
+  // Every page from `top` up is free, and `peak` is the highest that it has been.
+  top: Size = 0,
+  peak: Size = 0,
+
+  // The open run, in words.
+  start: Size = 0,
+  next: Size = 0,
+  limit: Size = 0,
+}
+
+pub fn PlainHeap.new(min_budget_bytes: Size) -> PlainHeap {
+  PlainHeap { min_budget_bytes, due_at_bytes: min_budget_bytes }
+}
+
+pub fn PlainHeap.used_bytes(self) -> Int { 512 * @closed.size + 8 * (@next - @start) }
+
+pub fn PlainHeap.reserved_bytes(self) -> Int { 512 * @peak }
+
+pub fn PlainHeap.should_collect(self) -> Bool { @used_bytes() >= @due_at_bytes }
+
+pub fn PlainHeap.addresses(self) -> List<Address> { @objects.map((at, _) => address_of(at)) }
+
+pub fn PlainHeap.find(self, word: u64) -> Address? {
+  for at, object in @objects {
+    if address_of(at) <= word < address_of(at + object.size()) { return address_of(at) }
+  }
+
+  none
+}
+
+fn PlainHeap.object(self, address: Address) -> edit Object {
+  @objects.get(position_of(address)) else panic("there's no such object")
+}
+
+pub fn PlainHeap.references(self, object: Address) -> edit [Address] { @object(object).references }
+
+pub fn PlainHeap.numbers(self, object: Address) -> edit [u64] { @object(object).numbers }
+
+pub fn PlainHeap.allocate(edit self, layout: Layout) -> Address {
+  @place(Object {
+    references: List.filled(layout.references, 0),
+    numbers: List.filled(layout.numbers, 0),
+  })
+}
+
+// Uses the open run, or else the smallest hole that fits, or else raises the top.
+fn PlainHeap.place(edit self, take object: Object) -> Address {
+  needed = object.size().ceil_div(64)
+  if object.size() > @limit - @next {
+    if @holes.filter(hole => hole.0 >= needed).min() is some((count, first)) {
+      @holes.retain(hole => hole.1 != first)
+      @close()
+      (@start, @next, @limit) = (64 * first, 64 * first, 64 * (first + count))
+    } else {
+      if @limit != 64 * @top {
+        @close()
+        (@start, @next) = (64 * @top, 64 * @top)
+      }
+
+      @top += max(needed, 64)
+      @limit = 64 * @top
+      @peak = max(@peak, @top)
+    }
+  }
+
+  at = @next
+  @next += object.size()
+  @objects[at] = object
+  address_of(at)
+}
+
+fn PlainHeap.close(edit self) {
+  spare = @next.ceil_div(64)
+  for page in @start / 64..spare { @closed.add(page) }
+  if @limit == 64 * @top {
+    @top = spare
+  } else if spare < @limit / 64 {
+    @holes.push((@limit / 64 - spare, spare))
+  }
+
+  (@start, @next, @limit) = (0, 0, 0)
+}
+
+type Collection {
+  old_objects: Map<Size, Object>,
+  held: Set<Int> = Set(),
+  new_addresses: Map<Address, Address> = Map(),
+
+  // The survivors whose references haven't been updated. The last of them is scanned first.
+  pending: List<Address> = [],
+  saved_bytes: Size = 0,
+}
+
+fn PlainHeap.save(edit self, edit collection: Collection, address: Address) -> Address {
+  if collection.new_addresses.get(address) is some(saved) { return saved }
+
+  at = position_of(address)
+  object = collection.old_objects.get(at) else panic("a reference dangles")
+  collection.saved_bytes += 8 * object.size()
+  var saved = address
+  if pages_of(at, object.size()).all(page => collection.held.has(page)) {
+    @objects[at] = object
+  } else {
+    saved = @place(object)
+  }
+
+  collection.new_addresses[address] = saved
+  collection.pending.push(saved)
+  saved
+}
+
+// Returns the size of the objects that this root was the first to reach.
+fn PlainHeap.trace(edit self, edit collection: Collection, root: Address) -> Size {
+  collection.saved_bytes = 0
+  _ = @save(edit collection, root)
+  while collection.pending.pop() is some(object) {
+    for index, target in copy @references(object) {
+      if target == 0 { continue }
+      saved = @save(edit collection, target)
+      @references(object)[index] = saved
+    }
+  }
+
+  collection.saved_bytes
+}
+
+pub fn PlainHeap.collect(edit self, stack: [u64]) -> List<DoubtfulWord> {
+  var collection = Collection { old_objects: @objects }
+  var roots = List<(Size, Address, List<Int>)>()
+  for slot, word in stack {
+    root = @find(word) else continue
+    pages = pages_of(position_of(root), @object(root).size())
+    roots.push((slot, root, pages.filter(page => not collection.held.has(page))))
+    collection.held.extend(pages)
+  }
+
+  @close()
+  @closed.clear()
+  @objects.clear()
+  var live_bytes = List<Size>()
+  for (_, root, _) in roots { live_bytes.push(@trace(edit collection, root)) }
+  @close()
+  @closed.add_all(collection.held)
+
+  @holes.clear()
+  @top = 0
+  for page in @closed.keys().sorted() {
+    if page > @top { @holes.push((page - @top, @top)) }
+    @top = page + 1
+  }
+
+  @due_at_bytes = @used_bytes() + max(@min_budget_bytes, @used_bytes() + 8 * stack.size)
+  List.filled_by(roots.size, index => {
+    (slot, object, pages) = roots[index]
+    DoubtfulWord {
+      slot,
+      word: stack[slot],
+      object,
+      held_bytes: 512 * pages.size,
+      wasted_bytes: pages.sum(page => 512 - 8 * @occupied_words(page)),
+      live_bytes: live_bytes[index],
+    }
+  })
+}
+
+fn PlainHeap.occupied_words(self, page: Int) -> Int {
+  var total = 0
+  for at, object in @objects {
+    total += max(0, min(at + object.size(), 64 * page + 64) - max(at, 64 * page))
+  }
+
+  total
+}

@@ -1,0 +1,128 @@
+// Makes the same calls on the heap and on its plain version, and expects the same answers, down to
+// the address of each copy.
+
+import random
+
+import ../mostlycopy { Address, Heap, Layout, null }
+import ./plain { PlainHeap }
+
+type Pair { heap: Heap, plain: PlainHeap, objects: List<Address> = [], stack: List<u64> = [] }
+
+fn Pair.new(min_budget_bytes: Size) -> Pair {
+  Pair { heap: Heap.new(min_budget_bytes), plain: PlainHeap.new(min_budget_bytes) }
+}
+
+fn Pair.expect_same_sizes(self) {
+  expect @heap.used_bytes() == @plain.used_bytes()
+  expect @heap.reserved_bytes() == @plain.reserved_bytes()
+  expect @heap.should_collect() == @plain.should_collect()
+}
+
+fn Pair.expect_same_object(self, object: Address) {
+  references = @plain.references(object)
+  numbers = @plain.numbers(object)
+  expect @heap.layout(object) == Layout { references: references.size, numbers: numbers.size }
+  for index, target in references { expect @heap.reference(object, index) == target }
+  for index, number in numbers { expect @heap.number(object, index) == number }
+}
+
+// Fills the numbers, so that it shows if the space is ever handed out again without being cleared.
+fn Pair.allocate(edit self, layout: Layout) -> ignorable Address {
+  object = @heap.allocate(layout)
+  expect object == @plain.allocate(layout)
+  @expect_same_object(object)
+  @expect_same_sizes()
+  for index in 0..layout.numbers {
+    @heap.set_number(object, index, object + u64(index))
+    @plain.numbers(object)[index] = object + u64(index)
+  }
+
+  @objects.push(object)
+  object
+}
+
+fn Pair.link(edit self, from: Address, field: Size, to: Address) {
+  count = @plain.references(from).size
+  if count == 0 { return }
+  @heap.set_reference(from, field % count, to)
+  @plain.references(from)[field % count] = to
+}
+
+fn Pair.collect(edit self) {
+  expect @heap.collect(@stack).words == @plain.collect(@stack)
+  @expect_same_sizes()
+  for word in @objects { expect @heap.find(word) == @plain.find(word) }
+
+  @objects = @plain.addresses()
+  for object in @objects { @expect_same_object(object) }
+}
+
+fn Pair.pick(self, choice: u16) -> Address? {
+  if @objects.is_empty() { none } else { @objects[Int(choice) % @objects.size] }
+}
+
+type Step =
+  | allocate_small(u8, u8)
+  | allocate_large(u8, u8)
+  | link(u16, u8, u16)
+  | unlink(u16, u8)
+  | push_near(u16, u8)
+  | drop_word(u8)
+  | collect
+
+fn Pair.take_step(edit self, step: Step) {
+  match step {
+    :allocate_small(references, numbers) =>
+      @allocate(Layout { references: references % 5, numbers: numbers % 16 })
+    :allocate_large(references, numbers) => @allocate(Layout { references, numbers })
+    :link(from, field, to) => @link(@pick(from) else return, field, @pick(to) else return)
+    :unlink(from, field) => @link(@pick(from) else return, field, null)
+    :push_near(choice, offset) => @stack.push((@pick(choice) else return) + u64(offset) - 1)
+    :drop_word(choice) => if @stack.size > 0 { @stack.remove(Int(choice) % @stack.size) }
+    :collect => @collect()
+  }
+}
+
+test "the heap gives the plain version's answers" (min_budget_bytes: u16, steps: List<Step>) {
+  var pair = Pair.new(min_budget_bytes)
+  for step in steps { pair.take_step(step) }
+  pair.collect()
+}
+
+test "the heap gives the plain version's answers for a tangled graph" {
+  var pair = Pair.new(2000), rng = random.new(u64(each(0..8)))
+  for _ in 0..4000 {
+    (a, b, c) = (u16.wrap(rng.next()), u8.wrap(rng.next()), u16.wrap(rng.next()))
+    pair.take_step(match rng.below(200) {
+      0..=39 => :allocate_small(u8.wrap(a), b)
+      40..=41 => :allocate_large(u8.wrap(a), b)
+      42..=179 => :link(a, b, c)
+      180..=183 => :unlink(a, b)
+      184..=190 => :push_near(a, b)
+      191..=197 => :drop_word(b)
+      else => :collect
+    })
+  }
+}
+
+// This is test/interpreter.stet in small: a table of short lists, among temporaries and arrays.
+test "the heap gives the plain version's answers for an interpreter's run" {
+  var pair = Pair.new(4096), rng = random.new(u64(each(0..4)))
+  entries = pair.allocate(Layout { references: 100 })
+  pair.stack = List.filled(20, entries)
+  for count in 0..5000 {
+    if pair.heap.should_collect() { pair.collect() }
+    fields = if count % 500 == 0 { rng.between(13, 4000) } else { rng.between(2, 12) }
+    references = rng.below(fields + 1)
+    object = pair.allocate(Layout { references, numbers: fields - references })
+    pair.stack[rng.between(1, 19)] = if rng.chance(0.5) { object + 9 } else { rng.next() }
+    if count % 8 == 0 {
+      key = rng.below(100)
+      if rng.chance(0.7) {
+        pair.link(object, rng.below(9), pair.heap.reference(entries, key))
+      }
+
+      pair.link(entries, key, object)
+    }
+  }
+}
