@@ -106,15 +106,16 @@ pub fn Heap.used_bytes(self) -> Int { @pages.used_words() * word_bytes }
 // The size of all the heap's pages, in use or free. It never falls.
 pub fn Heap.reserved_bytes(self) -> Int { @space.words.size * word_bytes }
 
-fn Heap.reference_position(self, object: Address, index: Int) -> Size {
+inline fn Heap.reference_position(self, object: Address, index: Int) -> Size {
   at = @space.locate(object)
-  if not 0 <= index < @space.layout(at).references { panic("the object has no such reference") }
+  references = header.reference_count(@space.words[at])
+  if not 0 <= index < references { panic("the object has no such reference") }
   at + 1 + index
 }
 
-fn Heap.number_position(self, object: Address, index: Int) -> Size {
+inline fn Heap.number_position(self, object: Address, index: Int) -> Size {
   at = @space.locate(object)
-  layout = @space.layout(at)
-  if not 0 <= index < layout.numbers { panic("the object has no such number") }
-  at + 1 + layout.references + index
+  first_word = @space.words[at]
+  if not 0 <= index < header.number_count(first_word) { panic("the object has no such number") }
+  at + 1 + header.reference_count(first_word) + index
 }

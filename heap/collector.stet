@@ -68,7 +68,7 @@ fn Collector.hold_pages(edit self, space: Memory, stack: [u64]) -> List<Root> {
   var roots = List<Root>()
   for slot, word in stack {
     at = space.find(word) else continue
-    run = @unheld_pages(at, space.layout(at).words())
+    run = @unheld_pages(at, space.size_of(at))
     @is_held[run.first..run.end].fill(true)
     roots.push(Root { slot, at, run })
   }
@@ -108,7 +108,7 @@ inline fn Collector.save(
 ) -> Address {
   at = position_of(object)
   first_word = space.words[at]
-  if header.is_forwarding(first_word) { return first_word }
+  if header.is_forwarding(first_word) { return header.forwarded_address(first_word) }
 
   layout = header.decode(first_word)
   size = layout.words()
@@ -118,7 +118,7 @@ inline fn Collector.save(
   if not @is_held[at / page_words] or @unheld_pages(at, size).page_count() > 0 {
     to = pool.reserve(edit space, size)
     space.words.copy_items(at, to, size)
-    space.words[at] = address_of(to)
+    space.words[at] = header.forwarding_to(address_of(to))
   } else if space.has_object(at) {
     return object
   }

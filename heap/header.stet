@@ -1,8 +1,9 @@
 // An object is one word of header, then its references, and then its numbers.
 //
-// A header has the count of numbers in bits 33 to 63, the count of references in bits 1 to 31, and
-// a 1 in bit 0. Addresses are even, so a collection can overwrite a header with the address of the
-// object's copy, and still tell the two apart.
+// A header has the count of references in its low half and the count of numbers in its high half,
+// so that either takes one instruction to read. Its top bit is 0. A collection overwrites the
+// header with the complement of the copy's address, whose top bit is 1, and so can tell the two
+// apart.
 
 const max_fields = (1 << 31) - 1
 
@@ -16,15 +17,31 @@ pub data Layout { references: FieldCount = 0, numbers: FieldCount = 0 }
 pub fn Layout.words(self) -> Int { 1 + @references + @numbers }
 
 pub fn encode(layout: Layout) -> u64 {
-  claim decode(result) == layout
-  claim not is_forwarding(result)
+  tested claim decode(result) == layout
+  tested claim not is_forwarding(result)
 
-  (u64(layout.numbers) << 33) | (u64(layout.references) << 1) | 1
+  (u64(layout.numbers) << 32) | u64(layout.references)
 }
+
+pub fn reference_count(header: u64) -> Int { Int(header & 0xffff_ffff) }
+
+pub fn number_count(header: u64) -> Int { Int(header >> 32) }
+
+// The size of an object in words, with its header.
+pub fn object_words(header: u64) -> Int { 1 + reference_count(header) + number_count(header) }
 
 pub fn decode(header: u64) -> Layout {
-  Layout { references: Int((header >> 1) & max_fields), numbers: Int(header >> 33) }
+  Layout { references: reference_count(header), numbers: number_count(header) }
 }
 
-// Whether an object's first word is the address of its copy, and no longer its header.
-pub fn is_forwarding(first_word: u64) -> Bool { (first_word & 1) == 0 }
+// What takes the place of a header once its object has been copied to `address`.
+pub fn forwarding_to(address: u64) -> u64 {
+  tested claim forwarded_address(result) == address
+  tested claim if address < 1 << 63 { is_forwarding(result) }
+
+  ~address
+}
+
+pub fn is_forwarding(first_word: u64) -> Bool { first_word >= 1 << 63 }
+
+pub fn forwarded_address(first_word: u64) -> u64 { ~first_word }

@@ -28,11 +28,11 @@ pub data Memory {
   // For each page, the position of the last object that ran into it from an earlier page. An entry
   // is never cleared, so it counts only if that object still exists and still reaches the page.
   crossings: List<Size> = [],
-}
+} where words.size == page_words * starts.size
 
 pub fn address_of(at: Size) -> Address {
   claim position_of(result) == at
-  claim result != null and header.is_forwarding(result)
+  tested claim result != null and header.is_forwarding(header.forwarding_to(result))
 
   base + u64(at) * word_bytes
 }
@@ -62,9 +62,15 @@ pub fn Memory.grow_to(edit self, page_count: Size) {
   @crossings.grow_to(page_count, 0)
 }
 
-pub fn Memory.has_object(self, at: Size) -> Bool { (@starts[at / page_words] & start_bit(at)) != 0 }
+pub fn Memory.has_object(self, at: Size) -> Bool {
+  require at < @words.size
+
+  ((@starts[at / page_words] >> (at % page_words)) & 1) != 0
+}
 
 pub fn Memory.layout(self, at: Size) -> Layout { header.decode(@words[at]) }
+
+pub fn Memory.size_of(self, at: Size) -> Int { header.object_words(@words[at]) }
 
 // Enters an object of `size` words in the tables, so that `find` can find it.
 pub inline fn Memory.register(edit self, at: Size, size: Int) {
@@ -84,7 +90,7 @@ pub inline fn Memory.create(edit self, at: Size, layout: Layout) {
 // Returns the position of the object that has the byte at address `word`, if there is one. It has
 // to take constant time, so neither it nor its helpers may loop.
 pub fn Memory.find(self, word: u64) -> Size? {
-  claim if @has_sound_tables() {
+  tested claim if @has_sound_tables() {
     if result is some(at) {
       @covers(at, word)
     } else {
@@ -99,15 +105,14 @@ pub fn Memory.find(self, word: u64) -> Size? {
     none => @crossings[page]
   }
 
-  if @has_object(at) and target < at + @layout(at).words() { at } else { none }
+  if @has_object(at) and target < at + @size_of(at) { at } else { none }
 }
 
 // Returns the position of the object that starts at an address, and panics if none does.
-pub fn Memory.locate(self, object: Address) -> Size {
-  if @position_under(object) is some(at) and object % word_bytes == 0 and @has_object(at) {
-    return at
-  }
-
+pub inline fn Memory.locate(self, object: Address) -> Size {
+  // An address that's below the heap or isn't aligned becomes huge, so one test refuses them too.
+  at = (object -% base).rotate_right(3)
+  if at < u64(@words.size) and @has_object(Int(at)) { return Int(at) }
   panic("no object starts at this address: was it kept off the stack during a collection?")
 }
 
@@ -122,12 +127,12 @@ pub fn Memory.occupied_words(self, page: Size) -> Int {
   end = first + page_words
   var total = 0, bits = @starts[page]
   if @find(address_of(first)) is some(at) and at < first {
-    total = min(at + @layout(at).words(), end) - first
+    total = min(at + @size_of(at), end) - first
   }
 
   while bits != 0 {
     at = first + bits.trailing_zeros()
-    total += min(@layout(at).words(), end - at)
+    total += min(@size_of(at), end - at)
     bits &= bits - 1
   }
 
@@ -140,10 +145,7 @@ spec fn Memory.starts_at(self, at: Int) -> Bool {
   0 <= at < @words.size and at / 64 < @starts.size and is_set(@starts[at / 64], at % 64)
 }
 
-spec fn Memory.end_of(self, at: Int) -> Int {
-  layout = header.decode(@words.get(at) else 0)
-  at + 1 + layout.references + layout.numbers
-}
+spec fn Memory.end_of(self, at: Int) -> Int { at + header.object_words(@words.get(at) else 0) }
 
 // Whether an object starts at `at`, and has the byte at address `word`.
 spec fn Memory.covers(self, at: Int, word: u64) -> Bool {
