@@ -5,7 +5,7 @@ pub module
 
 import ./heap/collector { Collector }
 import ./heap/header
-import ./heap/memory { Memory, address_of, word_bytes }
+import ./heap/memory { Memory, address_of, small_words, word_bytes }
 import ./heap/pages { Pages }
 import ./heap/report
 
@@ -34,8 +34,8 @@ pub type Heap {
   collector: Collector,
   min_budget_bytes: Size,
 
-  // A collection is due when `used_bytes` reaches this.
-  due_at_bytes: Int,
+  // A collection is due when this many words are in use.
+  due_at_words: Int,
 }
 
 // `min_budget_bytes` is the least that's allocated before `should_collect` asks for a collection.
@@ -45,12 +45,19 @@ pub fn Heap.new(min_budget_bytes: Size = 1 << 20) -> Heap {
     pages: Pages.new(),
     collector: Collector.new(),
     min_budget_bytes,
-    due_at_bytes: min_budget_bytes,
+    due_at_words: min_budget_bytes.ceil_div(word_bytes),
   }
 }
 
 // Makes an object whose references are null and whose numbers are 0. It never moves another.
-pub fn Heap.allocate(edit self, layout: Layout) -> Address {
+pub inline fn Heap.allocate(edit self, layout: Layout) -> Address {
+  if layout.words() > small_words or @pages.room() < small_words { return @allocate_any(layout) }
+  at = @pages.advance(layout.words())
+  @space.create_small(at, layout)
+  address_of(at)
+}
+
+fn Heap.allocate_any(edit self, layout: Layout) -> Address {
   at = @pages.reserve(edit @space, layout.words())
   @space.create(at, layout)
   address_of(at)
@@ -67,13 +74,13 @@ pub fn Heap.collect(edit self, stack: [u64]) -> ignorable Report {
 
   charges = @collector.collect(edit @space, edit @pages, stack)
   budget = max(@min_budget_bytes, @used_bytes() + stack.size * word_bytes)
-  @due_at_bytes = @used_bytes() + budget
+  @due_at_words = @pages.used_words() + budget.ceil_div(word_bytes)
   charges
 }
 
 // Whether enough has been allocated to pay for a collection: as much as the last one kept, plus the
 // stack that it read. A runtime asks this wherever its stack is complete.
-pub fn Heap.should_collect(self) -> Bool { @used_bytes() >= @due_at_bytes }
+pub fn Heap.should_collect(self) -> Bool { @pages.used_words() >= @due_at_words }
 
 // Returns the object that a word lands inside, if there is one, in constant time. Any byte of the
 // header or the fields counts, but the address just past the end doesn't.

@@ -10,6 +10,12 @@ pub const word_bytes = 8
 // With 64 words in a page, one u64 has a bit for each.
 pub const page_words = 64
 
+// Most objects have no more words than this, and the short cuts are written for them.
+pub const small_words = 16
+
+// How far ahead to prefetch, where memory is read or written in order.
+pub const lookahead_words = 192
+
 pub type Address = u64
 
 pub const null: Address = 0
@@ -25,8 +31,9 @@ pub data Memory {
   // bit is set.
   starts: List<u64> = [],
 
-  // For each page, the position of the last object that ran into it from an earlier page. An entry
-  // is never cleared, so it counts only if that object still exists and still reaches the page.
+  // For each page, the position of the last object that ran into it from two or more pages back, so
+  // a small object needs no entry. An entry is never cleared, so it counts only if that object
+  // still exists and still reaches the page.
   crossings: List<Size> = [],
 } where words.size == page_words * starts.size
 
@@ -74,10 +81,8 @@ pub fn Memory.size_of(self, at: Size) -> Int { header.object_words(@words[at]) }
 
 // Enters an object of `size` words in the tables, so that `find` can find it.
 pub inline fn Memory.register(edit self, at: Size, size: Int) {
-  first_page = at / page_words
-  @starts[first_page] |= start_bit(at)
-  if at % page_words + size <= page_words { return }
-  for page in first_page + 1..(at + size).ceil_div(page_words) { @crossings[page] = at }
+  @starts[at / page_words] |= start_bit(at)
+  for page in at / page_words + 2..(at + size).ceil_div(page_words) { @crossings[page] = at }
 }
 
 // Makes an object whose references are null and whose numbers are 0.
@@ -85,6 +90,19 @@ pub inline fn Memory.create(edit self, at: Size, layout: Layout) {
   @words[at] = header.encode(layout)
   @words[at + 1..at + layout.words()].fill(0)
   @register(at, layout.words())
+}
+
+// Does the same for a small object, with no branch on its size, which would be hard to predict. It
+// clears `small_words` words, so they all have to be free.
+pub inline fn Memory.create_small(edit self, at: Size, layout: Layout) {
+  require at + small_words <= @words.size
+
+  @words.prefetch(at + lookahead_words)
+  @words.prefetch(at + lookahead_words + 8)
+  edit room = @words[at..at + small_words]
+  for index in 0..small_words { room[index] = 0 }
+  room[0] = header.encode(layout)
+  @starts[at / page_words] |= start_bit(at)
 }
 
 // Returns the position of the object that has the byte at address `word`, if there is one. It has
@@ -100,9 +118,12 @@ pub fn Memory.find(self, word: u64) -> Size? {
 
   target = try @position_under(word)
   page = target / page_words
-  at: Size = match last_bit_up_to(@starts[page], target % page_words) {
-    some(bit) => page * page_words + bit
-    none => @crossings[page]
+  at: Size = if last_bit_up_to(@starts[page], target % page_words) is some(bit) {
+    page * page_words + bit
+  } else if page > 0 and last_bit_up_to(@starts[page - 1], page_words - 1) is some(bit) {
+    (page - 1) * page_words + bit
+  } else {
+    @crossings[page]
   }
 
   if @has_object(at) and target < at + @size_of(at) { at } else { none }
@@ -152,14 +173,15 @@ spec fn Memory.covers(self, at: Int, word: u64) -> Bool {
   @starts_at(at) and base + 8 * at <= word < base + 8 * @end_of(at)
 }
 
-// Objects lie inside the heap and don't overlap, and each is recorded for the pages it runs into.
+// Objects lie inside the heap and don't overlap, and each is recorded for its pages past the
+// second.
 pub spec fn Memory.has_sound_tables(self) -> Bool {
   @words.size == 64 * @crossings.size
     and (every page, at in @crossings { at <= 64 * page })
     and every at in 0..@words.size {
       if @starts_at(at) {
         @end_of(at) <= @words.size and every inner in at + 1..@end_of(at) {
-          not @starts_at(inner) and (at / 64 == inner / 64 or @crossings[inner / 64] == at)
+          not @starts_at(inner) and (inner / 64 <= at / 64 + 1 or @crossings[inner / 64] == at)
         }
       }
     }

@@ -22,9 +22,9 @@ pub type Pages {
   // Every page from here up is free.
   top: Size = 0,
 
-  // The runs in use, apart from the open one, and how many pages they have.
+  // The runs in use, apart from the open one, and how many words they have.
   closed: List<Run> = [],
-  closed_pages: Size = 0,
+  closed_words: Size = 0,
 
   // The open run, in words. It's full from `start` to `next`, and has room up to `limit`.
   start: Size = 0,
@@ -35,11 +35,21 @@ pub type Pages {
 pub fn Pages.new() -> Pages { Pages {} }
 
 // The words that can't be handed out again before a collection.
-pub fn Pages.used_words(self) -> Int { @closed_pages * page_words + @next - @start }
+pub fn Pages.used_words(self) -> Int { @closed_words + @next - @start }
+
+// The free words that are left in the open run.
+pub fn Pages.room(self) -> Int { @limit - @next }
 
 // Returns the position of `size` free words, and grows the memory if there are none.
 pub inline fn Pages.reserve(edit self, edit space: Memory, size: Int) -> Size {
-  if size > @limit - @next { @make_room(edit space, size) }
+  if size > @room() { @make_room(edit space, size) }
+  @advance(size)
+}
+
+// Hands out the next `size` words of the open run.
+pub inline fn Pages.advance(edit self, size: Size) -> Size {
+  require size <= @room()
+
   at = @next
   @next += size
   at
@@ -81,7 +91,7 @@ fn Pages.close(edit self) {
 
 fn Pages.mark_used(edit self, run: Run) {
   @closed.push(run)
-  @closed_pages += run.page_count()
+  @closed_words += run.page_count() * page_words
 }
 
 fn Pages.add_hole(edit self, run: Run) {
@@ -91,7 +101,7 @@ fn Pages.add_hole(edit self, run: Run) {
 // Returns the runs that are in use. None of their pages is handed out before `end_collection`.
 pub fn Pages.begin_collection(edit self) -> List<Run> {
   @close()
-  @closed_pages = 0
+  @closed_words = 0
   @closed.take()
 }
 
