@@ -12,14 +12,19 @@ import ./header
 import ./memory { Address, Memory, address_of, null, page_words, position_of, word_bytes }
 import ./pages { Pages, Run }
 import ./report { DoubtfulWord, Report }
+import ./tracer { Cursor }
+
+const pending_growth = 64
 
 // Scratch space, which is kept so that a small collection needn't pay for a large heap.
 pub type Collector {
   // An entry for each page. Between collections, they're all false.
   is_held: List<Bool> = [],
 
-  // The references of surviving objects that haven't been updated yet, as ranges of positions.
-  pending: List<(Size, Size)> = [],
+  // A stack of the surviving objects whose references haven't been updated yet. It has `depth`
+  // entries, and the rest of the list is room for more.
+  pending: List<Size> = [],
+  depth: Size = 0,
 
   // The size of the objects that the current root was the first to reach.
   saved_words: Size = 0,
@@ -89,13 +94,26 @@ inline fn Collector.unheld_pages(self, at: Size, size: Int) -> Run {
 // Saves all that can be reached from a root. It doesn't recurse, so a chain can be of any length.
 fn Collector.trace(edit self, edit space: Memory, edit pool: Pages, root: Address) {
   _ = @save(edit space, edit pool, root)
-  while @pending.pop() is some((first, end)) {
-    for field in first..end {
-      target = space.words[field]
-      if target == null { continue }
-      saved = @save(edit space, edit pool, target)
-      space.words[field] = saved
-    }
+  var field: Size = 0, end: Size = 0
+  loop {
+    from = Cursor { field, end, depth: @depth, next: pool.next }
+    cursor = tracer.trace_small_objects(
+      edit space.words[..],
+      edit space.starts[..],
+      @is_held,
+      edit @pending,
+      pool.limit,
+      from,
+    )
+
+    @depth = cursor.depth
+    @saved_words += cursor.next - from.next
+    _ = pool.advance(cursor.next - from.next)
+    if cursor.field >= cursor.end { return }
+
+    saved = @save(edit space, edit pool, space.words[cursor.field])
+    space.words[cursor.field] = saved
+    (field, end) = (cursor.field + 1, cursor.end)
   }
 }
 
@@ -110,13 +128,13 @@ inline fn Collector.save(
   first_word = space.words[at]
   if header.is_forwarding(first_word) { return header.forwarded_address(first_word) }
 
-  layout = header.decode(first_word)
-  size = layout.words()
+  size = header.object_words(first_word)
   var to = at
 
   // The second test would do alone, but the first is quicker, and settles almost every object.
   if not @is_held[at / page_words] or @unheld_pages(at, size).page_count() > 0 {
     to = pool.reserve(edit space, size)
+    @is_held.grow_to(space.starts.size, false)
     space.words.copy_items(at, to, size)
     space.words[at] = header.forwarding_to(address_of(to))
   } else if space.has_object(at) {
@@ -125,6 +143,11 @@ inline fn Collector.save(
 
   space.register(to, size)
   @saved_words += size
-  if layout.references > 0 { @pending.push((to + 1, to + 1 + layout.references)) }
+  if @depth == @pending.size { @pending.grow_by(pending_growth, 0) }
+  if header.reference_count(first_word) > 0 {
+    @pending[@depth] = to
+    @depth += 1
+  }
+
   address_of(to)
 }

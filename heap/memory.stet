@@ -44,10 +44,11 @@ pub fn address_of(at: Size) -> Address {
   base + u64(at) * word_bytes
 }
 
-pub fn position_of(address: Address) -> Size { Int((address - base) / word_bytes) }
+// For a word that's below the heap, such as null, the result is far past the heap's end.
+pub fn position_of(word: u64) -> Int { Int((word -% base) / word_bytes) }
 
 // The bit that stands for a position in its page's entry of `starts`.
-fn start_bit(at: Size) -> u64 { u64(1) << (at % page_words) }
+pub fn start_bit(at: Size) -> u64 { u64(1) << (at % page_words) }
 
 spec fn is_set(bits: u64, bit: Int) -> Bool { 0 <= bit < 64 and ((bits >> bit) & 1) == 1 }
 

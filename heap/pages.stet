@@ -28,8 +28,8 @@ pub type Pages {
 
   // The open run, in words. It's full from `start` to `next`, and has room up to `limit`.
   start: Size = 0,
-  next: Size = 0,
-  limit: Size = 0,
+  pub readonly next: Size = 0,
+  pub readonly limit: Size = 0,
 }
 
 pub fn Pages.new() -> Pages { Pages {} }
