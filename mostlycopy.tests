@@ -29,6 +29,9 @@ type Misuse =
   | read_null
   | read_unaligned
   | read_interior
+  | read_below_the_heap
+  | read_past_the_heap
+  | read_collected
   | negative_index
   | number_as_reference
   | past_the_numbers
@@ -43,6 +46,12 @@ fn commit(misuse: Misuse) {
     :read_null => _ = heap.layout(null)
     :read_unaligned => _ = heap.layout(object + 1)
     :read_interior => _ = heap.layout(object + 8)
+    :read_below_the_heap => _ = heap.number(object - 8, 0)
+    :read_past_the_heap => _ = heap.reference(object + u64(heap.reserved_bytes()), 0)
+    :read_collected => {
+      heap.collect([object + 32])
+      _ = heap.number(object, 0)
+    }
     :negative_index => heap.set_number(object, -1, 7)
     :number_as_reference => _ = heap.reference(object, 2)
     :past_the_numbers => heap.set_number(object, 1, 7)
@@ -67,4 +76,14 @@ test "collect keeps its claims on a chain, under any stack" (sizes: List<u8>, of
 
   stack = offsets.map(offset => address_of(0) + u64(offset))
   for _ in 0..2 { heap.collect(stack) }
+}
+
+test "an address is accepted only if an object starts at it" (noise: u64) {
+  var heap = Heap.new()
+  object = heap.allocate(pair)
+  word = each(noise, object ^ (u64(1) << Int(noise % 64)))
+  if word == object { return }
+
+  sim.allow_panics(1)
+  expect tasks.isolated(() => heap.layout(word)) fails tasks.StopReport { .. }
 }

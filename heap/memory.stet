@@ -132,9 +132,11 @@ pub fn Memory.find(self, word: u64) -> Size? {
 
 // Returns the position of the object that starts at an address, and panics if none does.
 pub inline fn Memory.locate(self, object: Address) -> Size {
-  // An address that's below the heap or isn't aligned becomes huge, so one test refuses them too.
+  // An address that's below the heap or isn't aligned becomes a position far past its end, where no
+  // object starts. So one test refuses them all, and a caller's loop has only that one to repeat.
   at = (object -% base).rotate_right(3)
-  if at < u64(@words.size) and @has_object(Int(at)) { return Int(at) }
+  bits = @starts.get(Int(at / page_words)) else 0
+  if ((bits >> Int(at % page_words)) & 1) != 0 { return Int(at) }
   panic("no object starts at this address: was it kept off the stack during a collection?")
 }
 
