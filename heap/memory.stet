@@ -31,10 +31,10 @@ pub data Memory {
   // bit is set.
   starts: List<u64> = [],
 
-  // For each page, the position of the last object that ran into it from two or more pages back, so
-  // a small object needs no entry. An entry is never cleared, so it counts only if that object
-  // still exists and still reaches the page.
-  crossings: List<Size> = [],
+  // For each page, how many words before it the last object began that ran into it from two or more
+  // pages back, so a small object needs no entry. An entry is never cleared, so it counts only if
+  // that object still exists and still reaches the page. Every object has fewer than 2^32 words.
+  crossings: List<u32> = [],
 } where words.size == page_words * starts.size
 
 pub fn address_of(at: Size) -> Address {
@@ -83,7 +83,9 @@ pub fn Memory.size_of(self, at: Size) -> Int { header.object_words(@words[at]) }
 // Enters an object of `size` words in the tables, so that `find` can find it.
 pub inline fn Memory.register(edit self, at: Size, size: Int) {
   @starts[at / page_words] |= start_bit(at)
-  for page in at / page_words + 2..(at + size).ceil_div(page_words) { @crossings[page] = at }
+  for page in at / page_words + 2..(at + size).ceil_div(page_words) {
+    @crossings[page] = u32(page * page_words - at)
+  }
 }
 
 // Makes an object whose references are null and whose numbers are 0.
@@ -124,7 +126,7 @@ pub fn Memory.find(self, word: u64) -> Size? {
   } else if page > 0 and last_bit_up_to(@starts[page - 1], page_words - 1) is some(bit) {
     (page - 1) * page_words + bit
   } else {
-    @crossings[page]
+    page * page_words - @crossings[page]
   }
 
   if @has_object(at) and target < at + @size_of(at) { at } else { none }
@@ -180,11 +182,12 @@ spec fn Memory.covers(self, at: Int, word: u64) -> Bool {
 // second.
 pub spec fn Memory.has_sound_tables(self) -> Bool {
   @words.size == 64 * @crossings.size
-    and (every page, at in @crossings { at <= 64 * page })
+    and (every page, distance in @crossings { distance <= 64 * page })
     and every at in 0..@words.size {
       if @starts_at(at) {
         @end_of(at) <= @words.size and every inner in at + 1..@end_of(at) {
-          not @starts_at(inner) and (inner / 64 <= at / 64 + 1 or @crossings[inner / 64] == at)
+          not @starts_at(inner)
+            and (inner / 64 <= at / 64 + 1 or @crossings[inner / 64] == inner / 64 * 64 - at)
         }
       }
     }
