@@ -107,7 +107,7 @@ fn Collector.trace(edit self, edit space: Memory, edit pool: Pages, root: Addres
     )
 
     @depth = cursor.depth
-    @saved_words += cursor.next - from.next
+    @saved_words += cursor.next - from.next + cursor.stayed_words
     _ = pool.advance(cursor.next - from.next)
     if cursor.field >= cursor.end { return }
 
@@ -131,8 +131,7 @@ inline fn Collector.save(
   size = header.object_words(first_word)
   var to = at
 
-  // The second test would do alone, but the first is quicker, and settles almost every object.
-  if not @is_held[at / page_words] or @unheld_pages(at, size).page_count() > 0 {
+  if @unheld_pages(at, size).page_count() > 0 {
     to = pool.reserve(edit space, size)
     @is_held.grow_to(space.starts.size, false)
     space.words.copy_items(at, to, size)

@@ -1,8 +1,10 @@
-// The inner loop of a collection, which copies small objects from pages that aren't held. It leaves
-// every other case to the collector, so that it makes no calls and keeps its state in registers.
+// The inner loop of a collection, which saves objects of up to a page. It leaves larger ones, and
+// finding more room, to the collector, so that it makes no calls and keeps its state in registers.
 
 import ./header
-import ./memory { address_of, lookahead_words, null, page_words, position_of, small_words }
+import ./memory {
+  address_of, lookahead_words, null, page_words, position_of, small_words, start_bit,
+}
 
 // In an object with many references, this is how many fields ahead their targets are prefetched.
 const lookahead_fields = 96
@@ -18,6 +20,9 @@ pub data Cursor {
 
   // Where the next copy goes.
   next: Size,
+
+  // The size of the objects that this call left where they were.
+  stayed_words: Size = 0,
 }
 
 // Scans the rest of the cursor's object, and then those in `pending`, last first. Copies may use
@@ -34,7 +39,7 @@ pub simd fn trace_small_objects(
   require words.size == page_words * starts.size, is_held.size == starts.size
   require limit <= words.size, from.end <= words.size, from.depth <= pending.size
 
-  var field = from.field, end = from.end, depth = from.depth, next = from.next
+  var field = from.field, end = from.end, depth = from.depth, next = from.next, stayed_words = 0
   loop {
     while field < end {
       target = words[field]
@@ -44,7 +49,7 @@ pub simd fn trace_small_objects(
       }
 
       at = position_of(target)
-      if at + small_words > words.size { break }
+      if at + small_words > words.size or depth == pending.size { break }
       first_word = words[at]
       if header.is_forwarding(first_word) {
         words[field] = header.forwarded_address(first_word)
@@ -52,46 +57,70 @@ pub simd fn trace_small_objects(
         continue
       }
 
-      if is_held[at / page_words] or next + small_words > limit or depth == pending.size { break }
-
-      // The last collection left most objects in the order in which this one visits them.
-      words.prefetch(at + lookahead_words)
-      words.prefetch(next + lookahead_words)
-      if field + lookahead_fields < end {
-        words.prefetch(position_of(words[field + lookahead_fields]))
-      }
-
-      // A copy of a fixed size needs no loop. What it writes past the object's end is free space.
       size = header.object_words(first_word)
-      if size <= 4 {
-        words.copy_items(at, next, 4)
-      } else if size <= 8 {
-        words.copy_items(at, next, 8)
-      } else if size <= small_words {
-        words.copy_items(at, next, small_words)
+      var to = at
+      if is_held[at / page_words] {
+        if (starts[at / page_words] & start_bit(at)) != 0 {
+          field += 1
+          continue
+        }
+
+        if size > page_words or not is_held[(at + size - 1) / page_words] { break }
+        stayed_words += size
       } else {
-        break
+        // The last collection left most objects in the order in which this one visits them.
+        words.prefetch(at + lookahead_words)
+        words.prefetch(next + lookahead_words)
+        if field + lookahead_fields < end {
+          words.prefetch(position_of(words[field + lookahead_fields]))
+        }
+
+        if not try_copy(edit words, at, size, next, limit) { break }
+        to = next
+        next += size
+        words[at] = header.forwarding_to(address_of(to))
+        words[field] = address_of(to)
       }
 
-      words[at] = header.forwarding_to(address_of(next))
-      words[field] = address_of(next)
-      starts[next / page_words] |= memory.start_bit(next)
+      starts[to / page_words] |= start_bit(to)
       if needs_scan(words, at, header.reference_count(first_word)) {
-        pending[depth] = next
+        pending[depth] = to
         depth += 1
       }
 
-      next += size
       field += 1
     }
 
-    if field < end or depth == 0 { return Cursor { field, end, depth, next } }
+    if field < end or depth == 0 { return Cursor { field, end, depth, next, stayed_words } }
     depth -= 1
     object = pending[depth]
     field = object + 1
     end = field + header.reference_count(words[object])
     if end > words.size { panic("an object runs past the end of the heap") }
   }
+}
+
+// Copies an object in pieces of a fixed size, which take a few instructions each. It may write past
+// the copy's end, but not past `limit`. Returns false if it's too large, or there's too little
+// room.
+inline fn try_copy(edit words: [u64], at: Size, size: Size, to: Size, limit: Size) -> Bool {
+  require at + small_words <= words.size, limit <= words.size
+
+  if to + small_words > limit { return false }
+  if size <= 4 {
+    words.copy_items(at, to, 4)
+  } else if size <= 8 {
+    words.copy_items(at, to, 8)
+  } else if size <= small_words {
+    words.copy_items(at, to, small_words)
+  } else {
+    if size > page_words or to + size > limit { return false }
+    last = size - 8
+    for offset in 0..last by 8 { words.copy_items(at + offset, to + offset, 8) }
+    words.copy_items(at + last, to + last, 8)
+  }
+
+  true
 }
 
 // Is false for a leaf that has up to two references, which saves coming back to it later.

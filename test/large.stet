@@ -1,5 +1,7 @@
 // Runs the collector at real sizes, checks what survives, and prints how long each job took.
 
+import random
+
 import mostlycopy { Address, Heap, Layout, null }
 
 fn check(is_right: Bool, what: Str) {
@@ -119,11 +121,67 @@ fn deep_stack(depth: Size) {
   print_time("stack words that each hold a page and copy another", start, 4 * depth)
 }
 
+fn tiny_heaps(count: Size) {
+  start = Clock.monotonic()
+  for _ in 0..count {
+    var heap = Heap.new()
+    root = heap.allocate(Layout { references: 1, numbers: 62 })
+    heap.set_reference(root, 0, heap.allocate(Layout { numbers: 1 }))
+    check(heap.collect([root]).copied_bytes() == 16, "the child is copied")
+  }
+
+  print_time("heaps of two objects made and collected", start, count)
+}
+
+// Each object refers to the one before it, to a class that stays in place, and to one at random.
+fn random_graph(numbers: Size, count: Size) {
+  var heap = Heap.new(), rng = random.new(1)
+  class = heap.allocate(Layout {})
+  var objects: List<Address> = [class]
+  for index in 0..count {
+    object = heap.allocate(Layout { references: 3, numbers })
+    heap.set_reference(object, 0, objects[index])
+    heap.set_reference(object, 1, class)
+    heap.set_reference(object, 2, objects[rng.below(objects.size)])
+    objects.push(object)
+  }
+
+  start = Clock.monotonic()
+  for _ in 0..4 {
+    report = heap.collect([class, objects[count]])
+    check(report.live_bytes() == 8 + 8 * (4 + numbers) * count, "the whole graph is live")
+  }
+
+  print_time("objects of {3 + numbers} fields copied in a random graph", start, 4 * count)
+}
+
+// A word lands in every page, so nothing is copied.
+fn held_chain(length: Size) {
+  var heap = Heap.new(), head = null, stack = List<u64>()
+  for index in 0..length {
+    cell = heap.allocate(Layout { references: 1 })
+    heap.set_reference(cell, 0, head)
+    head = cell
+    if index % 32 == 31 { stack.push(cell) }
+  }
+
+  start = Clock.monotonic()
+  for _ in 0..4 {
+    check(heap.collect(stack).copied_bytes() == 0, "every cell stays")
+  }
+
+  print_time("cells of a chain left on held pages", start, 4 * length)
+}
+
 fn main() {
+  tiny_heaps(100_000)
   short_lived(50_000_000)
   long_chain(10_000_000)
   binary_trees(300)
   word_checks(2, 20_000_000)
   word_checks(20_000_000, 20_000_000)
   deep_stack(250_000)
+  random_graph(1, 1_000_000)
+  random_graph(30, 200_000)
+  held_chain(3_200_000)
 }
