@@ -15,6 +15,7 @@ import ./report { DoubtfulWord, Report }
 import ./tracer { Cursor }
 
 const pending_growth = 64
+const lookahead_roots = 16
 
 // Scratch space, which is kept so that a small collection needn't pay for a large heap.
 pub type Collector {
@@ -40,17 +41,28 @@ pub fn Collector.collect(edit self, edit space: Memory, edit pool: Pages, stack:
 
   for run in pool.begin_collection() { space.starts[run.first..run.end].fill(0) }
 
-  for edit root in roots {
+  for index in 0..roots.size {
+    prefetch_root(space, roots, index + lookahead_roots)
     @saved_words = 0
-    @trace(edit space, edit pool, address_of(root.at))
-    root.live_words = @saved_words
+    @trace(edit space, edit pool, address_of(roots[index].at))
+    roots[index].live_words = @saved_words
   }
 
   held = roots.map(root => root.run)
   for run in held { @is_held[run.first..run.end].fill(false) }
   pool.end_collection(held)
 
-  Report { words: roots.map(root => root.charges(space, stack)) }
+  rows = List.filled_by(roots.size, index => {
+    prefetch_root(space, roots, index + lookahead_roots)
+    roots[index].charges(space, stack)
+  })
+
+  Report { words: rows }
+}
+
+// Roots are scattered over the heap, so each would otherwise be a wait for memory.
+fn prefetch_root(space: Memory, roots: [Root], index: Int) {
+  if roots.get(index) is some(root) { space.prefetch(root.at) }
 }
 
 // This has to wait until every root is traced, since a later one may keep a neighbor alive.
@@ -72,6 +84,7 @@ fn Collector.hold_pages(edit self, space: Memory, stack: [u64]) -> List<Root> {
   @is_held.grow_to(space.starts.size, false)
   var roots = List<Root>()
   for slot, word in stack {
+    if stack.get(slot + lookahead_roots) is some(later) { space.prefetch(position_of(later)) }
     at = space.find(word) else continue
     run = @unheld_pages(at, space.size_of(at))
     @is_held[run.first..run.end].fill(true)

@@ -80,6 +80,12 @@ pub fn Memory.layout(self, at: Size) -> Layout { header.decode(@words[at]) }
 
 pub fn Memory.size_of(self, at: Size) -> Int { header.object_words(@words[at]) }
 
+// Starts to load a word and its start bit. The position needn't be in the heap.
+pub fn Memory.prefetch(self, at: Int) {
+  @words.prefetch(at)
+  @starts.prefetch(at / page_words)
+}
+
 // Enters an object of `size` words in the tables, so that `find` can find it.
 pub inline fn Memory.register(edit self, at: Size, size: Int) {
   @starts[at / page_words] |= start_bit(at)
