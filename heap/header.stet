@@ -17,8 +17,8 @@ pub data Layout { references: FieldCount = 0, numbers: FieldCount = 0 }
 pub fn Layout.words(self) -> Int { 1 + @references + @numbers }
 
 pub fn encode(layout: Layout) -> u64 {
-  tested claim decode(result) == layout
-  tested claim not is_forwarding(result)
+  claim decode(result) == layout
+  claim not is_forwarding(result)
 
   (u64(layout.numbers) << 32) | u64(layout.references)
 }
@@ -36,8 +36,8 @@ pub fn decode(header: u64) -> Layout {
 
 // What takes the place of a header once its object has been copied to `address`.
 pub fn forwarding_to(address: u64) -> u64 {
-  tested claim forwarded_address(result) == address
-  tested claim if address < 1 << 63 { is_forwarding(result) }
+  claim forwarded_address(result) == address
+  claim if address < 1 << 63 { is_forwarding(result) }
 
   ~address
 }

@@ -39,7 +39,7 @@ pub data Memory {
 
 pub fn address_of(at: Size) -> Address {
   claim position_of(result) == at
-  tested claim result != null and header.is_forwarding(header.forwarding_to(result))
+  claim result != null and header.is_forwarding(header.forwarding_to(result))
 
   base + u64(at) * word_bytes
 }
@@ -117,7 +117,7 @@ pub inline fn Memory.create_small(edit self, at: Size, layout: Layout) {
 // Returns the position of the object that has the byte at address `word`, if there is one. It has
 // to take constant time, so neither it nor its helpers may loop.
 pub fn Memory.find(self, word: u64) -> Size? {
-  tested claim if @has_sound_tables() {
+  claim if @has_sound_tables() {
     if result is some(at) {
       @covers(at, word)
     } else {
@@ -177,7 +177,10 @@ spec fn Memory.starts_at(self, at: Int) -> Bool {
   0 <= at < @words.size and at / 64 < @starts.size and is_set(@starts[at / 64], at % 64)
 }
 
-spec fn Memory.end_of(self, at: Int) -> Int { at + header.object_words(@words.get(at) else 0) }
+spec fn Memory.end_of(self, at: Int) -> Int {
+  first_word = @words.get(at) else 0
+  at + 1 + header.reference_count(first_word) + header.number_count(first_word)
+}
 
 // Whether an object starts at `at`, and has the byte at address `word`.
 spec fn Memory.covers(self, at: Int, word: u64) -> Bool {
