@@ -105,6 +105,20 @@ test "the heap gives the plain version's answers for a tangled graph" {
   }
 }
 
+// The short cuts read and write a fixed number of words, which could run past the end.
+test "the heap gives the plain version's answers for an object at its very end" {
+  var pair = Pair.new(0)
+  numbers = each(0..20)
+  root = pair.allocate(Layout { references: 1, numbers: 62 })
+  pair.allocate(Layout { numbers: pair.heap.reserved_bytes() / 8 - 66 - numbers })
+  last = pair.allocate(Layout { numbers })
+  expect pair.heap.used_bytes() == pair.heap.reserved_bytes()
+
+  pair.link(root, 0, last)
+  pair.stack = [root, each(null, last)]
+  pair.collect()
+}
+
 // This is test/interpreter.stet in small: a table of short lists, among temporaries and arrays.
 test "the heap gives the plain version's answers for an interpreter's run" {
   var pair = Pair.new(4096), rng = random.new(u64(each(0..4)))
