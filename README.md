@@ -60,27 +60,30 @@ A page is 512 bytes. An object takes 8 bytes for its header and 8 for each field
 
 A collection needs room for the copies beside the originals, so expect a heap of three or four times its live data. It keeps its freed pages for reuse, and never shrinks.
 
-These times are from test/large.stet, on one x86-64 core:
+test/interpreter.stet is an interpreter's run of 100 million allocations, which writes and reads every field and keeps 100 MB alive. It takes 12 s, of which 2.6 s is its 65 collections, and peaks at 306 MB. The times below are from test/large.stet. All are from one core of a busy x86-64 machine, and about halve when it's quiet.
 
 | Job | Time for each |
 |-|-|
-| Allocating 50 million short-lived pairs, with their collections | 3.5 ns |
-| Copying a chain of 10 million cells | 11 to 14 ns |
-| Checking a word, in an object of 2 fields or of 20 million | 4 ns |
-| Collecting for 250,000 stack words that each hold one page and copy another | 250 ns |
+| Allocating 50 million short-lived pairs, with their collections | 4 ns |
+| Copying a chain of 10 million cells | 9 ns, or 27 ns while the heap grows |
+| Copying a million small objects that refer to each other at random | 86 ns |
+| Checking a word, in an object of 2 fields or of 20 million | 4 to 5 ns |
+| Collecting for 250,000 stack words that each hold one page and copy another | 530 ns |
 
 ## What's proved, and what's tested
 **By the types:** `collect` can only read the stack, so it never changes a word of it.
 
 **Proved:**
 - Provided that the heap's tables are sound, checking a word finds the object that it lands in, and finds nothing only if there is none. That allocating and collecting keep the tables sound is only tested.
-- A header gives back the layout that was put in it, and is never mistaken for a copy's address, or the other way around.
+- A header gives back the layout that was put in it. The mark that replaces it when its object is copied gives back the copy's address, and neither is ever mistaken for the other.
 
 **Only tested,** with examples and against a plain model (tests/model.tests):
 - An object that a word lands in never moves, and nor does a live one that's wholly on held pages. Every other live object is copied tightly to fresh pages.
 - Reachable objects keep their contents, and two references to one object agree.
 - A dead object on a held page keeps nothing alive, and no later word can find it.
 - The report's figures are exact.
+
+The short cuts for speed are only tested too. tests/same.tests makes the same calls on a plain version of the heap that has none, and expects the same answers, down to each address.
 
 **Timed:** checking a word has no loop, and takes as long in a huge object as in a tiny one.
 

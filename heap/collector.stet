@@ -130,7 +130,8 @@ fn Collector.trace(edit self, edit space: Memory, edit pool: Pages, root: Addres
   }
 }
 
-// Makes an object survive, unless it already has, and returns its address after the collection.
+// Makes an object survive, unless it already has, and returns its address after the collection. It
+// takes any object, and the tracer's short cuts have to agree with it.
 inline fn Collector.save(
   edit self,
   edit space: Memory,
