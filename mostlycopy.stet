@@ -36,7 +36,7 @@ pub type Heap {
 
   // A collection is due when this many words are in use.
   due_at_words: Int,
-}
+} where pages.limit <= space.words.size
 
 // `min_budget_bytes` is the least that's allocated before `should_collect` asks for a collection.
 pub fn Heap.new(min_budget_bytes: Size = 1 << 20) -> Heap {

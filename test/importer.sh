@@ -1,0 +1,31 @@
+#!/bin/sh
+# Imports the package into a new program, as a user would, and expects no warning about it.
+# `Heap.allocate` is inlined there, so a `require` that it can't prove is reported to the user.
+set -eu
+
+package=$PWD
+program=$(mktemp -d)
+trap 'rm -rf "$program"' EXIT
+cd "$program"
+
+stet new . tool empty > /dev/null
+stet add "$package" local/mostlycopy > /dev/null 2>&1
+cat > src/main.stet <<'STET'
+import local/mostlycopy { FieldCount, Heap, Layout }
+
+fn main() {
+  var heap = Heap.new()
+  for argument in Env.args() {
+    count = FieldCount.of(argument.to_int() else continue) else continue
+    object = heap.allocate(Layout { references: count, numbers: 2 })
+    heap.set_reference(object, count - 1, object)
+    heap.set_number(heap.reference(object, 0), 1, heap.number(object, 0))
+    if heap.should_collect() { Console.print("{heap.collect([object])}") }
+    Console.print("{heap.layout(heap.find(object + 1) else object).references}")
+  }
+}
+STET
+
+stet check -v > report 2>&1 || { cat report; exit 1; }
+stet build >> report 2>&1 || { cat report; exit 1; }
+if grep -i 'unproved' report; then exit 1; fi
