@@ -1,0 +1,112 @@
+// Checks that the time to check a word doesn't grow with its object or with the heap.
+//
+// A busy machine only adds time, so the cases take turns at short rounds, and each is judged by its
+// best. Each round's words are close together, so that cache misses don't count.
+
+import mostlycopy { Heap, Layout }
+
+const rounds = 100
+const words_per_round = 10_000
+const huge_fields = 16_000_000
+const many_objects = 4_000_000
+
+// The cases are within a third of each other, so this leaves room for noise. A walk over an
+// object's pages would take thousands of times as long.
+const slowest_ratio = 3.0
+
+// A heap, and a place in it whose 16 bytes all land in `object`, or in nothing.
+type Case { name: Text, heap: Heap, word: u64, object: u64? }
+
+fn in_object(numbers: Size, offset: Size) -> Case {
+  var heap = Heap.new()
+  object = heap.allocate(Layout { numbers })
+  name = "word {offset.with_commas()} of an object of {numbers.with_commas()} fields"
+  Case { name, heap, word: object + u64(8 * offset), object }
+}
+
+fn among_objects(count: Size, index: Size) -> Case {
+  var heap = Heap.new()
+  first = heap.allocate(Layout { numbers: 2 })
+  for _ in 1..count { _ = heap.allocate(Layout { numbers: 2 }) }
+  object = first + u64(24 * index)
+  name = "object {index.with_commas()} of {count.with_commas()}"
+  Case { name, heap, word: object, object }
+}
+
+fn in_freed_object(numbers: Size) -> Case {
+  var heap = Heap.new()
+  object = heap.allocate(Layout { numbers })
+  heap.collect([])
+  name = "the middle of a freed object of {numbers.with_commas()} fields"
+  Case { name, heap, word: object + u64(4 * numbers), object: none }
+}
+
+fn Case.words(self) -> List<u64> {
+  List.filled_by(words_per_round, index => @word + u64(index % 16))
+}
+
+fn Case.time_find(self) -> Duration {
+  words = @words()
+  start = Clock.monotonic()
+  right = words.count(word => @heap.find(word) == @object)
+  elapsed = Clock.monotonic() - start
+  if right != words.size { panic("expected every word to find its object") }
+  elapsed
+}
+
+// A collection also has to hold each word's pages, and mustn't go over them again for every word.
+fn Case.time_collect(edit self) -> Duration {
+  stack = @words()
+  start = Clock.monotonic()
+  @heap.collect(stack)
+  Clock.monotonic() - start
+}
+
+// Prints the time for each word, and returns whether they're all close to the first case's.
+fn are_level(job: Str, cases: [Case], times: [Duration]) -> Bool {
+  for index, time in times {
+    nanoseconds = time.float_seconds() * 1e9 / F64(words_per_round)
+    Console.print("{job}, {cases[index].name}: {nanoseconds.to_fixed(1)} ns")
+  }
+
+  times.all(time => time.float_seconds() <= slowest_ratio * times[0].float_seconds())
+}
+
+fn find_is_level() -> Bool {
+  cases: List<Case> = [
+    in_object(2, 0),
+    in_object(huge_fields, 0),
+    in_object(huge_fields, 64),
+    in_object(huge_fields, huge_fields / 2),
+    in_object(huge_fields, huge_fields - 1),
+    in_freed_object(huge_fields),
+    among_objects(many_objects, 0),
+    among_objects(many_objects, many_objects / 2),
+    among_objects(many_objects, many_objects - 1),
+  ]
+
+  var best = List.filled(cases.size, 1h)
+  for _ in 0..rounds {
+    for index, case in cases { best[index] = min(best[index], case.time_find()) }
+  }
+
+  are_level("find", cases, best)
+}
+
+// This object has 1,000 pages, so paying for them once is small beside a round's words.
+fn collect_is_level() -> Bool {
+  var cases: List<Case> = [in_object(2, 0), in_object(64_000, 0), in_object(64_000, 63_999)]
+  var best = List.filled(cases.size, 1h)
+  for _ in 0..rounds {
+    for index, edit case in cases { best[index] = min(best[index], case.time_collect()) }
+  }
+
+  are_level("collect", cases, best)
+}
+
+fn main() {
+  if not find_is_level() { panic("expected find to take constant time") }
+  if not collect_is_level() {
+    panic("expected collect to take constant time for each word")
+  }
+}
