@@ -18,14 +18,24 @@ pub fn Layout.words(self) -> Int { 1 + @references + @numbers }
 
 pub fn encode(layout: Layout) -> u64 {
   claim decode(result) == layout
+  claim reference_count(result) == layout.references and number_count(result) == layout.numbers
+  claim object_words(result) == 1 + layout.references + layout.numbers
   claim not is_forwarding(result)
 
   (u64(layout.numbers) << 32) | u64(layout.references)
 }
 
-pub fn reference_count(header: u64) -> Int { Int(header & 0xffff_ffff) }
+pub fn reference_count(header: u64) -> Int {
+  claim result == header % (1 << 32)
 
-pub fn number_count(header: u64) -> Int { Int(header >> 32) }
+  Int(header & 0xffff_ffff)
+}
+
+pub fn number_count(header: u64) -> Int {
+  claim result == header / (1 << 32)
+
+  Int(header >> 32)
+}
 
 // The size of an object in words, with its header.
 pub fn object_words(header: u64) -> Int { 1 + reference_count(header) + number_count(header) }

@@ -5,6 +5,8 @@
 
 import ./header { Layout }
 
+part objects
+
 pub const word_bytes = 8
 
 // With 64 words in a page, one u64 has a bit for each.
@@ -38,26 +40,28 @@ pub data Memory {
 } where words.size == page_words * starts.size
 
 pub fn address_of(at: Size) -> Address {
-  claim position_of(result) == at
+  claim result == address(at) and position_of(result) == at
   claim result != null and header.is_forwarding(header.forwarding_to(result))
 
   base + u64(at) * word_bytes
 }
 
 // For a word that's below the heap, such as null, the result is far past the heap's end.
-pub fn position_of(word: u64) -> Int { Int((word -% base) / word_bytes) }
+pub fn position_of(word: u64) -> Int {
+  claim if word >= base { result == position(word) }
+
+  Int((word -% base) / word_bytes)
+}
 
 // The bit that stands for a position in its page's entry of `starts`.
 pub fn start_bit(at: Size) -> u64 { u64(1) << (at % page_words) }
 
-spec fn is_set(bits: u64, bit: Int) -> Bool { 0 <= bit < 64 and ((bits >> bit) & 1) == 1 }
-
 // Returns the highest bit of `bits` that's set and isn't above `limit`.
 fn last_bit_up_to(bits: u64, limit: Int) -> Int? {
   require 0 <= limit < page_words
-  claim if result is some(bit) { 0 <= bit <= limit and is_set(bits, bit) }
+  claim if result is some(bit) { 0 <= bit <= limit and has_bit(bits, bit) }
   claim every other in 0..64 {
-    if other <= limit and is_set(bits, other) { result is some(bit) and other <= bit }
+    if other <= limit and has_bit(bits, other) { result is some(bit) and other <= bit }
   }
 
   from_limit_down = bits <<% (63 - limit)
@@ -72,6 +76,7 @@ pub fn Memory.grow_to(edit self, page_count: Size) {
 
 pub fn Memory.has_object(self, at: Size) -> Bool {
   require at < @words.size
+  claim result == @starts_at(at)
 
   ((@starts[at / page_words] >> (at % page_words)) & 1) != 0
 }
@@ -140,6 +145,8 @@ pub fn Memory.find(self, word: u64) -> Size? {
 
 // Returns the position of the object that starts at an address, and panics if none does.
 pub inline fn Memory.locate(self, object: Address) -> Size {
+  claim @starts_at(result) and address(result) == object
+
   // An address that's below the heap or isn't aligned becomes a position far past its end, where no
   // object starts. So one test refuses them all, and a caller's loop has only that one to repeat.
   at = (object -% base).rotate_right(3)
@@ -169,35 +176,4 @@ pub fn Memory.occupied_words(self, page: Size) -> Int {
   }
 
   total
-}
-
-// The claim on `find` is written in these terms.
-
-spec fn Memory.starts_at(self, at: Int) -> Bool {
-  0 <= at < @words.size and at / 64 < @starts.size and is_set(@starts[at / 64], at % 64)
-}
-
-spec fn Memory.end_of(self, at: Int) -> Int {
-  first_word = @words.get(at) else 0
-  at + 1 + header.reference_count(first_word) + header.number_count(first_word)
-}
-
-// Whether an object starts at `at`, and has the byte at address `word`.
-spec fn Memory.covers(self, at: Int, word: u64) -> Bool {
-  @starts_at(at) and base + 8 * at <= word < base + 8 * @end_of(at)
-}
-
-// Objects lie inside the heap and don't overlap, and each is recorded for its pages past the
-// second.
-pub spec fn Memory.has_sound_tables(self) -> Bool {
-  @words.size == 64 * @crossings.size
-    and (every page, distance in @crossings { distance <= 64 * page })
-    and every at in 0..@words.size {
-      if @starts_at(at) {
-        @end_of(at) <= @words.size and every inner in at + 1..@end_of(at) {
-          not @starts_at(inner)
-            and (inner / 64 <= at / 64 + 1 or @crossings[inner / 64] == inner / 64 * 64 - at)
-        }
-      }
-    }
 }
