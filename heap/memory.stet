@@ -68,7 +68,16 @@ fn last_bit_up_to(bits: u64, limit: Int) -> Int? {
   if from_limit_down == 0 { none } else { limit - from_limit_down.leading_zeros() }
 }
 
+// Sets the bit that says that an object starts at `at`.
+pub inline fn mark_start(edit starts: [u64], at: Size) {
+  claim records_start(starts, old starts, at)
+
+  starts[at / page_words] |= start_bit(at)
+}
+
 pub fn Memory.grow_to(edit self, page_count: Size) {
+  claim @extends(old self) and @words.size >= 64 * page_count
+
   @words.grow_to(page_count * page_words, 0)
   @starts.grow_to(page_count, 0)
   @crossings.grow_to(page_count, 0)
@@ -93,14 +102,24 @@ pub fn Memory.prefetch(self, at: Int) {
 
 // Enters an object of `size` words in the tables, so that `find` can find it.
 pub inline fn Memory.register(edit self, at: Size, size: Int) {
-  @starts[at / page_words] |= start_bit(at)
+  claim @words == old @words and records_start(@starts, old @starts, at)
+  claim records_crossings(@crossings, old @crossings, at, at + size)
+
+  mark_start(edit @starts, at)
   for page in at / page_words + 2..(at + size).ceil_div(page_words) {
+    invariant records_crossings(@crossings, old @crossings, at, 64 * page)
+
     @crossings[page] = u32(page * page_words - at)
   }
 }
 
 // Makes an object whose references are null and whose numbers are 0.
 pub inline fn Memory.create(edit self, at: Size, layout: Layout) {
+  claim @words.size == old @words.size
+  claim if (old self).is_sound() and (old self).is_vacant(at, at + layout.words()) {
+    @is_sound() and @adds(old self, at, layout)
+  }
+
   @words[at] = header.encode(layout)
   @words[at + 1..at + layout.words()].fill(0)
   @register(at, layout.words())
@@ -110,13 +129,18 @@ pub inline fn Memory.create(edit self, at: Size, layout: Layout) {
 // clears `small_words` words, so they all have to be free.
 pub inline fn Memory.create_small(edit self, at: Size, layout: Layout) {
   require at + small_words <= @words.size
+  proved require layout.words() <= small_words
+  claim @words.size == old @words.size
+  claim if (old self).is_sound() and (old self).is_vacant(at, at + small_words) {
+    @is_sound() and @adds(old self, at, layout)
+  }
 
   @words.prefetch(at + lookahead_words)
   @words.prefetch(at + lookahead_words + 8)
   edit room = @words[at..at + small_words]
   for index in 0..small_words { room[index] = 0 }
   room[0] = header.encode(layout)
-  @starts[at / page_words] |= start_bit(at)
+  mark_start(edit @starts, at)
 }
 
 // Returns the position of the object that has the byte at address `word`, if there is one. It has

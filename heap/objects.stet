@@ -47,3 +47,67 @@ pub spec fn Memory.has_sound_tables(self) -> Bool {
       }
     }
 }
+
+// Each reference field is null or refers to an object.
+pub spec fn Memory.has_sound_references(self) -> Bool {
+  every at in 0..@words.size {
+    if @starts_at(at) {
+      every field in at + 1..at + 1 + @references_of(at) {
+        @word(field) == null or @is_object(@word(field))
+      }
+    }
+  }
+}
+
+pub spec fn Memory.is_sound(self) -> Bool { @has_sound_tables() and @has_sound_references() }
+
+// No object has any of the words from `first` up to `end`.
+pub spec fn Memory.is_vacant(self, first: Int, end: Int) -> Bool {
+  every at in 0..@words.size {
+    if @starts_at(at) { @end_of(at) <= first or end <= at }
+  }
+}
+
+// The object that was at `at` is still there, and none of its words has changed.
+pub spec fn Memory.keeps(self, was: Memory, at: Int) -> Bool {
+  @starts_at(at)
+    and @word(at) == was.word(at)
+    and every field in at + 1..was.end_of(at) { @word(field) == was.word(field) }
+}
+
+// There's a new object at `at`, whose fields are all 0, and every other object is as it was.
+pub spec fn Memory.adds(self, was: Memory, at: Int, layout: Layout) -> Bool {
+  @references_of(at) == layout.references
+    and @end_of(at) == at + 1 + layout.references + layout.numbers
+    and (every field in at + 1..@end_of(at) { @word(field) == 0 })
+    and (every other: Int { @starts_at(other) == (other == at or was.starts_at(other)) })
+    and every other in 0..was.words.size {
+      if was.starts_at(other) { @keeps(was, other) }
+    }
+}
+
+// The table of crossings has entries for an object from `at` up to `end`, and no other change.
+pub spec fn records_crossings(now: [u32], was: [u32], at: Int, end: Int) -> Bool {
+  now.size == was.size and every page in 0..now.size {
+    now[page] == if at / 64 + 2 <= page and 64 * page < end { 64 * page - at } else { was[page] }
+  }
+}
+
+// The table of start bits has the one for `at`, and no other change.
+pub spec fn records_start(now: [u64], was: [u64], at: Int) -> Bool {
+  now.size == was.size and every other: Int {
+    has_start(now, other) == (other == at or has_start(was, other))
+  }
+}
+
+// The heap may have more pages than it had, with no objects on them, and has no other change.
+pub spec fn Memory.extends(self, was: Memory) -> Bool {
+  @words.size >= was.words.size
+    and (every at in 0..was.words.size { @words[at] == was.words[at] })
+    and (every at: Int { @starts_at(at) == was.starts_at(at) })
+    and if was.crossings.size == was.starts.size {
+      @crossings.size == @starts.size and every page in 0..@crossings.size {
+        @crossings[page] == (was.crossings.get(page) else 0)
+      }
+    }
+}

@@ -3,7 +3,7 @@
 
 import ./header
 import ./memory {
-  address_of, lookahead_words, null, page_words, position_of, small_words, start_bit,
+  address_of, lookahead_words, mark_start, null, page_words, position_of, small_words, start_bit,
 }
 
 // In an object with many references, this is how many fields ahead their targets are prefetched.
@@ -82,7 +82,7 @@ pub simd fn trace_small_objects(
         words[field] = address_of(to)
       }
 
-      starts[to / page_words] |= start_bit(to)
+      mark_start(edit starts, to)
       if needs_scan(words, at, header.reference_count(first_word)) {
         pending[depth] = to
         depth += 1
