@@ -3,7 +3,7 @@
 // Objects go end to end in a run of free pages, and cross from one page to the next, so large ones
 // need no special case. A gap is left only when an object doesn't fit in the rest of its run.
 
-import sorted { SortedSet }
+import sorted { SortedMap }
 
 import ./memory { Memory, page_words }
 
@@ -17,7 +17,7 @@ pub fn Run.page_count(self) -> Size { @end - @first }
 
 pub type Pages {
   // The free runs below `top`, each as its page count and its first page.
-  holes: SortedSet<(Int, Int)> = SortedSet.new(),
+  holes: SortedMap<(Int, Int), ()> = SortedMap.new(),
 
   // Every page from here up is free.
   top: Size = 0,
@@ -32,7 +32,11 @@ pub type Pages {
   pub readonly limit: Size = 0,
 }
 
-pub fn Pages.new() -> Pages { Pages {} }
+pub fn Pages.new() -> Pages {
+  claim result.is_valid() and result.limit == 0
+
+  Pages {}
+}
 
 // The words that can't be handed out again before a collection.
 pub fn Pages.used_words(self) -> Int { @closed_words + @next - @start }
@@ -42,6 +46,9 @@ pub fn Pages.room(self) -> Int { @limit - @next }
 
 // Returns the position of `size` free words, and grows the memory if there are none.
 pub inline fn Pages.reserve(edit self, edit space: Memory, size: Int) -> Size {
+  claim space.extends(old space)
+  claim if (old self).is_valid() and size > 0 { @hands_out(old self, result, result + size) }
+
   if size > @room() { @make_room(edit space, size) }
   @advance(size)
 }
@@ -49,6 +56,8 @@ pub inline fn Pages.reserve(edit self, edit space: Memory, size: Int) -> Size {
 // Hands out the next `size` words of the open run.
 pub inline fn Pages.advance(edit self, size: Size) -> Size {
   require size <= @room()
+  claim result == old @next and @next == result + size and @limit == old @limit
+  claim if (old self).is_valid() { @hands_out(old self, result, result + size) }
 
   at = @next
   @next += size
@@ -58,8 +67,12 @@ pub inline fn Pages.advance(edit self, size: Size) -> Size {
 // Opens the smallest hole that fits, which saves the large holes for large objects, or else raises
 // the top.
 fn Pages.make_room(edit self, edit space: Memory, size: Int) {
+  claim space.extends(old space)
+  claim if (old self).is_valid() { @follows(old self) }
+
   needed = size.ceil_div(page_words)
-  if @holes.iter().at_least((needed, 0)).first() is some((count, first)) {
+  if @holes.iter().at_least((needed, 0)).first() is some(hole) {
+    (count, first) = hole.key
     _ = @holes.remove((count, first))
     @open(Run { first, end: first + count })
     return
@@ -82,6 +95,9 @@ fn Pages.open(edit self, run: Run) {
 
 // Closes the open run, and frees the pages of it that no object has touched.
 fn Pages.close(edit self) {
+  claim @start == 0 and @next == 0 and @limit == 0
+  claim if (old self).is_valid() { @follows(old self) }
+
   filled = Run { first: @start / page_words, end: @next.ceil_div(page_words) }
   spare = Run { first: filled.end, end: @limit / page_words }
   if filled.page_count() > 0 { @mark_used(filled) }
@@ -95,11 +111,18 @@ fn Pages.mark_used(edit self, run: Run) {
 }
 
 fn Pages.add_hole(edit self, run: Run) {
-  if run.page_count() > 0 { _ = @holes.add((run.page_count(), run.first)) }
+  if run.page_count() > 0 { _ = @holes.put((run.page_count(), run.first), ()) }
 }
 
 // Returns the runs that are in use. None of their pages is handed out before `end_collection`.
 pub fn Pages.begin_collection(edit self) -> List<Run> {
+  claim @limit == 0
+  claim if (old self).is_valid() {
+    @is_valid() and every at: Size {
+      if (old self).is_used(at) { is_in_runs(result, at / 64) and not @is_free_page(at / 64) }
+    }
+  }
+
   @close()
   @closed_words = 0
   @closed.take()
@@ -107,8 +130,24 @@ pub fn Pages.begin_collection(edit self) -> List<Run> {
 
 // Frees every page, except those that are held and those handed out since `begin_collection`.
 pub fn Pages.end_collection(edit self, held: [Run]) {
+  claim @limit == 0
+  claim if (old self).is_valid() {
+    @is_valid() and every at: Size {
+      if (old self).is_used(at) or is_in_runs(held, at / 64) { @is_used(at) }
+    }
+  }
+
   @close()
-  for run in held {
+  spec copied = @closed
+  for index, run in held {
+    invariant every page: Int {
+      if is_in_runs(copied, page) or is_in_runs(held[..index], page) { is_in_runs(@closed, page) }
+    }
+
+    invariant if (old self).is_valid() {
+      every closed in @closed { closed.first < closed.end }
+    }
+
     if run.page_count() > 0 { @mark_used(run) }
   }
 
@@ -116,8 +155,82 @@ pub fn Pages.end_collection(edit self, held: [Run]) {
   @holes.clear()
   @top = 0
   for index in 0..@closed.size {
+    invariant @holes.is_valid() and @has_sound_holes()
+    invariant every done in 0..index { @is_set_aside(@closed[done].first, @closed[done].end) }
+
     run = @closed[index]
     @add_hole(Run { first: @top, end: run.first })
     @top = run.end
+  }
+}
+
+// The claims are written in these terms. A word is *free* if it may be handed out, and *used* if it
+// has been. No word is both, but during a collection the old pages are neither.
+
+pub spec fn is_in_runs(runs: [Run], page: Int) -> Bool {
+  any run in runs { run.first <= page < run.end }
+}
+
+// Whether a page is free, and isn't in the open run.
+pub spec fn Pages.is_free_page(self, page: Int) -> Bool {
+  page >= @top or any hole in @holes.entries() { hole.key.1 <= page < hole.key.1 + hole.key.0 }
+}
+
+pub spec fn Pages.is_free(self, at: Int) -> Bool { @next <= at < @limit or @is_free_page(at / 64) }
+
+pub spec fn Pages.is_used(self, at: Int) -> Bool {
+  @start <= at < @next or is_in_runs(@closed, at / 64)
+}
+
+// The pages from `first` up to `end` are below the top, and in no hole.
+spec fn Pages.is_set_aside(self, first: Int, end: Int) -> Bool {
+  end <= @top
+    and every hole in @holes.entries() { hole.key.1 + hole.key.0 <= first or end <= hole.key.1 }
+}
+
+// The holes are below the top, and don't overlap.
+spec fn Pages.has_sound_holes(self) -> Bool {
+  every hole in @holes.entries() {
+    (count, first) = hole.key
+    count > 0 and first >= 0 and first + count <= @top and every other in @holes.entries() {
+      other.key == hole.key or other.key.1 + other.key.0 <= first or first + count <= other.key.1
+    }
+  }
+}
+
+pub spec fn Pages.is_valid(self) -> Bool {
+  @holes.is_valid()
+    and @has_sound_holes()
+    and @start <= @next <= @limit
+    and @start % 64 == 0
+    and @limit % 64 == 0
+    and @is_set_aside(@start / 64, @limit / 64)
+    and every run in @closed {
+      run.first < run.end
+        and @is_set_aside(run.first, run.end)
+        and (64 * run.end <= @start or @limit <= 64 * run.first)
+    }
+}
+
+// Whatever was used still is, and nothing has become free.
+pub spec fn Pages.follows(self, was: Pages) -> Bool {
+  @is_valid()
+    and (every at: Size {
+      if was.is_used(at) { @is_used(at) }
+    })
+    and every at: Size {
+      if @is_free(at) { was.is_free(at) }
+    }
+}
+
+// The words from `first` up to `end` were free, and now they're used.
+pub spec fn Pages.hands_out(self, was: Pages, first: Int, end: Int) -> Bool {
+  @follows(was) and end <= @limit and every at in first..end { was.is_free(at) and @is_used(at) }
+}
+
+pub proof fn used_is_not_free(pool: Pages) {
+  require pool.is_valid()
+  claim every at: Size {
+    if pool.is_used(at) { not pool.is_free(at) }
   }
 }
