@@ -228,9 +228,27 @@ pub spec fn Pages.hands_out(self, was: Pages, first: Int, end: Int) -> Bool {
   @follows(was) and end <= @limit and every at in first..end { was.is_free(at) and @is_used(at) }
 }
 
+// Every word of every object is used.
+pub spec fn Pages.accounts_for(self, space: Memory) -> Bool {
+  every at in 0..space.words.size {
+    if space.starts_at(at) {
+      every word in at..space.end_of(at) { @is_used(word) }
+    }
+  }
+}
+
 pub proof fn used_is_not_free(pool: Pages) {
   require pool.is_valid()
   claim every at: Size {
     if pool.is_used(at) { not pool.is_free(at) }
+  }
+}
+
+pub proof fn free_words_are_vacant(pool: Pages, space: Memory, first: Int, end: Int) {
+  claim if pool.is_valid()
+      and pool.accounts_for(space)
+      and 0 <= first < end
+      and (every at in first..end { pool.is_free(at) }) {
+    space.is_vacant(first, end)
   }
 }
