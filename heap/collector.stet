@@ -10,7 +10,8 @@
 
 import ./header
 import ./memory { Address, Memory, address_of, null, page_words, position_of, word_bytes }
-import ./pages { Pages, Run }
+import ./pages { Pages, Run, is_in_runs }
+import ./reach { is_held_page, is_root, lists_held_pages, stays }
 import ./report { DoubtfulWord, Report }
 import ./tracer { Cursor }
 
@@ -81,11 +82,20 @@ fn Root.charges(self, space: Memory, stack: [u64]) -> DoubtfulWord {
 }
 
 fn Collector.hold_pages(edit self, space: Memory, stack: [u64]) -> List<Root> {
+  proved require space.has_sound_tables() and @is_idle()
+  claim lists_held_pages(@is_held, space, stack) and lists_roots(result, space, stack)
+
   @is_held.grow_to(space.starts.size, false)
   var roots = List<Root>()
   for slot, word in stack {
+    invariant lists_held_pages(@is_held, space, stack[..slot])
+    invariant lists_roots(roots, space, stack[..slot])
+
     if stack.get(slot + lookahead_roots) is some(later) { space.prefetch(position_of(later)) }
-    at = space.find(word) else continue
+    found = space.find(word)
+    proof reach.word_holds_its_pages(space, stack, slot, found)
+    at = found else continue
+    proof reach.inner_page_holds_all(space, stack[..slot], at)
     run = @unheld_pages(at, space.size_of(at))
     @is_held[run.first..run.end].fill(true)
     roots.push(Root { slot, at, run })
@@ -97,6 +107,19 @@ fn Collector.hold_pages(edit self, space: Memory, stack: [u64]) -> List<Root> {
 // Returns the pages of an object that aren't held, in constant time. A neighbor can hold only the
 // first or the last of them, so if one between those is held, they all are.
 inline fn Collector.unheld_pages(self, at: Size, size: Int) -> Run {
+  spec low = at / 64
+  spec high = (at + size + 63) / 64
+
+  proved require size > 0 and high <= @is_held.size
+  proved require every inner in low + 1..high - 1 {
+    if @is_held[inner] {
+      every page in low..high { @is_held[page] }
+    }
+  }
+
+  claim low <= result.first and result.end <= high
+  claim every page in low..high { @is_held[page] != (result.first <= page < result.end) }
+
   var first = at / page_words, end = (at + size).ceil_div(page_words)
   if @is_held[first] { first += 1 }
   if first < end and @is_held[end - 1] { end -= 1 }
@@ -163,4 +186,24 @@ inline fn Collector.save(
   }
 
   address_of(to)
+}
+
+// The claims are written in these terms.
+
+pub spec fn Collector.is_idle(self) -> Bool {
+  @depth == 0 and every is_held in @is_held { not is_held }
+}
+
+// The list has each object that a word lands in and no other, and its runs are the held pages.
+spec fn lists_roots(roots: [Root], space: Memory, stack: [u64]) -> Bool {
+  (every root in roots { is_root(space, stack, root.at) })
+    and (every at in 0..space.words.size {
+      if is_root(space, stack, at) {
+        any root in roots { root.at == at }
+      }
+    })
+    and every page: Int {
+      is_held_page(space, stack, page)
+        == any root in roots { root.run.first <= page < root.run.end }
+    }
 }
