@@ -95,8 +95,8 @@ pub spec fn records_crossings(now: [u32], was: [u32], at: Int, end: Int) -> Bool
 
 // The table of start bits has the one for `at`, and no other change.
 pub spec fn records_start(now: [u64], was: [u64], at: Int) -> Bool {
-  now.size == was.size and every other: Int {
-    has_start(now, other) == (other == at or has_start(was, other))
+  now.size == was.size and has_start(now, at) and every other in 0..64 * now.size {
+    other == at or has_start(now, other) == has_start(was, other)
   }
 }
 

@@ -8,7 +8,35 @@ pub spec fn is_root(space: Memory, stack: [u64], at: Int) -> Bool {
   any word in stack { space.covers(at, word) }
 }
 
-// Whether a page has any part of such an object.
+// Whether the object at `from` has a reference to the one at `to`.
+pub spec fn refers_to(space: Memory, from: Int, to: Int) -> Bool {
+  space.starts_at(from) and any field in from + 1..from + 1 + space.references_of(from) {
+    space.word(field) == address(to)
+  }
+}
+
+// Whether `steps` references lead from a root to the object at `at`.
+pub spec fn is_reachable_in(space: Memory, stack: [u64], at: Int, steps: Int) -> Bool {
+  decreases max(steps, 0)
+
+  if steps <= 0 { return is_root(space, stack, at) }
+  space.starts_at(at) and any from in 0..space.words.size {
+    refers_to(space, from, at) and is_reachable_in(space, stack, from, steps - 1)
+  }
+}
+
+// A count with no limit, which a plain Int in an `any` would have.
+spec data Steps { count: Int }
+
+pub spec fn is_reachable(space: Memory, stack: [u64], at: Int) -> Bool {
+  opaque
+
+  any steps: Steps {
+    steps.count >= 0 and is_reachable_in(space, stack, at, steps.count)
+  }
+}
+
+// Whether a page has any part of a root.
 pub spec fn is_held_page(space: Memory, stack: [u64], page: Int) -> Bool {
   opaque
 
@@ -54,5 +82,30 @@ pub proof fn word_holds_its_pages(space: Memory, stack: [u64], slot: Int, found:
     is_held_page(space, stack[..slot + 1], page)
       == (is_held_page(space, stack[..slot], page)
         or found is some(at) and at / 64 <= page and 64 * page < space.end_of(at))
+  }
+}
+
+proof fn is_reachable_by(space: Memory, stack: [u64], at: Int, steps: Steps) {
+  require steps.count >= 0, is_reachable_in(space, stack, at, steps.count)
+  claim is_reachable(space, stack, at)
+}
+
+pub proof fn root_is_reachable(space: Memory, stack: [u64], at: Int) {
+  require is_root(space, stack, at)
+  claim is_reachable(space, stack, at)
+
+  is_reachable_by(space, stack, at, Steps { count: 0 })
+}
+
+pub proof fn target_is_reachable(space: Memory, stack: [u64], from: Int, to: Int) {
+  require is_reachable(space, stack, from), refers_to(space, from, to), space.starts_at(to)
+  claim is_reachable(space, stack, to)
+
+  prove every steps: Steps {
+    if steps.count >= 0 and is_reachable_in(space, stack, from, steps.count) {
+      is_reachable(space, stack, to)
+    }
+  } by {
+    is_reachable_by(space, stack, to, Steps { count: steps.count + 1 })
   }
 }
