@@ -11,6 +11,7 @@
 import ./header
 import ./memory { Address, Memory, address_of, null, page_words, position_of, word_bytes }
 import ./pages { Pages, Run, is_in_runs }
+import ./progress { Progress }
 import ./reach { is_held_page, is_root, lists_held_pages, stays }
 import ./report { DoubtfulWord, Report }
 import ./tracer { Cursor }
@@ -30,6 +31,9 @@ pub type Collector {
 
   // The size of the objects that the current root was the first to reach.
   saved_words: Size = 0,
+
+  // What the current collection has done, or else what the last one did.
+  pub readonly done: ProofOnly<Progress> = proof_only(Progress.new(Memory {}, [])),
 }
 
 // An object that a stack word landed in, and those of its pages that no earlier word held.
@@ -140,6 +144,7 @@ fn Collector.trace(edit self, edit space: Memory, edit pool: Pages, root: Addres
       edit @pending,
       pool.limit,
       from,
+      edit @done,
     )
 
     @depth = cursor.depth

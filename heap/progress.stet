@@ -180,6 +180,27 @@ pub spec fn Progress.matches(
     and @matches_pending(pending, depth)
 }
 
+// It's the same collection, and whatever was saved is still where it was.
+pub spec fn Progress.continues(self, was: Progress) -> Bool {
+  identical(@before, was.before)
+    and @stack == was.stack
+    and @places.size == was.places.size
+    and every at in 0..@places.size {
+      if was.is_saved(at) { @place_of(at) == was.place_of(at) }
+    }
+}
+
+// Each object that has been saved since has at most a page, and stayed or is between `first` and
+// `end`.
+pub spec fn Progress.adds_small_objects(self, was: Progress, first: Int, end: Int) -> Bool {
+  @continues(was) and every at in 0..@places.size {
+    place = @place_of(at)
+    if @is_saved(at) and not was.is_saved(at) {
+      @size_of(at) <= 64 and (place == at or first <= place and place + @size_of(at) <= end)
+    }
+  }
+}
+
 // The steps of a collection.
 
 pub spec fn Progress.after_save(self, at: Int, place: Int, is_pushed: Bool) -> Progress {
@@ -192,16 +213,10 @@ pub spec fn Progress.after_save(self, at: Int, place: Int, is_pushed: Bool) -> P
   }
 }
 
-pub spec fn Progress.after_update(self) -> Progress {
+spec fn Progress.after_update(self) -> Progress {
   require 0 <= @current < @updated.size
 
   Progress { ..self, updated: @updated.with_item_at(@current, @updated[@current] + 1) }
-}
-
-pub spec fn Progress.after_pop(self) -> Progress {
-  require @waiting.size > 0
-
-  Progress { ..self, waiting: @waiting[..@waiting.size - 1], current: @waiting[@waiting.size - 1] }
 }
 
 // The next reference of the current object, as it was.
@@ -341,55 +356,55 @@ pub proof fn reads_field(
   }
 }
 
-// Saving an object leaves it where it is or copies it, sets its start bit, and may push it.
-pub proof fn saves(
-  was: Progress,
+// What a collector stores, at one moment.
+pub spec data Stored { words: List<u64>, starts: List<u64>, pending: List<Size>, depth: Int }
+
+// The object at `at` has been left where it is or copied to `place`, and given its start bit. It's
+// been pushed unless it refers to nothing.
+pub spec fn Progress.saving(
+  self,
   at: Int,
   place: Int,
   limit: Int,
-  words: [u64],
-  starts: [u64],
-  pending: [Size],
-  depth: Int,
-  new_words: [u64],
-  new_starts: [u64],
-  new_pending: [Size],
-  new_depth: Int,
-) {
-  spec is_pushed = new_depth > depth
+  was: Stored,
+  now: Stored,
+) -> Progress {
+  opaque
+  spec is_pushed = now.depth > was.depth
 
-  require was.matches(words, starts, pending, depth), was.before.starts_at(at), not was.is_saved(at)
-  require is_reachable(was.before, was.stack, at)
-  require if stays(was.before, was.stack, at) {
-    place == at and new_words == words
+  require @matches(was.words, was.starts, was.pending, was.depth)
+  require 0 <= at < @places.size,
+    @before.starts_at(at),
+    not @is_saved(at),
+    is_reachable(@before, @stack, at)
+  require if stays(@before, @stack, at) {
+    place == at and now.words == was.words
   } else {
-    was.has_room(place, limit) and is_copied(new_words, words, at, was.size_of(at), place, limit)
+    @has_room(place, limit) and is_copied(now.words, was.words, at, @size_of(at), place, limit)
   }
 
-  require records_start(new_starts, starts, place)
-  require 0 <= depth <= new_depth <= new_pending.size,
-    depth <= pending.size,
-    new_pending[..depth] == pending[..depth]
+  require records_start(now.starts, was.starts, place)
+  require was.depth <= now.depth <= now.pending.size
+  require every index in 0..was.depth { now.pending.get(index) == was.pending.get(index) }
   require if is_pushed {
-    new_depth == depth + 1 and new_pending[depth] == place
+    now.depth == was.depth + 1 and now.pending.get(was.depth) is some(top) and top == place
   } else {
-    every field in at + 1..was.fields_end(at) { was.before.word(field) == null }
+    every field in at + 1..@fields_end(at) { @before.word(field) == null }
   }
 
-  claim 0 <= at < was.places.size
-    and was.after_save(at, place, is_pushed).matches(new_words, new_starts, new_pending, new_depth)
-  claim was.after_save(at, place, is_pushed).keeps_cursor(was)
+  claim result == @after_save(at, place, is_pushed)
+  claim result.matches(now.words, now.starts, now.pending, now.depth) and result.keeps_cursor(self)
 
-  unfold was.matches(words, starts, pending, depth)
-  saving_is_consistent(was, at, place, is_pushed)
-  saving_matches_starts(was, starts, new_starts, at, place, is_pushed)
-  if stays(was.before, was.stack, at) {
-    keeping_matches_words(was, words, at, is_pushed)
+  proof saving_is_consistent(self, at, place, is_pushed)
+  proof saving_matches_starts(self, was.starts, now.starts, at, place, is_pushed)
+  proof if stays(@before, @stack, at) {
+    keeping_matches_words(self, was.words, at, is_pushed)
   } else {
-    copying_matches_words(was, words, new_words, at, place, limit, is_pushed)
+    copying_matches_words(self, was.words, now.words, at, place, limit, is_pushed)
   }
 
-  prove was.after_save(at, place, is_pushed).matches_pending(new_pending, new_depth)
+  prove @after_save(at, place, is_pushed).matches_pending(now.pending, now.depth)
+  @after_save(at, place, now.depth > was.depth)
 }
 
 pub spec fn Progress.keeps_cursor(self, was: Progress) -> Bool {
@@ -398,41 +413,48 @@ pub spec fn Progress.keeps_cursor(self, was: Progress) -> Bool {
     and @updated == was.updated
 }
 
-// Updating the next field of the current object, whose target has been saved.
-pub proof fn updates(
-  was: Progress,
+// The next field of the current object has been updated, which has left the heap with `words`.
+pub spec fn Progress.updating(self, field: Int, end: Int, was: Stored, words: [u64]) -> Progress {
+  opaque
+
+  require @matches(was.words, was.starts, was.pending, was.depth),
+    field < end,
+    @matches_cursor(field, end)
+  require @next_reference() == null or @is_saved(position(@next_reference()))
+  require words.size == was.words.size,
+    words.get(field) is some(value) and value == @forwarded(@next_reference())
+  require every word in 0..words.size { word == field or words.get(word) == was.words.get(word) }
+  claim result == Progress { ..self, updated: result.updated }
+  claim result.matches(words, was.starts, was.pending, was.depth)
+    and result.matches_cursor(field + 1, end)
+
+  proof updating_is_consistent(self)
+  proof updating_matches_words(self, was.words, field, end, words[field])
+  prove words == was.words.with_item_at(field, words[field])
+  prove @after_update().matches_starts(was.starts)
+  prove @after_update().matches_pending(was.pending, was.depth)
+
+  @after_update()
+}
+
+// The current object is done, and the one at the top of the stack takes its place.
+pub spec fn Progress.popping(
+  self,
   words: [u64],
   starts: [u64],
   pending: [Size],
   depth: Int,
-  field: Int,
-  end: Int,
-  new_words: [u64],
-) {
-  require was.matches(words, starts, pending, depth), field < end, was.matches_cursor(field, end)
-  require was.next_reference() == null or was.is_saved(position(was.next_reference()))
-  require new_words.size == words.size,
-    new_words.get(field) is some(value) and value == was.forwarded(was.next_reference())
-  require every word in 0..words.size { word == field or new_words[word] == words[word] }
-  claim 0 <= was.current < was.updated.size
-    and was.after_update().matches(new_words, starts, pending, depth)
-  claim was.after_update().matches_cursor(field + 1, end)
+) -> Progress {
+  opaque
+  spec object = pending[depth - 1]
 
-  unfold was.matches(words, starts, pending, depth)
-  updating_is_consistent(was)
-  updating_matches_words(was, words, field, end, new_words[field])
-  prove new_words == words.with_item_at(field, new_words[field])
-  prove was.after_update().matches_starts(starts)
-  prove was.after_update().matches_pending(pending, depth)
-}
+  require @matches(words, starts, pending, depth), depth > 0, not @needs_scan(@current)
 
-// Starting on the object at the top of the stack, once the current one is done.
-pub proof fn pops(was: Progress, words: [u64], starts: [u64], pending: [Size], depth: Int) {
-  require was.matches(words, starts, pending, depth), depth > 0, not was.needs_scan(was.current)
-  claim was.waiting.size > 0 and was.after_pop().matches(words, starts, pending, depth - 1)
-  claim depth <= pending.size and pending[depth - 1] < words.size
-  claim was.after_pop().matches_cursor(
-    pending[depth - 1] + 1,
-    pending[depth - 1] + 1 + header.reference_count(words[pending[depth - 1]]),
-  )
+  claim result == Progress { ..self, waiting: result.waiting, current: result.current }
+  claim result.matches(words, starts, pending, depth - 1)
+  claim depth <= pending.size
+    and object < words.size
+    and result.matches_cursor(object + 1, object + 1 + header.reference_count(words[object]))
+
+  Progress { ..self, waiting: @waiting[..depth - 1], current: @waiting[depth - 1] }
 }

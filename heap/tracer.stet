@@ -5,6 +5,8 @@ import ./header
 import ./memory {
   address_of, lookahead_words, mark_start, null, page_words, position_of, small_words, start_bit,
 }
+import ./progress { Progress, Stored, reads_field, reads_object }
+import ./reach { lists_held_pages, stays }
 
 // In an object with many references, this is how many fields ahead their targets are prefetched.
 const lookahead_fields = 96
@@ -35,37 +37,63 @@ pub simd fn trace_small_objects(
   edit pending: [Size],
   limit: Size,
   from: Cursor,
+  edit done: ProofOnly<Progress>,
 ) -> Cursor {
   require words.size == page_words * starts.size, is_held.size == starts.size
   require limit <= words.size, from.end <= words.size, from.depth <= pending.size
+  proved require done.matches(words, starts, pending, from.depth)
+    and done.matches_cursor(from.field, from.end)
+  proved require done.has_room(from.next, limit) and from.next <= limit
+  proved require lists_held_pages(is_held, done.before, done.stack)
+  claim done.matches(words, starts, pending, result.depth)
+    and done.matches_cursor(result.field, result.end)
+  claim done.adds_small_objects(old done, from.next, result.next)
+    and from.next <= result.next <= limit
+  claim if result.field < result.end { done.next_reference() != null } else { result.depth == 0 }
 
   var field = from.field, end = from.end, depth = from.depth, next = from.next, stayed_words = 0
   loop {
+    invariant done.matches(words, starts, pending, depth) and done.matches_cursor(field, end)
+    invariant done.adds_small_objects(old done, from.next, next)
+    invariant done.has_room(next, limit) and from.next <= next <= limit
+
     while field < end {
+      invariant done.matches(words, starts, pending, depth) and done.matches_cursor(field, end)
+      invariant done.adds_small_objects(old done, from.next, next)
+      invariant done.has_room(next, limit) and from.next <= next <= limit
+
+      spec was = Stored { words, starts, pending, depth }
+      proof reads_field(done, words, starts, pending, depth, field, end)
       target = words[field]
       if target == null {
+        done = proof_only(done.updating(field, end, was, words))
         field += 1
         continue
       }
 
       at = position_of(target)
       if at + small_words > words.size or depth == pending.size { break }
+      proof reads_object(done, words, starts, pending, depth, at)
       first_word = words[at]
       if header.is_forwarding(first_word) {
         words[field] = header.forwarded_address(first_word)
+        done = proof_only(done.updating(field, end, was, words))
         field += 1
         continue
       }
 
       size = header.object_words(first_word)
       var to = at
+      spec var copied_words = words
       if is_held[at / page_words] {
         if (starts[at / page_words] & start_bit(at)) != 0 {
+          done = proof_only(done.updating(field, end, was, words))
           field += 1
           continue
         }
 
         if size > page_words or not is_held[(at + size - 1) / page_words] { break }
+        prove stays(done.before, done.stack, at)
         stayed_words += size
       } else {
         // The last collection left most objects in the order in which this one visits them.
@@ -75,10 +103,12 @@ pub simd fn trace_small_objects(
           words.prefetch(position_of(words[field + lookahead_fields]))
         }
 
+        prove not stays(done.before, done.stack, at)
         if not try_copy(edit words, at, size, next, limit) { break }
         to = next
         next += size
         words[at] = header.forwarding_to(address_of(to))
+        spec copied_words = words
         words[field] = address_of(to)
       }
 
@@ -88,10 +118,14 @@ pub simd fn trace_small_objects(
         depth += 1
       }
 
+      spec saved = Stored { words: copied_words, starts, pending, depth }
+      done = proof_only(done.saving(at, to, limit, was, saved))
+      done = proof_only(done.updating(field, end, saved, words))
       field += 1
     }
 
     if field < end or depth == 0 { return Cursor { field, end, depth, next, stayed_words } }
+    done = proof_only(done.popping(words, starts, pending, depth))
     depth -= 1
     object = pending[depth]
     field = object + 1
@@ -105,6 +139,14 @@ pub simd fn trace_small_objects(
 // room.
 inline fn try_copy(edit words: [u64], at: Size, size: Size, to: Size, limit: Size) -> Bool {
   require at + small_words <= words.size, limit <= words.size
+  proved require to >= limit or at + size <= to or limit <= at
+  claim words.size == old words.size and if not result { words == old words }
+  claim if result {
+    size <= page_words
+      and to + size <= limit
+      and (every word in at..at + size { words[to + word - at] == (old words)[word] })
+      and every word in 0..words.size { to <= word < limit or words[word] == (old words)[word] }
+  }
 
   if to + small_words > limit { return false }
   if size <= 4 {
@@ -116,7 +158,15 @@ inline fn try_copy(edit words: [u64], at: Size, size: Size, to: Size, limit: Siz
   } else {
     if size > page_words or to + size > limit { return false }
     last = size - 8
-    for offset in 0..last by 8 { words.copy_items(at + offset, to + offset, 8) }
+    for offset in 0..last by 8 {
+      invariant every word in at..at + offset { words[to + word - at] == (old words)[word] }
+      invariant every word in 0..words.size {
+        to <= word < limit or words[word] == (old words)[word]
+      }
+
+      words.copy_items(at + offset, to + offset, 8)
+    }
+
     words.copy_items(at + last, to + last, 8)
   }
 
@@ -126,6 +176,7 @@ inline fn try_copy(edit words: [u64], at: Size, size: Size, to: Size, limit: Siz
 // Is false for a leaf that has up to two references, which saves coming back to it later.
 inline fn needs_scan(words: [u64], at: Size, references: Int) -> Bool {
   require at + 2 < words.size
+  claim result or every field in at + 1..at + 1 + references { words[field] == null }
 
   if references == 0 { return false }
   if words[at + 1] != null { return true }
