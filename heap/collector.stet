@@ -9,10 +9,12 @@
 // 4. Free the old pages that aren't held.
 
 import ./header
-import ./memory { Address, Memory, address_of, null, page_words, position_of, word_bytes }
+import ./memory {
+  Address, Memory, address, address_of, null, page_words, position, position_of, word_bytes,
+}
 import ./pages { Pages, Run, is_in_runs }
-import ./progress { Progress }
-import ./reach { is_held_page, is_root, lists_held_pages, stays }
+import ./progress { Progress, Stored }
+import ./reach { is_held_page, is_reachable, is_root, lists_held_pages, stays }
 import ./report { DoubtfulWord, Report }
 import ./tracer { Cursor }
 
@@ -133,9 +135,17 @@ inline fn Collector.unheld_pages(self, at: Size, size: Int) -> Run {
 
 // Saves all that can be reached from a root. It doesn't recurse, so a chain can be of any length.
 fn Collector.trace(edit self, edit space: Memory, edit pool: Pages, root: Address) {
+  proved require @is_collecting(space, pool) and @is_between_roots() and @can_save(root)
+  claim @is_collecting(space, pool) and @is_between_roots()
+  claim @done.continues(old @done) and @done.is_saved(position(root))
+
   _ = @save(edit space, edit pool, root)
   var field: Size = 0, end: Size = 0
   loop {
+    invariant @is_collecting(space, pool) and @done.matches_cursor(field, end)
+    invariant @done.continues(old @done) and @done.is_saved(position(root))
+
+    proof progress.free_words_are_room(@done, @stored(space), pool, pool.next, pool.limit)
     from = Cursor { field, end, depth: @depth, next: pool.next }
     cursor = tracer.trace_small_objects(
       edit space.words[..],
@@ -150,10 +160,16 @@ fn Collector.trace(edit self, edit space: Memory, edit pool: Pages, root: Addres
     @depth = cursor.depth
     @saved_words += cursor.next - from.next + cursor.stayed_words
     _ = pool.advance(cursor.next - from.next)
+    prove @is_collecting(space, pool)
     if cursor.field >= cursor.end { return }
 
+    proof progress.reads_field(
+      @done, space.words, space.starts, @pending, @depth, cursor.field, cursor.end,
+    )
     saved = @save(edit space, edit pool, space.words[cursor.field])
+    spec was = @stored(space)
     space.words[cursor.field] = saved
+    @done = proof_only(@done.updating(cursor.field, cursor.end, was, space.words))
     (field, end) = (cursor.field + 1, cursor.end)
   }
 }
@@ -166,15 +182,30 @@ inline fn Collector.save(
   edit pool: Pages,
   object: Address,
 ) -> Address {
+  proved require @is_collecting(space, pool) and @can_save(object)
+  claim @is_collecting(space, pool) and @done.continues(old @done) and @done.keeps_cursor(old @done)
+  claim @done.is_saved(position(object)) and result == @done.forwarded(object)
+  claim @done.needs_scan(@done.current) == (old @done).needs_scan(@done.current)
+
   at = position_of(object)
+  proof progress.reads_object(@done, space.words, space.starts, @pending, @depth, at)
+  proof reach.inner_page_holds_all(@done.before, @done.stack, at)
+  proof reach.held_pages_are_inside(@done.before, @done.stack)
   first_word = space.words[at]
   if header.is_forwarding(first_word) { return header.forwarded_address(first_word) }
 
   size = header.object_words(first_word)
   var to = at
+  spec var grown = space
+  spec var was = @stored(space)
 
   if @unheld_pages(at, size).page_count() > 0 {
+    prove not stays(@done.before, @done.stack, at)
     to = pool.reserve(edit space, size)
+    proof progress.free_words_are_room(@done, was, old pool, to, to + size)
+    proof progress.survives_growth(@done, old space, space, @pending, @depth)
+    spec grown = space
+    spec was = @stored(space)
     @is_held.grow_to(space.starts.size, false)
     space.words.copy_items(at, to, size)
     space.words[at] = header.forwarding_to(address_of(to))
@@ -190,6 +221,8 @@ inline fn Collector.save(
     @depth += 1
   }
 
+  @done = proof_only(@done.saving(at, to, to + size, was, @stored(space)))
+  proof progress.saving_matches_crossings(old @done, @done, at, grown, space, @pending, @depth)
   address_of(to)
 }
 
@@ -211,4 +244,25 @@ spec fn lists_roots(roots: [Root], space: Memory, stack: [u64]) -> Bool {
       is_held_page(space, stack, page)
         == any root in roots { root.run.first <= page < root.run.end }
     }
+}
+
+spec fn Collector.stored(self, space: Memory) -> Stored {
+  Stored { words: space.words, starts: space.starts, pending: @pending, depth: @depth }
+}
+
+// What holds all through phase 3.
+spec fn Collector.is_collecting(self, space: Memory, pool: Pages) -> Bool {
+  @done.matches(space.words, space.starts, @pending, @depth)
+    and @done.matches_crossings(space)
+    and @done.matches_pool(pool)
+    and lists_held_pages(@is_held, @done.before, @done.stack)
+}
+
+// Every saved object has been scanned.
+spec fn Collector.is_between_roots(self) -> Bool {
+  @depth == 0 and not @done.needs_scan(@done.current)
+}
+
+spec fn Collector.can_save(self, object: u64) -> Bool {
+  @done.before.is_object(object) and is_reachable(@done.before, @done.stack, position(object))
 }

@@ -5,7 +5,8 @@
 // that they still hold after each kind of step, and both the tracer and `Collector.save` use them.
 
 import ./header
-import ./memory { Memory, address, has_start, null, position, records_start }
+import ./memory { Memory, address, has_start, null, position, records_crossings, records_start }
+import ./pages { Pages }
 import ./reach { is_reachable, stays }
 
 // An object is always named by the position that it had before the collection.
@@ -178,6 +179,33 @@ pub spec fn Progress.matches(
     and @matches_words(words)
     and @matches_starts(starts)
     and @matches_pending(pending, depth)
+}
+
+// The table of crossings is right for every saved object.
+pub spec fn Progress.matches_crossings(self, space: Memory) -> Bool {
+  space.crossings.size == space.starts.size
+    and (every page, distance in space.crossings { distance <= 64 * page })
+    and every at in 0..@places.size {
+      place = @place_of(at)
+      if @is_saved(at) {
+        every page in place / 64 + 2..(place + @size_of(at) + 63) / 64 {
+          space.crossings.get(page) is some(distance) and distance == 64 * page - place
+        }
+      }
+    }
+}
+
+// No page of the old heap can be handed out, and each copy's words have been.
+pub spec fn Progress.matches_pool(self, pool: Pages) -> Bool {
+  pool.is_valid() and every at in 0..@places.size {
+    place = @place_of(at)
+    if @before.starts_at(at) {
+      (every word in at / 64 * 64..(@before.end_of(at) + 63) / 64 * 64 { not pool.is_free(word) })
+        and if @is_saved(at) and place != at {
+          every word in place..place + @size_of(at) { word < 1 << 56 and pool.is_used(word) }
+        }
+    }
+  }
 }
 
 // It's the same collection, and whatever was saved is still where it was.
@@ -457,4 +485,54 @@ pub spec fn Progress.popping(
     and result.matches_cursor(object + 1, object + 1 + header.reference_count(words[object]))
 
   Progress { ..self, waiting: @waiting[..depth - 1], current: @waiting[depth - 1] }
+}
+
+// Words that the pool may hand out are room for a copy.
+pub proof fn free_words_are_room(now: Progress, stored: Stored, pool: Pages, first: Int, end: Int) {
+  require now.matches(stored.words, stored.starts, stored.pending, stored.depth),
+    now.matches_pool(pool)
+  require first >= 0, every word in first..end { pool.is_free(word) }
+  claim now.has_room(first, end)
+
+  pages.used_is_not_free(pool)
+}
+
+// The heap may grow during a collection.
+pub proof fn survives_growth(
+  now: Progress,
+  was: Memory,
+  space: Memory,
+  pending: [Size],
+  depth: Int,
+) {
+  require now.matches(was.words, was.starts, pending, depth),
+    now.matches_crossings(was),
+    space.extends(was)
+  claim now.matches(space.words, space.starts, pending, depth) and now.matches_crossings(space)
+}
+
+// One object's crossings can't overwrite another's, since the two don't overlap.
+pub proof fn saving_matches_crossings(
+  was: Progress,
+  now: Progress,
+  at: Int,
+  old_space: Memory,
+  space: Memory,
+  pending: [Size],
+  depth: Int,
+) {
+  require now.matches(space.words, space.starts, pending, depth), was.matches_crossings(old_space)
+  require identical(now.before, was.before),
+    0 <= at < was.places.size,
+    not was.is_saved(at),
+    now.is_saved(at)
+  require now.places == was.places.with_item_at(at, now.place_of(at))
+  require space.starts.size == old_space.starts.size
+  require records_crossings(
+    space.crossings,
+    old_space.crossings,
+    now.place_of(at),
+    now.place_of(at) + now.size_of(at),
+  )
+  claim now.matches_crossings(space)
 }
