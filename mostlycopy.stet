@@ -6,7 +6,10 @@ pub module
 import ./heap/collector { Collector }
 import ./heap/header
 import ./heap/memory { Memory, address_of, position, small_words, word_bytes }
+import ./heap/outcome
 import ./heap/pages { Pages, free_words_are_vacant }
+import ./heap/progress
+import ./heap/reach
 import ./heap/report
 
 pub type FieldCount = header.FieldCount
@@ -37,13 +40,15 @@ pub type Heap {
   // A collection is due when this many words are in use.
   due_at_words: Int,
 } where pages.limit <= space.words.size
-  claim every pub method except [collect] {
-    if (old self).is_sound() { @is_sound() }
-  }
+  // Objects don't overlap, the tables find each of them, and no reference dangles.
+  claim @space.is_sound()
+  // No object's space can be handed out again.
+  claim @pages.is_valid() and @pages.accounts_for(@space)
+  claim @collector.is_idle()
 
 // `min_budget_bytes` is the least that's allocated before `should_collect` asks for a collection.
 pub fn Heap.new(min_budget_bytes: Size = 1 << 20) -> Heap {
-  claim result.is_sound() and every word: u64 { result.object_at(word) is none }
+  claim every word: u64 { result.object_at(word) is none }
 
   Heap {
     space: Memory {},
@@ -56,13 +61,11 @@ pub fn Heap.new(min_budget_bytes: Size = 1 << 20) -> Heap {
 
 // Makes an object whose references are null and whose numbers are 0. It never moves another.
 pub inline fn Heap.allocate(edit self, layout: Layout) -> Address {
-  claim if (old self).is_sound() {
-    (old self).object_at(result) is none
-      and result != null
-      and @object_at(result) is some(made)
-      and made.is_blank(layout)
-      and @matches_except(old self, result)
-  }
+  claim (old self).object_at(result) is none
+    and result != null
+    and @object_at(result) is some(made)
+    and made.is_blank(layout)
+    and @matches_except(old self, result)
 
   if layout.words() > small_words or @pages.room() < small_words { return @allocate_any(layout) }
   proof free_words_are_vacant(@pages, @space, @pages.next, @pages.next + small_words)
@@ -72,15 +75,13 @@ pub inline fn Heap.allocate(edit self, layout: Layout) -> Address {
 }
 
 fn Heap.allocate_any(edit self, layout: Layout) -> Address {
-  claim if (old self).is_sound() {
-    @is_sound()
-      and @space.is_object(result)
-      and not (old @space).is_object(result)
-      and @space.adds(old @space, position(result), layout)
-  }
+  claim @space.is_object(result)
+    and not (old @space).is_object(result)
+    and @space.adds(old @space, position(result), layout)
 
   at = @pages.reserve(edit @space, layout.words())
   proof free_words_are_vacant(old @pages, old @space, at, at + layout.words())
+  proof memory.growth_keeps_objects(old @space, @space, at, at + layout.words())
   @space.create(at, layout)
   address_of(at)
 }
@@ -89,12 +90,58 @@ fn Heap.allocate_any(edit self, layout: Layout) -> Address {
 // registers and globals. An object that one of its words lands inside stays where it is. Any other
 // may move, so an address that's kept anywhere but in `stack` or a reference field goes stale.
 pub fn Heap.collect(edit self, stack: [u64]) -> ignorable Report {
-  tested claim (old self).space.has_sound_tables() and @space.has_sound_tables()
-  tested claim every word in stack {
-    @find(word) == (old self).find(word) or (old self).find(word) is none
+  spec was = old self
+
+  // An object that a stack word lands in doesn't move.
+  claim every word in stack { was.find(word) is none or @find(word) == was.find(word) }
+  claim every word in stack {
+    every object: u64 {
+      if was.lands_in(word, object) { @new_address(object) == object }
+    }
+  }
+
+  // An object survives if the stack could reach it, and not otherwise.
+  claim every object: u64 {
+    (@new_address(object) is not none) == was.can_reach(stack, object)
+  }
+
+  // The heap has those survivors and nothing else, and no two of them have become one.
+  claim every moved: u64 {
+    if @object_at(moved) is not none {
+      any object: u64 { @new_address(object) == moved }
+    }
+  }
+
+  claim every a: u64 {
+    every b: u64 {
+      if a != b and @new_address(a) is some(moved) { @new_address(b) != moved }
+    }
+  }
+
+  // Each has its numbers, and each of its references has followed its target.
+  claim every object: u64 {
+    if @new_address(object) is some(moved) {
+      was.object_at(object) is some(before)
+        and @object_at(moved) is some(after)
+        and @is_moved(after, before)
+    }
+  }
+
+  // It stays if it's wholly on held pages, and otherwise goes to pages that had no object.
+  claim every object: u64 {
+    if @new_address(object) is some(moved) {
+      if was.is_on_held_pages(stack, object) {
+        moved == object
+      } else {
+        was.is_on_fresh_pages(object, moved)
+      }
+    }
   }
 
   charges = @collector.collect(edit @space, edit @pages, stack)
+  proof outcome.keeps_roots(@collector.done, @space)
+  proof outcome.keeps_contents(@collector.done, @space)
+  proof outcome.has_only_survivors(@collector.done, @space)
   budget = max(@min_budget_bytes, @used_bytes() + stack.size * word_bytes)
   @due_at_words = @pages.used_words() + budget.ceil_div(word_bytes)
   charges
@@ -107,42 +154,34 @@ pub fn Heap.should_collect(self) -> Bool { @pages.used_words() >= @due_at_words 
 // Returns the object that a word lands inside, if there is one, in constant time. Any byte of the
 // header or the fields counts, but the address just past the end doesn't.
 pub fn Heap.find(self, word: u64) -> Address? {
-  claim if @is_sound() {
-    every object: u64 { (result == object) == @lands_in(word, object) }
-  }
+  claim every object: u64 { (result == object) == @lands_in(word, object) }
 
   address_of(try @space.find(word))
 }
 
 pub fn Heap.layout(self, object: Address) -> Layout {
-  claim if @is_sound() {
-    @object_at(object) is some(found)
-      and result.references == found.references.size
-      and result.numbers == found.numbers.size
-  }
+  claim @object_at(object) is some(found)
+    and result.references == found.references.size
+    and result.numbers == found.numbers.size
 
   @space.layout(@space.locate(object))
 }
 
 pub fn Heap.reference(self, object: Address, index: Int) -> Address {
-  claim if @is_sound() {
-    @object_at(object) is some(found) and found.references.get(index) == result
-  }
+  claim @object_at(object) is some(found) and found.references.get(index) == result
 
-  claim if @is_sound() { result == null or @object_at(result) is not none }
+  claim result == null or @object_at(result) is not none
 
   @space.words[@reference_position(object, index)]
 }
 
 // `target` has to be null, or the address of an object's first byte.
 pub fn Heap.set_reference(edit self, object: Address, index: Int, target: Address) {
-  claim if (old self).is_sound() {
-    (old self).object_at(object) is some(was)
-      and 0 <= index < was.references.size
-      and @object_at(object)
-        == Object { ..was, references: was.references.with_item_at(index, target) }
-      and @matches_except(old self, object)
-  }
+  claim (old self).object_at(object) is some(was)
+    and 0 <= index < was.references.size
+    and @object_at(object)
+      == Object { ..was, references: was.references.with_item_at(index, target) }
+    and @matches_except(old self, object)
 
   if target != null { _ = @space.locate(target) }
   @space.words[@reference_position(object, index)] = target
@@ -150,20 +189,16 @@ pub fn Heap.set_reference(edit self, object: Address, index: Int, target: Addres
 
 // An object's numbers are counted from 0, apart from its references.
 pub fn Heap.number(self, object: Address, index: Int) -> u64 {
-  claim if @is_sound() {
-    @object_at(object) is some(found) and found.numbers.get(index) == result
-  }
+  claim @object_at(object) is some(found) and found.numbers.get(index) == result
 
   @space.words[@number_position(object, index)]
 }
 
 pub fn Heap.set_number(edit self, object: Address, index: Int, value: u64) {
-  claim if (old self).is_sound() {
-    (old self).object_at(object) is some(was)
-      and 0 <= index < was.numbers.size
-      and @object_at(object) == Object { ..was, numbers: was.numbers.with_item_at(index, value) }
-      and @matches_except(old self, object)
-  }
+  claim (old self).object_at(object) is some(was)
+    and 0 <= index < was.numbers.size
+    and @object_at(object) == Object { ..was, numbers: was.numbers.with_item_at(index, value) }
+    and @matches_except(old self, object)
 
   @space.words[@number_position(object, index)] = value
 }
@@ -190,25 +225,11 @@ inline fn Heap.number_position(self, object: Address, index: Int) -> Size {
 
 // The claims are written in these terms. None of this is compiled.
 
-pub spec data Object { references: List<u64>, numbers: List<u64> }
-
-pub spec fn Object.is_blank(self, layout: Layout) -> Bool {
-  @references.size == layout.references
-    and @numbers.size == layout.numbers
-    and (every reference in @references { reference == null })
-    and every number in @numbers { number == 0 }
-}
+// An object's `references` and `numbers`, as two lists.
+pub type Object = memory.Object
 
 // The object whose first byte is at an address, if there is one.
-pub spec fn Heap.object_at(self, address: u64) -> Object? {
-  at = position(address)
-  if not @space.is_object(address) or @space.end_of(at) > @space.words.size { return none }
-  middle = at + 1 + @space.references_of(at)
-  Object {
-    references: @space.words[at + 1..middle],
-    numbers: @space.words[middle..@space.end_of(at)],
-  }
-}
+pub spec fn Heap.object_at(self, object: u64) -> Object? { @space.object_at(object) }
 
 // Whether a word is the address of one of an object's bytes.
 pub spec fn Heap.lands_in(self, word: u64, object: u64) -> Bool {
@@ -221,7 +242,28 @@ pub spec fn Heap.matches_except(self, was: Heap, object: u64) -> Bool {
   every other: u64 { other == object or @object_at(other) == was.object_at(other) }
 }
 
-// Objects don't overlap, no reference dangles, and no object's space can be handed out again.
-pub spec fn Heap.is_sound(self) -> Bool {
-  @space.is_sound() and @pages.is_valid() and @pages.accounts_for(@space)
+// Where the last collection put the object that was at an address, or none if it didn't keep one.
+pub spec fn Heap.new_address(self, object: u64) -> u64? {
+  outcome.new_address(@collector.done, object)
+}
+
+// Whether `after` has the numbers of `before`, and the new address of each of its references.
+pub spec fn Heap.is_moved(self, after: Object, before: Object) -> Bool {
+  outcome.is_moved(@collector.done, after, before)
+}
+
+// Whether a stack word lands in an object, or references lead to it from one that a word lands in.
+pub spec fn Heap.can_reach(self, stack: [u64], object: u64) -> Bool {
+  @space.is_object(object) and reach.is_reachable(@space, stack, position(object))
+}
+
+// Whether each of an object's pages has some part of an object that a stack word lands in.
+pub spec fn Heap.is_on_held_pages(self, stack: [u64], object: u64) -> Bool {
+  reach.stays(@space, stack, position(object))
+}
+
+// Whether a copy of an object at `moved` would share no page with any of this heap's objects.
+pub spec fn Heap.is_on_fresh_pages(self, object: u64, moved: u64) -> Bool {
+  size = @space.end_of(position(object)) - position(object)
+  progress.is_fresh(@space, position(moved), position(moved) + size)
 }

@@ -10,8 +10,10 @@
 
 import ./header
 import ./memory {
-  Address, Memory, address, address_of, null, page_words, position, position_of, word_bytes,
+  Address, Memory, address, address_of, has_start, null, page_words, position, position_of,
+  word_bytes,
 }
+import ./outcome { is_outcome }
 import ./pages { Pages, Run, is_in_runs }
 import ./progress { Progress, Stored }
 import ./reach { is_held_page, is_reachable, is_root, lists_held_pages, stays }
@@ -41,23 +43,50 @@ pub type Collector {
 // An object that a stack word landed in, and those of its pages that no earlier word held.
 type Root { slot: Size, at: Size, run: Run, live_words: Size = 0 }
 
-pub fn Collector.new() -> Collector { Collector {} }
+pub fn Collector.new() -> Collector {
+  claim result.is_idle()
+
+  Collector {}
+}
 
 pub fn Collector.collect(edit self, edit space: Memory, edit pool: Pages, stack: [u64]) -> Report {
+  proved require space.is_sound() and pool.is_valid() and pool.accounts_for(space) and @is_idle()
+  claim space.is_sound() and pool.is_valid() and pool.accounts_for(space) and @is_idle()
+  claim identical(@done.before, old space) and @done.stack == stack and is_outcome(@done, space)
+
   var roots = @hold_pages(space, stack)
+  @done = proof_only(Progress.new(space, stack))
 
-  for run in pool.begin_collection() { space.starts[run.first..run.end].fill(0) }
+  forget_objects(edit space, edit pool)
+  proof outcome.starts_well(old space, stack, space.starts, @pending)
+  proof outcome.sets_old_pages_aside(old space, stack, old pool, pool)
 
+  spec found = roots
   for index in 0..roots.size {
+    invariant @is_collecting(space, pool) and @is_between_roots()
+    invariant identical(@done.before, old space) and @done.stack == stack
+    invariant roots.size == found.size
+      and every i in 0..roots.size { roots[i].at == found[i].at and roots[i].run == found[i].run }
+    invariant every i in 0..index { @done.is_saved(found[i].at) }
+
+    proof reach.root_is_reachable(old space, stack, roots[index].at)
     prefetch_root(space, roots, index + lookahead_roots)
     @saved_words = 0
     @trace(edit space, edit pool, address_of(roots[index].at))
     roots[index].live_words = @saved_words
   }
 
+  proof outcome.ends_well(@done, space, @pending)
+
   held = roots.map(root => root.run)
-  for run in held { @is_held[run.first..run.end].fill(false) }
+  prove every page: Int {
+    is_held_page(old space, stack, page) == is_in_runs(held, page)
+  }
+
+  @release_pages(held)
+  spec filled = pool
   pool.end_collection(held)
+  proof outcome.frees_no_survivor(@done, space, filled, pool)
 
   rows = List.filled_by(roots.size, index => {
     prefetch_root(space, roots, index + lookahead_roots)
@@ -65,6 +94,44 @@ pub fn Collector.collect(edit self, edit space: Memory, edit pool: Pages, stack:
   })
 
   Report { words: rows }
+}
+
+// Clears every start bit, and sets aside the pages that are in use.
+fn forget_objects(edit space: Memory, edit pool: Pages) {
+  proved require space.has_sound_tables() and pool.is_valid() and pool.accounts_for(space)
+  claim space.words == old space.words and space.crossings == old space.crossings
+  claim every at in 0..space.words.size { not space.starts_at(at) }
+  claim pool.is_valid() and pool.limit == 0
+  claim every at: Size {
+    if (old pool).is_used(at) { not pool.is_free_page(at / 64) }
+  }
+
+  runs = pool.begin_collection()
+  for index, run in runs {
+    invariant every at in 0..space.words.size {
+      if space.starts_at(at) {
+        (old space).starts_at(at) and not is_in_runs(runs[..index], at / 64)
+      }
+    }
+
+    space.starts[run.first..run.end].fill(0)
+  }
+}
+
+fn Collector.release_pages(edit self, held: [Run]) {
+  proved require every page, is_held in @is_held {
+    if is_held { is_in_runs(held, page) }
+  }
+
+  claim every is_held in @is_held { not is_held }
+
+  for index, run in held {
+    invariant @is_held.size == old @is_held.size and every page in 0..@is_held.size {
+      if @is_held[page] { (old @is_held)[page] and not is_in_runs(held[..index], page) }
+    }
+
+    @is_held[run.first..run.end].fill(false)
+  }
 }
 
 // Roots are scattered over the heap, so each would otherwise be a wait for memory.

@@ -31,6 +31,23 @@ pub spec fn Memory.is_object(self, word: u64) -> Bool {
   @starts_at(position(word)) and address(position(word)) == word
 }
 
+pub spec data Object { references: List<u64>, numbers: List<u64> }
+
+pub spec fn Object.is_blank(self, layout: Layout) -> Bool {
+  @references.size == layout.references
+    and @numbers.size == layout.numbers
+    and (every reference in @references { reference == null })
+    and every number in @numbers { number == 0 }
+}
+
+// The object whose first byte is at an address, if there is one.
+pub spec fn Memory.object_at(self, object: u64) -> Object? {
+  at = position(object)
+  if not @is_object(object) or @end_of(at) > @words.size { return none }
+  middle = at + 1 + @references_of(at)
+  Object { references: @words[at + 1..middle], numbers: @words[middle..@end_of(at)] }
+}
+
 // Objects lie inside the heap and don't overlap, and each is recorded for its pages past the
 // second.
 pub spec fn Memory.has_sound_tables(self) -> Bool {
@@ -110,4 +127,12 @@ pub spec fn Memory.extends(self, was: Memory) -> Bool {
         @crossings[page] == (was.crossings.get(page) else 0)
       }
     }
+}
+
+pub proof fn growth_keeps_objects(was: Memory, now: Memory, first: Int, end: Int) {
+  require was.is_sound(), was.is_vacant(first, end), now.extends(was)
+  claim now.is_sound(), now.is_vacant(first, end)
+  claim every at in 0..now.words.size {
+    now.starts_at(at) == was.starts_at(at) and if was.starts_at(at) { now.keeps(was, at) }
+  }
 }

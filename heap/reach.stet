@@ -26,7 +26,7 @@ pub spec fn is_reachable_in(space: Memory, stack: [u64], at: Int, steps: Int) ->
 }
 
 // A count with no limit, which a plain Int in an `any` would have.
-spec data Steps { count: Int }
+pub spec data Steps { count: Int }
 
 pub spec fn is_reachable(space: Memory, stack: [u64], at: Int) -> Bool {
   opaque

@@ -1,0 +1,223 @@
+// How a collection's Progress starts, and what it means once it has finished. None of this is
+// compiled.
+
+import ./memory { Memory, Object, address, has_start, null, position }
+import ./pages { Pages }
+import ./progress { Progress, is_fresh }
+import ./reach { is_held_page, is_reachable, is_reachable_in, is_root, stays }
+
+// The heap has each object that was reachable, once, and nothing else.
+pub spec fn is_outcome(done: Progress, space: Memory) -> Bool {
+  done.places.size == done.before.words.size
+    and (every at in 0..done.places.size {
+      done.is_saved(at) == is_reachable(done.before, done.stack, at)
+        and if done.is_saved(at) { has_survived(done, space, at) }
+    })
+    and every place in 0..space.words.size {
+      if space.starts_at(place) {
+        any at in 0..done.places.size { done.place_of(at) == place }
+      }
+    }
+}
+
+// An object is where it belongs, with the same numbers, and references to its targets' new places.
+pub spec fn has_survived(done: Progress, space: Memory, at: Int) -> Bool {
+  place = done.place_of(at)
+  done.before.starts_at(at)
+    and space.starts_at(place)
+    and space.word(place) == done.before.word(at)
+    and (every field in at + 1..done.fields_end(at) {
+      target = done.before.word(field)
+      (target == null or done.is_saved(position(target)))
+        and space.word(place + field - at) == done.forwarded(target)
+    })
+    and (every field in done.fields_end(at)..done.before.end_of(at) {
+      space.word(place + field - at) == done.before.word(field)
+    })
+    and (every other in 0..done.places.size { other == at or done.place_of(other) != place })
+    and if stays(done.before, done.stack, at) {
+      place == at
+    } else {
+      is_fresh(done.before, place, place + done.size_of(at))
+    }
+}
+
+// Phase 3 starts with no object saved.
+pub proof fn starts_well(before: Memory, stack: [u64], starts: [u64], pending: [Size]) {
+  require before.is_sound(), every at in 0..64 * starts.size { not has_start(starts, at) }
+  claim Progress.new(before, stack).matches(before.words, starts, pending, 0)
+}
+
+// A page is set aside whole, so the gaps between old objects can't be handed out either.
+pub proof fn sets_old_pages_aside(before: Memory, stack: [u64], was: Pages, pool: Pages) {
+  require before.has_sound_tables(), was.accounts_for(before), pool.is_valid(), pool.limit == 0
+  require every at: Size {
+    if was.is_used(at) { not pool.is_free_page(at / 64) }
+  }
+
+  require before.words.size <= 1 << 56
+  claim Progress.new(before, stack).matches_pool(pool)
+
+  prove every at in 0..before.words.size {
+    if before.starts_at(at) {
+      every page in at / 64..(before.end_of(at) + 63) / 64 {
+        was.is_used(max(at, 64 * page)) and not pool.is_free_page(page)
+      }
+    }
+  }
+}
+
+// No saved object has a reference that's left to update.
+pub spec fn is_scanned(done: Progress) -> Bool {
+  every at in 0..done.places.size {
+    if done.is_saved(at) {
+      every field in at + 1..done.fields_end(at) {
+        done.before.word(field) == null
+          or field < done.next_field(at) and done.is_saved(position(done.before.word(field)))
+      }
+    }
+  }
+}
+
+proof fn saves_within(done: Progress, at: Int, steps: Int) {
+  require is_scanned(done), done.places.size == done.before.words.size
+  require every root in 0..done.places.size {
+    if is_root(done.before, done.stack, root) { done.is_saved(root) }
+  }
+
+  claim if is_reachable_in(done.before, done.stack, at, steps) { done.is_saved(at) }
+  decreases max(steps, 0)
+
+  if steps > 0 {
+    prove every from in 0..done.places.size {
+      if is_reachable_in(done.before, done.stack, from, steps - 1) { done.is_saved(from) }
+    } by {
+      saves_within(done, from, steps - 1)
+    }
+  }
+}
+
+// It ends when every root has been saved, and there's nothing left to scan.
+pub proof fn ends_well(done: Progress, space: Memory, pending: [Size]) {
+  require done.matches(space.words, space.starts, pending, 0), not done.needs_scan(done.current)
+  require done.matches_crossings(space)
+  require every root in 0..done.before.words.size {
+    if is_root(done.before, done.stack, root) { done.is_saved(root) }
+  }
+
+  claim is_outcome(done, space) and space.is_sound()
+
+  prove is_scanned(done)
+  prove every at in 0..done.places.size {
+    if is_reachable(done.before, done.stack, at) { done.is_saved(at) }
+  } by {
+    prove every steps: reach.Steps {
+      if is_reachable_in(done.before, done.stack, at, steps.count) { done.is_saved(at) }
+    } by {
+      saves_within(done, at, steps.count)
+    }
+  }
+
+  prove every at in 0..done.places.size {
+    if done.is_saved(at) { has_survived(done, space, at) }
+  }
+
+  prove space.has_sound_tables()
+  prove space.has_sound_references()
+}
+
+// Phase 4 keeps the held pages and the copies' pages, and so every survivor's.
+pub proof fn frees_no_survivor(done: Progress, space: Memory, was: Pages, pool: Pages) {
+  require is_outcome(done, space), done.matches_pool(was), space.has_sound_tables()
+  require every at: Size {
+    if was.is_used(at) or is_held_page(done.before, done.stack, at / 64) { pool.is_used(at) }
+  }
+
+  claim pool.accounts_for(space)
+}
+
+// The rest of this file says what that means for a runtime, which has addresses and not positions.
+
+pub spec fn new_address(done: Progress, object: u64) -> u64? {
+  if not done.before.is_object(object) or not done.is_saved(position(object)) { return none }
+  u64.of(address(done.place_of(position(object))))
+}
+
+pub spec fn is_moved(done: Progress, after: Object, before: Object) -> Bool {
+  after.numbers == before.numbers
+    and after.references.size == before.references.size
+    and every index, target in before.references {
+      if target == null {
+        after.references[index] == null
+      } else {
+        new_address(done, target) == after.references[index]
+      }
+    }
+}
+
+pub proof fn keeps_roots(done: Progress, space: Memory) {
+  require is_outcome(done, space), done.before.is_sound()
+  claim every at in 0..done.places.size {
+    if is_root(done.before, done.stack, at) { done.place_of(at) == at }
+  }
+
+  prove every at in 0..done.places.size {
+    if is_root(done.before, done.stack, at) {
+      done.is_saved(at) and stays(done.before, done.stack, at)
+    }
+  } by {
+    reach.root_is_reachable(done.before, done.stack, at)
+  }
+}
+
+pub proof fn keeps_contents(done: Progress, space: Memory) {
+  require is_outcome(done, space),
+    done.before.is_sound(),
+    space.is_sound(),
+    space.words.size <= 1 << 56
+  claim every object: u64 {
+    if new_address(done, object) is some(moved) {
+      done.before.object_at(object) is some(before)
+        and space.object_at(moved) is some(after)
+        and is_moved(done, after, before)
+    }
+  } by {
+    keeps_contents_of(done, space, object)
+  }
+}
+
+proof fn keeps_contents_of(done: Progress, space: Memory, object: u64) {
+  require is_outcome(done, space),
+    done.before.is_sound(),
+    space.is_sound(),
+    space.words.size <= 1 << 56
+  claim if new_address(done, object) is some(moved) {
+    done.before.object_at(object) is some(before)
+      and space.object_at(moved) is some(after)
+      and is_moved(done, after, before)
+  }
+
+  at = position(object)
+  if new_address(done, object) is not none {
+    prove has_survived(done, space, at)
+    prove every field in at + 1..done.fields_end(at) {
+      target = done.before.word(field)
+      target == null or new_address(done, target) == space.word(done.place_of(at) + field - at)
+    }
+  }
+}
+
+pub proof fn has_only_survivors(done: Progress, space: Memory) {
+  require is_outcome(done, space), done.before.words.size <= 1 << 56
+  claim every moved: u64 {
+    if space.is_object(moved) {
+      any object: u64 { new_address(done, object) == moved }
+    }
+  }
+
+  prove every at in 0..done.places.size {
+    if done.is_saved(at) {
+      new_address(done, u64(address(at))) == u64.of(address(done.place_of(at)))
+    }
+  }
+}
