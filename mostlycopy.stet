@@ -155,6 +155,7 @@ pub fn Heap.should_collect(self) -> Bool { @pages.used_words() >= @due_at_words 
 // header or the fields counts, but the address just past the end doesn't.
 pub fn Heap.find(self, word: u64) -> Address? {
   claim every object: u64 { (result == object) == @lands_in(word, object) }
+  claim never panics
 
   address_of(try @space.find(word))
 }

@@ -19,7 +19,7 @@ pub fn Layout.words(self) -> Int { 1 + @references + @numbers }
 pub fn encode(layout: Layout) -> u64 {
   claim decode(result) == layout
   claim reference_count(result) == layout.references and number_count(result) == layout.numbers
-  claim object_words(result) == 1 + layout.references + layout.numbers
+  claim object_words(result) == layout.words() == 1 + layout.references + layout.numbers
   claim not is_forwarding(result)
 
   (u64(layout.numbers) << 32) | u64(layout.references)

@@ -171,12 +171,20 @@ pub fn Memory.find(self, word: u64) -> Size? {
 pub inline fn Memory.locate(self, object: Address) -> Size {
   claim @starts_at(result) and address(result) == object
 
+  @position_if_object(object)
+    else panic("no object starts at this address: was it kept off the stack during a collection?")
+}
+
+inline fn Memory.position_if_object(self, object: Address) -> Size? {
+  claim (result is not none) == @is_object(object)
+  claim if result is some(at) { address(at) == object }
+  claim never panics
+
   // An address that's below the heap or isn't aligned becomes a position far past its end, where no
   // object starts. So one test refuses them all, and a caller's loop has only that one to repeat.
   at = (object -% base).rotate_right(3)
   bits = @starts.get(Int(at / page_words)) else 0
-  if ((bits >> Int(at % page_words)) & 1) != 0 { return Int(at) }
-  panic("no object starts at this address: was it kept off the stack during a collection?")
+  if ((bits >> Int(at % page_words)) & 1) != 0 { Int(at) } else { none }
 }
 
 fn Memory.position_under(self, word: u64) -> Size? {
