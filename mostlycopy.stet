@@ -3,6 +3,7 @@
 
 pub module
 
+import ./heap/charges { are_right_rows }
 import ./heap/collector { Collector }
 import ./heap/header
 import ./heap/memory { Memory, address_of, position, small_words, word_bytes }
@@ -138,13 +139,16 @@ pub fn Heap.collect(edit self, stack: [u64]) -> ignorable Report {
     }
   }
 
-  charges = @collector.collect(edit @space, edit @pages, stack)
+  // The report has a row for each word that lands in an object, with what that word holds back.
+  claim are_right_rows(result.words, was.space, @space, stack)
+
+  held_back = @collector.collect(edit @space, edit @pages, stack)
   proof outcome.keeps_roots(@collector.done, @space)
   proof outcome.keeps_contents(@collector.done, @space)
   proof outcome.has_only_survivors(@collector.done, @space)
   budget = max(@min_budget_bytes, @used_bytes() + stack.size * word_bytes)
   @due_at_words = @pages.used_words() + budget.ceil_div(word_bytes)
-  charges
+  held_back
 }
 
 // Whether enough has been allocated to pay for a collection: as much as the last one kept, plus the

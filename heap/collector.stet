@@ -8,6 +8,7 @@
 //    a dead object on a held page is never scanned, and can't be found later.
 // 4. Free the old pages that aren't held.
 
+import ./charges { are_right_rows, is_charged_page, is_doubtful, is_right_row }
 import ./header
 import ./memory {
   Address, Memory, address, address_of, has_start, null, page_words, position, position_of,
@@ -53,6 +54,7 @@ pub fn Collector.collect(edit self, edit space: Memory, edit pool: Pages, stack:
   proved require space.is_sound() and pool.is_valid() and pool.accounts_for(space) and @is_idle()
   claim space.is_sound() and pool.is_valid() and pool.accounts_for(space) and @is_idle()
   claim identical(@done.before, old space) and @done.stack == stack and is_outcome(@done, space)
+  claim are_right_rows(result.words, old space, space, stack)
 
   var roots = @hold_pages(space, stack)
   @done = proof_only(Progress.new(space, stack))
@@ -65,8 +67,10 @@ pub fn Collector.collect(edit self, edit space: Memory, edit pool: Pages, stack:
   for index in 0..roots.size {
     invariant @is_collecting(space, pool) and @is_between_roots()
     invariant identical(@done.before, old space) and @done.stack == stack
-    invariant roots.size == found.size
-      and every i in 0..roots.size { roots[i].at == found[i].at and roots[i].run == found[i].run }
+    invariant roots.size == found.size and every i in 0..roots.size {
+      roots[i] == Root { ..found[i], live_words: roots[i].live_words }
+    }
+
     invariant every i in 0..index { @done.is_saved(found[i].at) }
 
     proof reach.root_is_reachable(old space, stack, roots[index].at)
@@ -88,12 +92,7 @@ pub fn Collector.collect(edit self, edit space: Memory, edit pool: Pages, stack:
   pool.end_collection(held)
   proof outcome.frees_no_survivor(@done, space, filled, pool)
 
-  rows = List.filled_by(roots.size, index => {
-    prefetch_root(space, roots, index + lookahead_roots)
-    roots[index].charges(space, stack)
-  })
-
-  Report { words: rows }
+  report_on(roots, space, stack, proof_only(old space))
 }
 
 // Clears every start bit, and sets aside the pages that are in use.
@@ -140,9 +139,32 @@ fn prefetch_root(space: Memory, roots: [Root], index: Int) {
 }
 
 // This has to wait until every root is traced, since a later one may keep a neighbor alive.
-fn Root.charges(self, space: Memory, stack: [u64]) -> DoubtfulWord {
+fn report_on(roots: [Root], space: Memory, stack: [u64], before: ProofOnly<Memory>) -> Report {
+  proved require space.has_sound_tables() and lists_words(roots, before, stack, stack.size)
+  claim are_right_rows(result.words, before, space, stack)
+
+  rows = List.filled_by(roots.size, index => {
+    prefetch_root(space, roots, index + lookahead_roots)
+    roots[index].charges(space, stack, before)
+  })
+
+  Report { words: rows }
+}
+
+fn Root.charges(self, space: Memory, stack: [u64], before: ProofOnly<Memory>) -> DoubtfulWord {
+  proved require space.has_sound_tables() and @is_right(before, stack)
+  claim is_right_row(result, before, space, stack) and result.slot == @slot
+
+  proof charges.charged_pages_are_run(
+    before, stack, @slot, @run.first, @run.end, before.starts.size,
+  )
   var wasted_words = 0
-  for page in @run.first..@run.end { wasted_words += page_words - space.occupied_words(page) }
+  for page in @run.first..@run.end {
+    invariant wasted_words == range_list(@run.first, page)
+      .sum(each => 64 - space.count_occupied(64 * each, 64 * each + 64))
+
+    wasted_words += page_words - space.occupied_words(page)
+  }
 
   DoubtfulWord {
     slot: @slot,
@@ -157,12 +179,13 @@ fn Root.charges(self, space: Memory, stack: [u64]) -> DoubtfulWord {
 fn Collector.hold_pages(edit self, space: Memory, stack: [u64]) -> List<Root> {
   proved require space.has_sound_tables() and @is_idle()
   claim lists_held_pages(@is_held, space, stack) and lists_roots(result, space, stack)
+  claim lists_words(result, space, stack, stack.size)
 
   @is_held.grow_to(space.starts.size, false)
   var roots = List<Root>()
   for slot, word in stack {
     invariant lists_held_pages(@is_held, space, stack[..slot])
-    invariant lists_roots(roots, space, stack[..slot])
+    invariant lists_roots(roots, space, stack[..slot]) and lists_words(roots, space, stack, slot)
 
     if stack.get(slot + lookahead_roots) is some(later) { space.prefetch(position_of(later)) }
     found = space.find(word)
@@ -310,6 +333,29 @@ spec fn lists_roots(roots: [Root], space: Memory, stack: [u64]) -> Bool {
     and every page: Int {
       is_held_page(space, stack, page)
         == any root in roots { root.run.first <= page < root.run.end }
+    }
+}
+
+// A root's word lands in its object, and its run is the pages that the word was the first to hold.
+spec fn Root.is_right(self, space: Memory, stack: [u64]) -> Bool {
+  stack.get(@slot) is some(word)
+    and space.covers(@at, word)
+    and @run.end <= space.starts.size
+    and every page: Int {
+      is_charged_page(space, stack, @slot, page) == (@run.first <= page < @run.end)
+    }
+}
+
+// The list has a root for each doubtful word among the first `count`, in order.
+spec fn lists_words(roots: [Root], space: Memory, stack: [u64], count: Int) -> Bool {
+  (every root in roots { root.slot < count and root.is_right(space, stack) })
+    and (every later in 0..roots.size {
+      every index in 0..later { roots[index].slot < roots[later].slot }
+    })
+    and every slot, word in stack {
+      if slot < count and is_doubtful(space, word) {
+        any root in roots { root.slot == slot }
+      }
     }
 }
 

@@ -194,6 +194,9 @@ fn Memory.position_under(self, word: u64) -> Size? {
 
 // Counts the words of a page that belong to objects.
 pub fn Memory.occupied_words(self, page: Size) -> Int {
+  proved require @has_sound_tables()
+  claim result == @count_occupied(64 * page, 64 * page + 64)
+
   first = page * page_words
   end = first + page_words
   var total = 0, bits = @starts[page]
@@ -201,11 +204,39 @@ pub fn Memory.occupied_words(self, page: Size) -> Int {
     total = min(at + @size_of(at), end) - first
   }
 
+  spec var counted = first + total
+  proof counts_object(self, first, first, first, counted)
   while bits != 0 {
+    invariant first <= counted <= end and total == @count_occupied(first, counted)
+    invariant every bit in 0..64 {
+      has_bit(bits, bit) == (first + bit >= counted and @starts_at(first + bit))
+    }
+
+    invariant counted == end or every at in 0..counted {
+      if @starts_at(at) { @end_of(at) <= counted }
+    }
+
     at = first + bits.trailing_zeros()
+    proof lowest_bit(bits)
+    proof counts_object(self, first, counted, at, min(@end_of(at), end))
+    spec counted = min(@end_of(at), end)
     total += min(@size_of(at), end - at)
     bits &= bits - 1
   }
 
+  prove every at in counted..end { not @starts_at(at) and not has_bit(bits, at - first) }
+  proof counts_object(self, first, counted, end, end)
   total
+}
+
+proof fn lowest_bit(bits: u64) {
+  require bits != 0
+  claim has_bit(bits, bits.trailing_zeros())
+  claim every bit in 0..64 {
+    if has_bit(bits, bit) { bit >= bits.trailing_zeros() }
+  }
+
+  claim every bit in 0..64 {
+    has_bit(bits & (bits - 1), bit) == (has_bit(bits, bit) and bit != bits.trailing_zeros())
+  }
 }

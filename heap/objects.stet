@@ -26,6 +26,15 @@ pub spec fn Memory.covers(self, at: Int, word: u64) -> Bool {
   @starts_at(at) and address(at) <= word < address(@end_of(at))
 }
 
+// Whether any object has the word at a position.
+pub spec fn Memory.is_occupied(self, word: Int) -> Bool {
+  any at in 0..@words.size { @starts_at(at) and at <= word < @end_of(at) }
+}
+
+pub spec fn Memory.count_occupied(self, first: Int, end: Int) -> Int {
+  range_list(first, end).count(word => @is_occupied(word))
+}
+
 // Whether a word is the address of an object's first byte.
 pub spec fn Memory.is_object(self, word: u64) -> Bool {
   @starts_at(position(word)) and address(position(word)) == word
@@ -135,4 +144,12 @@ pub proof fn growth_keeps_objects(was: Memory, now: Memory, first: Int, end: Int
   claim every at in 0..now.words.size {
     now.starts_at(at) == was.starts_at(at) and if was.starts_at(at) { now.keeps(was, at) }
   }
+}
+
+// Counting goes on past a gap that ends at `at`, and then past an object's words up to `end`.
+proof fn counts_object(space: Memory, first: Int, gap: Int, at: Int, end: Int) {
+  require first <= gap <= at <= end
+  require every word in gap..at { not space.is_occupied(word) }
+  require every word in at..end { space.is_occupied(word) }
+  claim space.count_occupied(first, end) == space.count_occupied(first, gap) + end - at
 }
