@@ -3,7 +3,7 @@
 // A word is charged for what it adds to the words before it, so nothing is charged twice or missed.
 
 import ./memory { Memory, position }
-import ./reach { is_held_page }
+import ./reach { is_held_page, reachable_words }
 import ./report { DoubtfulWord }
 
 // Whether the word in `slot` is the first to hold a page.
@@ -17,6 +17,12 @@ pub spec fn charged_pages(before: Memory, stack: [u64], slot: Int) -> [Int] {
   range_list(0, before.starts.size).filter(page => is_charged_page(before, stack, slot, page))
 }
 
+// The size of the objects that the word in `slot` is the first to reach.
+pub spec fn charged_words(before: Memory, stack: [u64], slot: Int) -> Int {
+  if not 0 <= slot < stack.size { return 0 }
+  reachable_words(before, stack[..slot + 1]) - reachable_words(before, stack[..slot])
+}
+
 // Whether a word lands in any object.
 pub spec fn is_doubtful(space: Memory, word: u64) -> Bool {
   any at in 0..space.words.size { space.covers(at, word) }
@@ -27,6 +33,7 @@ pub spec fn is_right_row(row: DoubtfulWord, before: Memory, after: Memory, stack
   stack.get(row.slot) == row.word
     and before.is_object(row.object)
     and before.covers(position(row.object), row.word)
+    and row.live_bytes == 8 * charged_words(before, stack, row.slot)
     and row.held_bytes == 512 * pages.size
     and row.wasted_bytes
       == 8 * pages.sum(page => 64 - after.count_occupied(64 * page, 64 * page + 64))

@@ -8,13 +8,13 @@
 //    a dead object on a held page is never scanned, and can't be found later.
 // 4. Free the old pages that aren't held.
 
-import ./charges { are_right_rows, is_charged_page, is_doubtful, is_right_row }
+import ./charges { are_right_rows, charged_words, is_charged_page, is_doubtful, is_right_row }
 import ./header
 import ./memory {
   Address, Memory, address, address_of, has_start, null, page_words, position, position_of,
   word_bytes,
 }
-import ./outcome { is_outcome }
+import ./outcome { has_saved_roots, is_outcome }
 import ./pages { Pages, Run, is_in_runs }
 import ./progress { Progress, Stored }
 import ./reach { is_held_page, is_reachable, is_root, lists_held_pages, stays }
@@ -63,24 +63,7 @@ pub fn Collector.collect(edit self, edit space: Memory, edit pool: Pages, stack:
   proof outcome.starts_well(old space, stack, space.starts, @pending)
   proof outcome.sets_old_pages_aside(old space, stack, old pool, pool)
 
-  spec found = roots
-  for index in 0..roots.size {
-    invariant @is_collecting(space, pool) and @is_between_roots()
-    invariant identical(@done.before, old space) and @done.stack == stack
-    invariant roots.size == found.size and every i in 0..roots.size {
-      roots[i] == Root { ..found[i], live_words: roots[i].live_words }
-    }
-
-    invariant every i in 0..index { @done.is_saved(found[i].at) }
-
-    proof reach.root_is_reachable(old space, stack, roots[index].at)
-    prefetch_root(space, roots, index + lookahead_roots)
-    @saved_words = 0
-    @trace(edit space, edit pool, address_of(roots[index].at))
-    roots[index].live_words = @saved_words
-  }
-
-  proof outcome.ends_well(@done, space, @pending)
+  @trace_roots(edit space, edit pool, edit roots)
 
   held = roots.map(root => root.run)
   prove every page: Int {
@@ -117,6 +100,43 @@ fn forget_objects(edit space: Memory, edit pool: Pages) {
   }
 }
 
+// Traces from each root in turn, and notes how much it was the first to reach.
+fn Collector.trace_roots(edit self, edit space: Memory, edit pool: Pages, edit roots: [Root]) {
+  spec before = old @done.before
+  spec stack = old @done.stack
+
+  proved require @is_collecting(space, pool) and @is_between_roots() and @done.traced == []
+  proved require lists_words(roots, before, stack, stack.size)
+  claim @is_collecting(space, pool) and @is_between_roots()
+  claim identical(@done.before, before) and @done.stack == stack
+  claim is_outcome(@done, space) and space.is_sound()
+  claim are_charged(roots, old roots, roots.size, before, stack)
+
+  for index in 0..roots.size {
+    invariant @is_collecting(space, pool) and @is_between_roots() and has_saved_roots(@done)
+    invariant identical(@done.before, old @done.before) and @done.stack == old @done.stack
+    invariant @done.traced == @done.stack[..if index == 0 { 0 } else { roots[index - 1].slot + 1 }]
+    invariant are_charged(roots, old roots, index, @done.before, @done.stack)
+
+    // The words since the last root land in nothing, so they add nothing to what's been saved.
+    @done = proof_only(@done.tracing(roots[index].slot, @stored(space)))
+    prove has_saved_roots(@done)
+    proof outcome.has_saved_all(@done, @stored(space))
+
+    @done = proof_only(@done.tracing(roots[index].slot + 1, @stored(space)))
+    proof reach.root_is_reachable(@done.before, @done.traced, roots[index].at)
+    prefetch_root(space, roots, index + lookahead_roots)
+    @saved_words = 0
+    @trace(edit space, edit pool, address_of(roots[index].at))
+    prove has_saved_roots(@done)
+    proof outcome.has_saved_all(@done, @stored(space))
+    roots[index].live_words = @saved_words
+  }
+
+  @done = proof_only(@done.tracing(@done.stack.size, @stored(space)))
+  proof outcome.ends_well(@done, space, @pending)
+}
+
 fn Collector.release_pages(edit self, held: [Run]) {
   proved require every page, is_held in @is_held {
     if is_held { is_in_runs(held, page) }
@@ -141,6 +161,7 @@ fn prefetch_root(space: Memory, roots: [Root], index: Int) {
 // This has to wait until every root is traced, since a later one may keep a neighbor alive.
 fn report_on(roots: [Root], space: Memory, stack: [u64], before: ProofOnly<Memory>) -> Report {
   proved require space.has_sound_tables() and lists_words(roots, before, stack, stack.size)
+  proved require every root in roots { root.live_words == charged_words(before, stack, root.slot) }
   claim are_right_rows(result.words, before, space, stack)
 
   rows = List.filled_by(roots.size, index => {
@@ -153,6 +174,7 @@ fn report_on(roots: [Root], space: Memory, stack: [u64], before: ProofOnly<Memor
 
 fn Root.charges(self, space: Memory, stack: [u64], before: ProofOnly<Memory>) -> DoubtfulWord {
   proved require space.has_sound_tables() and @is_right(before, stack)
+  proved require @live_words == charged_words(before, stack, @slot)
   claim is_right_row(result, before, space, stack) and result.slot == @slot
 
   proof charges.charged_pages_are_run(
@@ -228,12 +250,14 @@ fn Collector.trace(edit self, edit space: Memory, edit pool: Pages, root: Addres
   proved require @is_collecting(space, pool) and @is_between_roots() and @can_save(root)
   claim @is_collecting(space, pool) and @is_between_roots()
   claim @done.continues(old @done) and @done.is_saved(position(root))
+  claim @earlier_words() == (old self).earlier_words()
 
   _ = @save(edit space, edit pool, root)
   var field: Size = 0, end: Size = 0
   loop {
     invariant @is_collecting(space, pool) and @done.matches_cursor(field, end)
     invariant @done.continues(old @done) and @done.is_saved(position(root))
+    invariant @earlier_words() == (old self).earlier_words()
 
     proof progress.free_words_are_room(@done, @stored(space), pool, pool.next, pool.limit)
     from = Cursor { field, end, depth: @depth, next: pool.next }
@@ -275,6 +299,7 @@ inline fn Collector.save(
   proved require @is_collecting(space, pool) and @can_save(object)
   claim @is_collecting(space, pool) and @done.continues(old @done) and @done.keeps_cursor(old @done)
   claim @done.is_saved(position(object)) and result == @done.forwarded(object)
+  claim @earlier_words() == (old self).earlier_words()
   claim @done.needs_scan(@done.current) == (old @done).needs_scan(@done.current)
 
   at = position_of(object)
@@ -359,6 +384,17 @@ spec fn lists_words(roots: [Root], space: Memory, stack: [u64], count: Int) -> B
     }
 }
 
+// The first `count` roots have their `live_words`, and nothing else about them has changed.
+spec fn are_charged(roots: [Root], was: [Root], count: Int, before: Memory, stack: [u64]) -> Bool {
+  roots.size == was.size and every index, root in roots {
+    root == Root { ..was[index], live_words: root.live_words }
+      and if index < count { root.live_words == charged_words(before, stack, root.slot) }
+  }
+}
+
+// The size of the objects that earlier roots saved.
+spec fn Collector.earlier_words(self) -> Int { @done.saved_words() - @saved_words }
+
 spec fn Collector.stored(self, space: Memory) -> Stored {
   Stored { words: space.words, starts: space.starts, pending: @pending, depth: @depth }
 }
@@ -377,5 +413,5 @@ spec fn Collector.is_between_roots(self) -> Bool {
 }
 
 spec fn Collector.can_save(self, object: u64) -> Bool {
-  @done.before.is_object(object) and is_reachable(@done.before, @done.stack, position(object))
+  @done.before.is_object(object) and is_reachable(@done.before, @done.traced, position(object))
 }

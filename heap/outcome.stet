@@ -3,8 +3,8 @@
 
 import ./memory { Memory, Object, address, has_start, null, position }
 import ./pages { Pages }
-import ./progress { Progress, is_fresh }
-import ./reach { is_held_page, is_reachable, is_reachable_in, is_root, stays }
+import ./progress { Progress, Stored, is_fresh }
+import ./reach { is_held_page, is_reachable, is_reachable_in, is_root, reachable_words, stays }
 
 // The heap has each object that was reachable, once, and nothing else.
 pub spec fn is_outcome(done: Progress, space: Memory) -> Bool {
@@ -82,48 +82,76 @@ pub spec fn is_scanned(done: Progress) -> Bool {
 proof fn saves_within(done: Progress, at: Int, steps: Int) {
   require is_scanned(done), done.places.size == done.before.words.size
   require every root in 0..done.places.size {
-    if is_root(done.before, done.stack, root) { done.is_saved(root) }
+    if is_root(done.before, done.traced, root) { done.is_saved(root) }
   }
 
-  claim if is_reachable_in(done.before, done.stack, at, steps) { done.is_saved(at) }
+  claim if is_reachable_in(done.before, done.traced, at, steps) { done.is_saved(at) }
   decreases max(steps, 0)
 
   if steps > 0 {
     prove every from in 0..done.places.size {
-      if is_reachable_in(done.before, done.stack, from, steps - 1) { done.is_saved(from) }
+      if is_reachable_in(done.before, done.traced, from, steps - 1) { done.is_saved(from) }
     } by {
       saves_within(done, from, steps - 1)
     }
   }
 }
 
-// It ends when every root has been saved, and there's nothing left to scan.
-pub proof fn ends_well(done: Progress, space: Memory, pending: [Size]) {
-  require done.matches(space.words, space.starts, pending, 0), not done.needs_scan(done.current)
-  require done.matches_crossings(space)
-  require every root in 0..done.before.words.size {
-    if is_root(done.before, done.stack, root) { done.is_saved(root) }
+// Each root among the traced words has been saved.
+pub spec fn has_saved_roots(done: Progress) -> Bool {
+  every root in 0..done.before.words.size {
+    if is_root(done.before, done.traced, root) { done.is_saved(root) }
   }
+}
 
-  claim is_outcome(done, space) and space.is_sound()
+// Between roots, the saved objects are just those that the traced words can reach.
+pub proof fn has_saved_all(done: Progress, stored: Stored) {
+  require done.matches(stored.words, stored.starts, stored.pending, 0),
+    not done.needs_scan(done.current),
+    has_saved_roots(done)
+  claim is_scanned(done), done.saved_words() == reachable_words(done.before, done.traced)
+  claim every at in 0..done.places.size {
+    done.is_saved(at) == is_reachable(done.before, done.traced, at)
+  }
 
   prove is_scanned(done)
   prove every at in 0..done.places.size {
-    if is_reachable(done.before, done.stack, at) { done.is_saved(at) }
+    if is_reachable(done.before, done.traced, at) { done.is_saved(at) }
   } by {
     prove every steps: reach.Steps {
-      if is_reachable_in(done.before, done.stack, at, steps.count) { done.is_saved(at) }
+      if is_reachable_in(done.before, done.traced, at, steps.count) { done.is_saved(at) }
     } by {
       saves_within(done, at, steps.count)
     }
   }
 
   prove every at in 0..done.places.size {
+    done.is_saved(at) == is_reachable(done.before, done.traced, at)
+  }
+}
+
+// It ends when the whole stack has been traced.
+pub proof fn ends_well(done: Progress, space: Memory, pending: [Size]) {
+  require done.matches(space.words, space.starts, pending, 0), not done.needs_scan(done.current)
+  require done.matches_crossings(space), has_saved_roots(done), done.traced == done.stack
+  claim is_outcome(done, space) and space.is_sound()
+
+  has_saved_all(done, Stored { words: space.words, starts: space.starts, pending, depth: 0 })
+  prove every at in 0..done.places.size {
     if done.is_saved(at) { has_survived(done, space, at) }
   }
 
-  prove space.has_sound_tables()
-  prove space.has_sound_references()
+  prove is_outcome(done, space)
+  survivors_are_sound(done, space)
+}
+
+proof fn survivors_are_sound(done: Progress, space: Memory) {
+  require is_outcome(done, space), done.is_consistent(), done.matches_crossings(space)
+  require every at in 0..done.places.size {
+    if done.is_saved(at) { done.place_of(at) + done.size_of(at) <= space.words.size }
+  }
+
+  claim space.has_sound_tables(), space.has_sound_references()
 }
 
 // Phase 4 keeps the held pages and the copies' pages, and so every survivor's.

@@ -14,6 +14,9 @@ pub spec data Progress {
   before: Memory,
   stack: List<u64>,
 
+  // The start of the stack, up to the word that's being traced.
+  traced: List<u64> = [],
+
   // For each object, its position now, or -1 if it hasn't been saved.
   places: List<Int>,
 
@@ -35,6 +38,15 @@ pub spec fn Progress.place_of(self, at: Int) -> Int { @places.get(at) else -1 }
 pub spec fn Progress.is_saved(self, at: Int) -> Bool { @place_of(at) >= 0 }
 
 pub spec fn Progress.size_of(self, at: Int) -> Int { @before.end_of(at) - at }
+
+// The total size of the objects that have been saved.
+pub spec fn Progress.saved_words(self) -> Int { total_size(@before, @places) }
+
+pub spec fn total_size(before: Memory, places: [Int]) -> Int {
+  opaque
+
+  range_list(0, places.size).sum(at => if places[at] >= 0 { before.end_of(at) - at } else { 0 })
+}
 
 // The first of an object's references that hasn't been updated, and the end of them all.
 pub spec fn Progress.next_field(self, at: Int) -> Int { at + 1 + (@updated.get(at) else 0) }
@@ -81,7 +93,7 @@ pub spec fn Progress.is_consistent(self) -> Bool {
         @updated[at] == 0
       } else {
         @before.starts_at(at)
-          and is_reachable(@before, @stack, at)
+          and is_reachable(@before, @traced, at)
           and (if stays(@before, @stack, at) {
             place == at
           } else {
@@ -212,6 +224,7 @@ pub spec fn Progress.matches_pool(self, pool: Pages) -> Bool {
 pub spec fn Progress.continues(self, was: Progress) -> Bool {
   identical(@before, was.before)
     and @stack == was.stack
+    and @traced == was.traced
     and @places.size == was.places.size
     and every at in 0..@places.size {
       if was.is_saved(at) { @place_of(at) == was.place_of(at) }
@@ -269,7 +282,7 @@ pub spec fn is_copied(now: [u64], was: [u64], at: Int, size: Int, place: Int, li
 
 proof fn saving_is_consistent(was: Progress, at: Int, place: Int, is_pushed: Bool) {
   require was.is_consistent(), was.before.starts_at(at), not was.is_saved(at)
-  require is_reachable(was.before, was.stack, at)
+  require is_reachable(was.before, was.traced, at)
   require if stays(was.before, was.stack, at) {
     place == at
   } else {
@@ -315,6 +328,12 @@ proof fn saving_matches_starts(
   require was.matches_starts(starts), 0 <= at < was.places.size, not was.is_saved(at)
   require records_start(marked, starts, place)
   claim was.after_save(at, place, is_pushed).matches_starts(marked)
+}
+
+proof fn saving_adds_size(before: Memory, places: [Int], at: Int, place: Int) {
+  require 0 <= at < places.size, places[at] < 0, place >= 0
+  claim total_size(before, places.with_item_at(at, place))
+    == total_size(before, places) + before.end_of(at) - at
 }
 
 proof fn updating_is_consistent(was: Progress) {
@@ -374,13 +393,13 @@ pub proof fn reads_field(
 
   claim 0 <= field < words.size and words[field] == target
   claim if target != null {
-    now.before.is_object(target) and is_reachable(now.before, now.stack, at)
+    now.before.is_object(target) and is_reachable(now.before, now.traced, at)
   }
 
   claim if target != null and not now.is_saved(at) { field < at or now.before.end_of(at) <= field }
 
   if target != null {
-    reach.target_is_reachable(now.before, now.stack, now.current, at)
+    reach.target_is_reachable(now.before, now.traced, now.current, at)
   }
 }
 
@@ -404,7 +423,7 @@ pub spec fn Progress.saving(
   require 0 <= at < @places.size,
     @before.starts_at(at),
     not @is_saved(at),
-    is_reachable(@before, @stack, at)
+    is_reachable(@before, @traced, at)
   require if stays(@before, @stack, at) {
     place == at and now.words == was.words
   } else {
@@ -422,7 +441,9 @@ pub spec fn Progress.saving(
 
   claim result == @after_save(at, place, is_pushed)
   claim result.matches(now.words, now.starts, now.pending, now.depth) and result.keeps_cursor(self)
+  claim result.saved_words() == @saved_words() + @size_of(at)
 
+  proof saving_adds_size(@before, @places, at, place)
   proof saving_is_consistent(self, at, place, is_pushed)
   proof saving_matches_starts(self, was.starts, now.starts, at, place, is_pushed)
   proof if stays(@before, @stack, at) {
@@ -485,6 +506,20 @@ pub spec fn Progress.popping(
     and result.matches_cursor(object + 1, object + 1 + header.reference_count(words[object]))
 
   Progress { ..self, waiting: @waiting[..depth - 1], current: @waiting[depth - 1] }
+}
+
+// The collector goes on to a longer start of the stack.
+pub spec fn Progress.tracing(self, count: Int, stored: Stored) -> Progress {
+  opaque
+
+  require @matches(stored.words, stored.starts, stored.pending, stored.depth)
+  require @traced.size <= count <= @stack.size and @traced == @stack[..@traced.size]
+  claim result == Progress { ..self, traced: @stack[..count] }
+  claim result.matches(stored.words, stored.starts, stored.pending, stored.depth)
+
+  proof reach.reaches_no_less(@before, @traced, @stack[..count])
+
+  Progress { ..self, traced: @stack[..count] }
 }
 
 // Words that the pool may hand out are room for a copy.

@@ -36,6 +36,14 @@ pub spec fn is_reachable(space: Memory, stack: [u64], at: Int) -> Bool {
   }
 }
 
+// The total size of the objects that a stack can reach.
+pub spec fn reachable_words(space: Memory, stack: [u64]) -> Int {
+  opaque
+
+  range_list(0, space.words.size)
+    .sum(at => if is_reachable(space, stack, at) { space.end_of(at) - at } else { 0 })
+}
+
 // Whether a page has any part of a root.
 pub spec fn is_held_page(space: Memory, stack: [u64], page: Int) -> Bool {
   opaque
@@ -107,5 +115,47 @@ pub proof fn target_is_reachable(space: Memory, stack: [u64], from: Int, to: Int
     }
   } by {
     is_reachable_by(space, stack, to, Steps { count: steps.count + 1 })
+  }
+}
+
+// A stack that has all of another's roots reaches all that the other does.
+pub proof fn reaches_no_less(space: Memory, few: [u64], more: [u64]) {
+  require every at in 0..space.words.size {
+    if is_root(space, few, at) { is_root(space, more, at) }
+  }
+
+  claim every at in 0..space.words.size {
+    if is_reachable(space, few, at) { is_reachable(space, more, at) }
+  }
+
+  prove every at in 0..space.words.size {
+    if is_reachable(space, few, at) { is_reachable(space, more, at) }
+  } by {
+    prove every steps: Steps {
+      if is_reachable_in(space, few, at, steps.count) {
+        is_reachable_in(space, more, at, steps.count)
+      }
+    } by {
+      reaches_no_less_in(space, few, more, at, steps.count)
+    }
+  }
+}
+
+proof fn reaches_no_less_in(space: Memory, few: [u64], more: [u64], at: Int, steps: Int) {
+  require every root in 0..space.words.size {
+    if is_root(space, few, root) { is_root(space, more, root) }
+  }
+
+  claim if is_reachable_in(space, few, at, steps) { is_reachable_in(space, more, at, steps) }
+  decreases max(steps, 0)
+
+  if steps > 0 {
+    prove every from in 0..space.words.size {
+      if is_reachable_in(space, few, from, steps - 1) {
+        is_reachable_in(space, more, from, steps - 1)
+      }
+    } by {
+      reaches_no_less_in(space, few, more, from, steps - 1)
+    }
   }
 }

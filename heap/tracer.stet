@@ -49,6 +49,8 @@ pub simd fn trace_small_objects(
     and done.matches_cursor(result.field, result.end)
   claim done.adds_small_objects(old done, from.next, result.next)
     and from.next <= result.next <= limit
+  claim done.saved_words()
+    == (old done).saved_words() + result.next - from.next + result.stayed_words
   claim if result.field < result.end { done.next_reference() != null } else { result.depth == 0 }
 
   var field = from.field, end = from.end, depth = from.depth, next = from.next, stayed_words = 0
@@ -56,11 +58,13 @@ pub simd fn trace_small_objects(
     invariant done.matches(words, starts, pending, depth) and done.matches_cursor(field, end)
     invariant done.adds_small_objects(old done, from.next, next)
     invariant done.has_room(next, limit) and from.next <= next <= limit
+    invariant done.saved_words() == (old done).saved_words() + next - from.next + stayed_words
 
     while field < end {
       invariant done.matches(words, starts, pending, depth) and done.matches_cursor(field, end)
       invariant done.adds_small_objects(old done, from.next, next)
       invariant done.has_room(next, limit) and from.next <= next <= limit
+      invariant done.saved_words() == (old done).saved_words() + next - from.next + stayed_words
 
       spec was = Stored { words, starts, pending, depth }
       proof reads_field(done, words, starts, pending, depth, field, end)
