@@ -8,6 +8,7 @@ import ./heap/collector { Collector }
 import ./heap/header
 import ./heap/memory { Memory, address_of, position, small_words, word_bytes }
 import ./heap/outcome
+import ./heap/packing { is_packed }
 import ./heap/pages { Pages, free_words_are_vacant }
 import ./heap/progress
 import ./heap/reach
@@ -138,6 +139,10 @@ pub fn Heap.collect(edit self, stack: [u64]) -> ignorable Report {
       }
     }
   }
+
+  // The copies lie end to end. Only a page's end can be left over, and only if a copy was too large
+  // for it.
+  claim any last: Size { is_packed(was.space, @collector.done.places, last) }
 
   // The report has a row for each word that lands in an object, with what that word holds back.
   claim are_right_rows(result.words, was.space, @space, stack)

@@ -15,6 +15,7 @@ import ./memory {
   word_bytes,
 }
 import ./outcome { has_saved_roots, is_outcome }
+import ./packing { is_packed }
 import ./pages { Pages, Run, is_in_runs }
 import ./progress { Progress, Stored }
 import ./reach { is_held_page, is_reachable, is_root, lists_held_pages, stays }
@@ -54,6 +55,7 @@ pub fn Collector.collect(edit self, edit space: Memory, edit pool: Pages, stack:
   proved require space.is_sound() and pool.is_valid() and pool.accounts_for(space) and @is_idle()
   claim space.is_sound() and pool.is_valid() and pool.accounts_for(space) and @is_idle()
   claim identical(@done.before, old space) and @done.stack == stack and is_outcome(@done, space)
+  claim any last: Size { is_packed(@done.before, @done.places, last) }
   claim are_right_rows(result.words, old space, space, stack)
 
   var roots = @hold_pages(space, stack)
@@ -336,6 +338,7 @@ inline fn Collector.save(
     @depth += 1
   }
 
+  proof packing.saving_packs(@done.before, @done.places, at, to, old pool.next, pool.next)
   @done = proof_only(@done.saving(at, to, to + size, was, @stored(space)))
   proof progress.saving_matches_crossings(old @done, @done, at, grown, space, @pending, @depth)
   address_of(to)
@@ -404,6 +407,7 @@ spec fn Collector.is_collecting(self, space: Memory, pool: Pages) -> Bool {
   @done.matches(space.words, space.starts, @pending, @depth)
     and @done.matches_crossings(space)
     and @done.matches_pool(pool)
+    and is_packed(@done.before, @done.places, pool.next)
     and lists_held_pages(@is_held, @done.before, @done.stack)
 }
 

@@ -48,6 +48,10 @@ pub fn Pages.room(self) -> Int { @limit - @next }
 pub inline fn Pages.reserve(edit self, edit space: Memory, size: Int) -> Size {
   claim space.extends(old space)
   claim if (old self).is_valid() and size > 0 { @hands_out(old self, result, result + size) }
+  claim @next == result + size
+  claim if (old self).is_valid() {
+    result == old @next or result % 64 == 0 and size > old @limit - old @next
+  }
 
   if size > @room() { @make_room(edit space, size) }
   @advance(size)
@@ -69,6 +73,7 @@ pub inline fn Pages.advance(edit self, size: Size) -> Size {
 fn Pages.make_room(edit self, edit space: Memory, size: Int) {
   claim space.extends(old space)
   claim if (old self).is_valid() { @follows(old self) }
+  claim @next == old @next or @next % 64 == 0
 
   needed = size.ceil_div(page_words)
   if @holes.iter().at_least((needed, 0)).first() is some(hole) {

@@ -5,6 +5,7 @@ import ./header
 import ./memory {
   address_of, lookahead_words, mark_start, null, page_words, position_of, small_words, start_bit,
 }
+import ./packing { is_packed }
 import ./progress { Progress, Stored, reads_field, reads_object }
 import ./reach { lists_held_pages, stays }
 
@@ -44,11 +45,13 @@ pub simd fn trace_small_objects(
   proved require done.matches(words, starts, pending, from.depth)
     and done.matches_cursor(from.field, from.end)
   proved require done.has_room(from.next, limit) and from.next <= limit
+  proved require is_packed(done.before, done.places, from.next)
   proved require lists_held_pages(is_held, done.before, done.stack)
   claim done.matches(words, starts, pending, result.depth)
     and done.matches_cursor(result.field, result.end)
   claim done.adds_small_objects(old done, from.next, result.next)
     and from.next <= result.next <= limit
+  claim is_packed(done.before, done.places, result.next)
   claim done.saved_words()
     == (old done).saved_words() + result.next - from.next + result.stayed_words
   claim if result.field < result.end { done.next_reference() != null } else { result.depth == 0 }
@@ -58,12 +61,14 @@ pub simd fn trace_small_objects(
     invariant done.matches(words, starts, pending, depth) and done.matches_cursor(field, end)
     invariant done.adds_small_objects(old done, from.next, next)
     invariant done.has_room(next, limit) and from.next <= next <= limit
+    invariant is_packed(done.before, done.places, next)
     invariant done.saved_words() == (old done).saved_words() + next - from.next + stayed_words
 
     while field < end {
       invariant done.matches(words, starts, pending, depth) and done.matches_cursor(field, end)
       invariant done.adds_small_objects(old done, from.next, next)
       invariant done.has_room(next, limit) and from.next <= next <= limit
+      invariant is_packed(done.before, done.places, next)
       invariant done.saved_words() == (old done).saved_words() + next - from.next + stayed_words
 
       spec was = Stored { words, starts, pending, depth }
@@ -122,6 +127,14 @@ pub simd fn trace_small_objects(
         depth += 1
       }
 
+      proof packing.saving_packs(
+        done.before,
+        done.places,
+        at,
+        to,
+        if to == at { next } else { to },
+        next,
+      )
       spec saved = Stored { words: copied_words, starts, pending, depth }
       done = proof_only(done.saving(at, to, limit, was, saved))
       done = proof_only(done.updating(field, end, saved, words))
