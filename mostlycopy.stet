@@ -4,7 +4,7 @@
 pub module
 
 import ./heap/charges { are_right_rows }
-import ./heap/collector { Collector }
+import ./collector { Collector }
 import ./heap/header
 import ./heap/memory { Memory, address_of, position, small_words, word_bytes }
 import ./heap/outcome

@@ -129,9 +129,10 @@ pub inline fn Memory.create(edit self, at: Size, layout: Layout) {
 // clears `small_words` words, so they all have to be free.
 pub inline fn Memory.create_small(edit self, at: Size, layout: Layout) {
   require at + small_words <= @words.size
-  proved require layout.words() <= small_words
   claim @words.size == old @words.size
-  claim if (old self).is_sound() and (old self).is_vacant(at, at + small_words) {
+  claim if layout.words() <= small_words
+      and (old self).is_sound()
+      and (old self).is_vacant(at, at + small_words) {
     @is_sound() and @adds(old self, at, layout)
   }
 
@@ -194,8 +195,7 @@ fn Memory.position_under(self, word: u64) -> Size? {
 
 // Counts the words of a page that belong to objects.
 pub fn Memory.occupied_words(self, page: Size) -> Int {
-  proved require @has_sound_tables()
-  claim result == @count_occupied(64 * page, 64 * page + 64)
+  claim if @has_sound_tables() { result == @count_occupied(64 * page, 64 * page + 64) }
 
   first = page * page_words
   end = first + page_words
@@ -205,28 +205,34 @@ pub fn Memory.occupied_words(self, page: Size) -> Int {
   }
 
   spec var counted = first + total
-  proof counts_object(self, first, first, first, counted)
   while bits != 0 {
-    invariant first <= counted <= end and total == @count_occupied(first, counted)
-    invariant every bit in 0..64 {
-      has_bit(bits, bit) == (first + bit >= counted and @starts_at(first + bit))
-    }
-
-    invariant counted == end or every at in 0..counted {
-      if @starts_at(at) { @end_of(at) <= counted }
-    }
+    invariant if @has_sound_tables() { @has_counted(first, counted, total, bits) }
 
     at = first + bits.trailing_zeros()
     proof lowest_bit(bits)
-    proof counts_object(self, first, counted, at, min(@end_of(at), end))
+    proof if @has_sound_tables() {
+      counts_object(self, first, counted, at, min(@end_of(at), end))
+    }
+
     spec counted = min(@end_of(at), end)
     total += min(@size_of(at), end - at)
     bits &= bits - 1
   }
 
-  prove every at in counted..end { not @starts_at(at) and not has_bit(bits, at - first) }
-  proof counts_object(self, first, counted, end, end)
+  proof if @has_sound_tables() { counts_object(self, first, counted, end, end) }
   total
+}
+
+// `total` covers a page from `first` up to `counted`, and `bits` has the objects after that.
+spec fn Memory.has_counted(self, first: Int, counted: Int, total: Int, bits: u64) -> Bool {
+  first <= counted <= first + 64
+    and total == @count_occupied(first, counted)
+    and (every bit in 0..64 {
+      has_bit(bits, bit) == (first + bit >= counted and @starts_at(first + bit))
+    })
+    and (counted == first + 64 or every at in 0..counted {
+      if @starts_at(at) { @end_of(at) <= counted }
+    })
 }
 
 proof fn lowest_bit(bits: u64) {

@@ -1,6 +1,9 @@
 #!/bin/sh
 # Imports the package into a new program, as a user would, and expects no warning about it.
 # `Heap.allocate` is inlined there, so a `require` that it can't prove is reported to the user.
+#
+# The program has no claims, so it should have nothing to prove. It would have to prove the whole
+# collector again if a `pub` function had a `proved require`, even in a private module.
 set -eu
 
 package=$PWD
@@ -28,4 +31,5 @@ STET
 
 stet check -v > report 2>&1 || { cat report; exit 1; }
 stet build >> report 2>&1 || { cat report; exit 1; }
-if grep -i 'unproved' report; then exit 1; fi
+stet prove >> report 2>&1 || { cat report; exit 1; }
+if grep -E 'unproved|^Proved' report; then exit 1; fi

@@ -8,18 +8,18 @@
 //    a dead object on a held page is never scanned, and can't be found later.
 // 4. Free the old pages that aren't held.
 
-import ./charges { are_right_rows, charged_words, is_charged_page, is_doubtful, is_right_row }
-import ./header
-import ./memory {
+import ./heap/charges { are_right_rows, charged_words, is_charged_page, is_doubtful, is_right_row }
+import ./heap/header
+import ./heap/memory {
   Address, Memory, address, address_of, has_start, null, page_words, position, position_of,
   word_bytes,
 }
-import ./outcome { has_saved_roots, is_outcome }
-import ./packing { is_packed }
-import ./pages { Pages, Run, is_in_runs }
-import ./progress { Progress, Stored }
-import ./reach { is_held_page, is_reachable, is_root, lists_held_pages, stays }
-import ./report { DoubtfulWord, Report }
+import ./heap/outcome { has_saved_roots, is_outcome }
+import ./heap/packing { is_packed }
+import ./heap/pages { Pages, Run, is_in_runs }
+import ./heap/progress { Progress, Stored }
+import ./heap/reach { is_held_page, is_reachable, is_root, lists_held_pages, stays }
+import ./heap/report { DoubtfulWord, Report }
 import ./tracer { Cursor }
 
 const pending_growth = 64
@@ -51,7 +51,12 @@ pub fn Collector.new() -> Collector {
   Collector {}
 }
 
-pub fn Collector.collect(edit self, edit space: Memory, edit pool: Pages, stack: [u64]) -> Report {
+internal fn Collector.collect(
+  edit self,
+  edit space: Memory,
+  edit pool: Pages,
+  stack: [u64],
+) -> Report {
   proved require space.is_sound() and pool.is_valid() and pool.accounts_for(space) and @is_idle()
   claim space.is_sound() and pool.is_valid() and pool.accounts_for(space) and @is_idle()
   claim identical(@done.before, old space) and @done.stack == stack and is_outcome(@done, space)

@@ -1,13 +1,13 @@
 // The inner loop of a collection, which saves objects of up to a page. It leaves larger ones, and
 // finding more room, to the collector, so that it makes no calls and keeps its state in registers.
 
-import ./header
-import ./memory {
+import ./heap/header
+import ./heap/memory {
   address_of, lookahead_words, mark_start, null, page_words, position_of, small_words, start_bit,
 }
-import ./packing { is_packed }
-import ./progress { Progress, Stored, reads_field, reads_object }
-import ./reach { lists_held_pages, stays }
+import ./heap/packing { is_packed }
+import ./heap/progress { Progress, Stored, reads_field, reads_object }
+import ./heap/reach { lists_held_pages, stays }
 
 // In an object with many references, this is how many fields ahead their targets are prefetched.
 const lookahead_fields = 96
@@ -31,7 +31,7 @@ pub data Cursor {
 // Scans the rest of the cursor's object, and then those in `pending`, last first. Copies may use
 // the words up to `limit`. If it returns with a field left, the caller has to save that field's
 // target.
-pub simd fn trace_small_objects(
+internal simd fn trace_small_objects(
   edit words: [u64],
   edit starts: [u64],
   is_held: [Bool],
