@@ -66,7 +66,10 @@ test "a bad address or index panics before it can damage the heap" {
   expect tasks.isolated(() => commit(misuse)) fails tasks.StopReport { .. }
 }
 
-test "collect keeps its claims on a chain, under any stack" (sizes: List<u8>, offsets: List<u16>) {
+test "a word finds the same object after a collection, under any stack" (
+  sizes: List<u8>,
+  offsets: List<u16>,
+) {
   var heap = Heap.new(), last = null
   for numbers in sizes {
     object = heap.allocate(Layout { references: 1, numbers })
@@ -75,7 +78,11 @@ test "collect keeps its claims on a chain, under any stack" (sizes: List<u8>, of
   }
 
   stack = offsets.map(offset => address_of(0) + u64(offset))
-  for _ in 0..2 { heap.collect(stack) }
+  found = stack.map(word => heap.find(word))
+  for _ in 0..2 {
+    heap.collect(stack)
+    expect every slot, word in stack { found[slot] is none or heap.find(word) == found[slot] }
+  }
 }
 
 test "an address is accepted only if an object starts at it" (noise: u64) {

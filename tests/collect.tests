@@ -73,6 +73,21 @@ test "two references to one object agree, even around a cycle" {
   expect moved != ring and heap.reference(right, 0) == moved and heap.reference(moved, 0) == moved
 }
 
+// The tracer leaves an object in the heap's last 16 words to the collector, even once it's copied.
+test "two references agree on an object at the very end of the heap" {
+  var heap = Heap.new()
+  root = heap.allocate(Layout { references: 2, numbers: 61 })
+  _ = block(edit heap, heap.reserved_bytes() / 8 - 64 - 2)
+  last = block(edit heap, 2)
+  for index in 0..2 { heap.set_reference(root, index, last) }
+
+  // The first collection leaves a hole for the copy, so that the heap doesn't grow.
+  heap.collect([root, last])
+  heap.collect([root])
+  expect heap.reference(root, 0) != last and heap.reference(root, 1) == heap.reference(root, 0)
+  expect heap.find(heap.reference(root, 0)) is not none and heap.used_bytes() == 1024
+}
+
 test "a number field that looks like an address is neither followed nor changed" {
   var heap = Heap.new()
   root = block(edit heap, 64)
