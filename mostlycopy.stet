@@ -3,8 +3,8 @@
 
 pub module
 
-import ./heap/charges { are_right_rows }
 import ./collector { Collector }
+import ./heap/charges { are_right_rows }
 import ./heap/header
 import ./heap/memory { Memory, address_of, position, small_words, word_bytes }
 import ./heap/outcome
@@ -179,7 +179,6 @@ pub fn Heap.layout(self, object: Address) -> Layout {
 
 pub fn Heap.reference(self, object: Address, index: Int) -> Address {
   claim @object_at(object) is some(found) and found.references.get(index) == result
-
   claim result == null or @object_at(result) is not none
 
   @space.words[@reference_position(object, index)]

@@ -30,7 +30,7 @@ pub data Cursor {
 
 // Scans the rest of the cursor's object, and then those in `pending`, last first. Copies may use
 // the words up to `limit`. If it returns with a field left, the caller has to save that field's
-// target.
+// target. `done` is only for the proof, and is told of each step.
 internal simd fn trace_small_objects(
   edit words: [u64],
   edit starts: [u64],
@@ -49,27 +49,17 @@ internal simd fn trace_small_objects(
   proved require lists_held_pages(is_held, done.before, done.stack)
   claim done.matches(words, starts, pending, result.depth)
     and done.matches_cursor(result.field, result.end)
-  claim done.adds_small_objects(old done, from.next, result.next)
-    and from.next <= result.next <= limit
-  claim is_packed(done.before, done.places, result.next)
-  claim done.saved_words()
-    == (old done).saved_words() + result.next - from.next + result.stayed_words
+  claim has_advanced(done, old done, from.next, result.next, limit, result.stayed_words)
   claim if result.field < result.end { done.next_reference() != null } else { result.depth == 0 }
 
   var field = from.field, end = from.end, depth = from.depth, next = from.next, stayed_words = 0
   loop {
     invariant done.matches(words, starts, pending, depth) and done.matches_cursor(field, end)
-    invariant done.adds_small_objects(old done, from.next, next)
-    invariant done.has_room(next, limit) and from.next <= next <= limit
-    invariant is_packed(done.before, done.places, next)
-    invariant done.saved_words() == (old done).saved_words() + next - from.next + stayed_words
+    invariant has_advanced(done, old done, from.next, next, limit, stayed_words)
 
     while field < end {
       invariant done.matches(words, starts, pending, depth) and done.matches_cursor(field, end)
-      invariant done.adds_small_objects(old done, from.next, next)
-      invariant done.has_room(next, limit) and from.next <= next <= limit
-      invariant is_packed(done.before, done.places, next)
-      invariant done.saved_words() == (old done).saved_words() + next - from.next + stayed_words
+      invariant has_advanced(done, old done, from.next, next, limit, stayed_words)
 
       spec was = Stored { words, starts, pending, depth }
       proof reads_field(done, words, starts, pending, depth, field, end)
@@ -93,6 +83,7 @@ internal simd fn trace_small_objects(
 
       size = header.object_words(first_word)
       var to = at
+      spec old_next = next
       spec var copied_words = words
       if is_held[at / page_words] {
         if (starts[at / page_words] & start_bit(at)) != 0 {
@@ -127,14 +118,7 @@ internal simd fn trace_small_objects(
         depth += 1
       }
 
-      proof packing.saving_packs(
-        done.before,
-        done.places,
-        at,
-        to,
-        if to == at { next } else { to },
-        next,
-      )
+      proof packing.saving_packs(done.before, done.places, at, to, old_next, next)
       spec saved = Stored { words: copied_words, starts, pending, depth }
       done = proof_only(done.saving(at, to, limit, was, saved))
       done = proof_only(done.updating(field, end, saved, words))
@@ -198,4 +182,21 @@ inline fn needs_scan(words: [u64], at: Size, references: Int) -> Bool {
   if references == 0 { return false }
   if words[at + 1] != null { return true }
   references > 2 or (references == 2 and words[at + 2] != null)
+}
+
+// The objects that have been saved since `was` are small. Their copies fill the words from `first`
+// up to `next`, the others come to `stayed_words`, and there's still room up to `limit`.
+spec fn has_advanced(
+  done: Progress,
+  was: Progress,
+  first: Int,
+  next: Int,
+  limit: Int,
+  stayed_words: Int,
+) -> Bool {
+  first <= next <= limit
+    and done.adds_small_objects(was, first, next)
+    and done.has_room(next, limit)
+    and is_packed(done.before, done.places, next)
+    and done.saved_words() == was.saved_words() + next - first + stayed_words
 }
