@@ -67,7 +67,6 @@ internal fn Collector.collect(
   @done = proof_only(Progress.new(space, stack))
 
   forget_objects(edit space, edit pool)
-  proof outcome.starts_well(old space, stack, space.starts, @pending)
   proof outcome.sets_old_pages_aside(old space, stack, old pool, pool)
 
   @trace_roots(edit space, edit pool, edit roots)
@@ -127,7 +126,6 @@ fn Collector.trace_roots(edit self, edit space: Memory, edit pool: Pages, edit r
 
     // The words since the last root land in nothing, so they add nothing to what's been saved.
     @done = proof_only(@done.tracing(roots[index].slot, @stored(space)))
-    prove has_saved_roots(@done)
     proof outcome.has_saved_all(@done, @stored(space))
 
     @done = proof_only(@done.tracing(roots[index].slot + 1, @stored(space)))
@@ -264,7 +262,6 @@ fn Collector.trace(edit self, edit space: Memory, edit pool: Pages, root: Addres
   loop {
     invariant @is_collecting(space, pool) and @done.matches_cursor(field, end)
     invariant @done.continues(old @done) and @done.is_saved(position(root))
-    invariant @earlier_words() == (old self).earlier_words()
 
     proof progress.free_words_are_room(@done, @stored(space), pool, pool.next, pool.limit)
     from = Cursor { field, end, depth: @depth, next: pool.next }
@@ -281,7 +278,6 @@ fn Collector.trace(edit self, edit space: Memory, edit pool: Pages, root: Addres
     @depth = cursor.depth
     @saved_words += cursor.next - from.next + cursor.stayed_words
     _ = pool.advance(cursor.next - from.next)
-    prove @is_collecting(space, pool)
     if cursor.field >= cursor.end { return }
 
     proof progress.reads_field(
@@ -311,7 +307,6 @@ inline fn Collector.save(
 
   at = position_of(object)
   proof progress.reads_object(@done, space.words, space.starts, @pending, @depth, at)
-  proof reach.inner_page_holds_all(@done.before, @done.stack, at)
   proof reach.held_pages_are_inside(@done.before, @done.stack)
   first_word = space.words[at]
   if header.is_forwarding(first_word) { return header.forwarded_address(first_word) }
@@ -321,6 +316,8 @@ inline fn Collector.save(
   spec var grown = space
   spec var was = @stored(space)
 
+  // This is why `unheld_pages` needn't look at every page.
+  proof reach.inner_page_holds_all(@done.before, @done.stack, at)
   if @unheld_pages(at, size).page_count() > 0 {
     prove not stays(@done.before, @done.stack, at)
     to = pool.reserve(edit space, size)

@@ -58,6 +58,7 @@ internal simd fn trace_small_objects(
     invariant has_advanced(done, old done, from.next, next, limit, stayed_words)
 
     while field < end {
+      // Between two fields, everything that's stored agrees with `done`.
       invariant done.matches(words, starts, pending, depth) and done.matches_cursor(field, end)
       invariant has_advanced(done, old done, from.next, next, limit, stayed_words)
 
@@ -159,15 +160,7 @@ inline fn try_copy(edit words: [u64], at: Size, size: Size, to: Size, limit: Siz
   } else {
     if size > page_words or to + size > limit { return false }
     last = size - 8
-    for offset in 0..last by 8 {
-      invariant every word in at..at + offset { words[to + word - at] == (old words)[word] }
-      invariant every word in 0..words.size {
-        to <= word < limit or words[word] == (old words)[word]
-      }
-
-      words.copy_items(at + offset, to + offset, 8)
-    }
-
+    for offset in 0..last by 8 { words.copy_items(at + offset, to + offset, 8) }
     words.copy_items(at + last, to + last, 8)
   }
 

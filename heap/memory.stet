@@ -107,8 +107,6 @@ pub inline fn Memory.register(edit self, at: Size, size: Int) {
 
   mark_start(edit @starts, at)
   for page in at / page_words + 2..(at + size).ceil_div(page_words) {
-    invariant records_crossings(@crossings, old @crossings, at, 64 * page)
-
     @crossings[page] = u32(page * page_words - at)
   }
 }

@@ -1,7 +1,7 @@
 // How a collection's Progress starts, and what it means once it has finished. None of this is
 // compiled.
 
-import ./memory { Memory, Object, address, has_start, null, position }
+import ./memory { Memory, Object, address, null, position }
 import ./pages { Pages }
 import ./progress { Progress, Stored, is_fresh }
 import ./reach { is_held_page, is_reachable, is_reachable_in, is_root, reachable_words, stays }
@@ -40,12 +40,6 @@ pub spec fn has_survived(done: Progress, space: Memory, at: Int) -> Bool {
     } else {
       is_fresh(done.before, place, place + done.size_of(at))
     }
-}
-
-// Phase 3 starts with no object saved.
-pub proof fn starts_well(before: Memory, stack: [u64], starts: [u64], pending: [Size]) {
-  require before.is_sound(), every at in 0..64 * starts.size { not has_start(starts, at) }
-  claim Progress.new(before, stack).matches(before.words, starts, pending, 0)
 }
 
 // A page is set aside whole, so the gaps between old objects can't be handed out either.
@@ -141,7 +135,6 @@ pub proof fn ends_well(done: Progress, space: Memory, pending: [Size]) {
     if done.is_saved(at) { has_survived(done, space, at) }
   }
 
-  prove is_outcome(done, space)
   survivors_are_sound(done, space)
 }
 
@@ -188,14 +181,6 @@ pub proof fn keeps_roots(done: Progress, space: Memory) {
   claim every at in 0..done.places.size {
     if is_root(done.before, done.stack, at) { done.place_of(at) == at }
   }
-
-  prove every at in 0..done.places.size {
-    if is_root(done.before, done.stack, at) {
-      done.is_saved(at) and stays(done.before, done.stack, at)
-    }
-  } by {
-    reach.root_is_reachable(done.before, done.stack, at)
-  }
 }
 
 pub proof fn keeps_contents(done: Progress, space: Memory) {
@@ -226,13 +211,7 @@ proof fn keeps_contents_of(done: Progress, space: Memory, object: u64) {
   }
 
   at = position(object)
-  if new_address(done, object) is not none {
-    prove has_survived(done, space, at)
-    prove every field in at + 1..done.fields_end(at) {
-      target = done.before.word(field)
-      target == null or new_address(done, target) == space.word(done.place_of(at) + field - at)
-    }
-  }
+  if new_address(done, object) is not none { prove has_survived(done, space, at) }
 }
 
 pub proof fn has_only_survivors(done: Progress, space: Memory) {

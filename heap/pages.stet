@@ -161,7 +161,6 @@ pub fn Pages.end_collection(edit self, held: [Run]) {
   @top = 0
   for index in 0..@closed.size {
     invariant @holes.is_valid() and @has_sound_holes()
-    invariant every done in 0..index { @is_set_aside(@closed[done].first, @closed[done].end) }
 
     run = @closed[index]
     @add_hole(Run { first: @top, end: run.first })

@@ -101,8 +101,6 @@ proof fn is_reachable_by(space: Memory, stack: [u64], at: Int, steps: Steps) {
 pub proof fn root_is_reachable(space: Memory, stack: [u64], at: Int) {
   require is_root(space, stack, at)
   claim is_reachable(space, stack, at)
-
-  is_reachable_by(space, stack, at, Steps { count: 0 })
 }
 
 pub proof fn target_is_reachable(space: Memory, stack: [u64], from: Int, to: Int) {
