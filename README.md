@@ -73,18 +73,38 @@ test/interpreter.stet is an interpreter's run of 100 million allocations, which 
 ## What's proved, and what's tested
 **By the types:** `collect` can only read the stack, so it never changes a word of it.
 
-**Proved:**
-- Provided that the heap's tables are sound, checking a word finds the object that it lands in, and finds nothing only if there is none. That allocating and collecting keep the tables sound is only tested.
-- A header gives back the layout that was put in it. The mark that replaces it when its object is copied gives back the copy's address, and neither is ever mistaken for the other.
+**Proved,** for any heap and any stack, on the tuned code with all its short cuts. The claims are in mostlycopy.stet.
+- `find` returns the object that a word lands in, and nothing only if there is none. It never panics.
+- `allocate` makes a blank object and changes no other. A field gives back what was last put in it, and a write changes only that field.
+- Objects never overlap, and no reference dangles.
+- An object survives a collection if the stack could reach it, and not otherwise. So a dead object keeps nothing alive, even on a held page, and no later word can find it.
+- A survivor keeps its layout and its numbers, and each of its references follows its target. So two references to one object still agree, and two objects never become one.
+- An object that a word lands in never moves, and nor does a live one that's wholly on held pages. Every other live object is copied to pages that had no object.
+- Each copy starts a page or follows another copy. Except after the last one, the rest of a page is left empty only if some copy was too large for it.
+- The report has a row for each word that lands in an object, in the stack's order. Its held, wasted and live bytes are exactly those of the pages that the word was the first to hold, and the objects that it was the first to reach.
+- The check of an address accepts each object's first byte, and nothing else.
+
+**Where the proofs stop.** They're about calls that return. That a valid call does return, and doesn't panic at one of the guards that remain or loop forever, is only tested. They say nothing of time or of the heap's size.
 
 **Only tested,** with examples and against a plain model (tests/model.tests):
-- An object that a word lands in never moves, and nor does a live one that's wholly on held pages. Every other live object is copied tightly to fresh pages.
-- Reachable objects keep their contents, and two references to one object agree.
-- A dead object on a held page keeps nothing alive, and no later word can find it.
-- The report's figures are exact.
+- A collection frees the pages that it neither holds nor fills, and they're used again.
+- `used_bytes`, `reserved_bytes` and `should_collect`.
+- The report's totals, `held_back_bytes` and its printed table.
+- Which free pages an object goes to. tests/same.tests makes the same calls on a plain version of the heap that has no short cuts, and expects the same answers, down to each address.
 
-The short cuts for speed are only tested too. tests/same.tests makes the same calls on a plain version of the heap that has none, and expects the same answers, down to each address.
-
-**Timed:** checking a word has no loop, and takes as long in a huge object as in a tiny one.
+**Timed:** checking a word has no loop. test/constant_time.stet fails if it takes over three times as long in an object of 16 million fields, or among 4 million objects, as in a heap of one tiny object. It compares a collection's time for each stack word too, with an object of 1,000 pages.
 
 **Checked on every call:** a method panics if no object starts at an address that it's given, or if the object has no such field.
+
+### Changing the proved code
+A line that begins with `proof`, `prove`, `spec` or `invariant`, or that sets `done`, isn't compiled, and `stet doc FILE --code` prints a file without its proofs. These files in heap/ have nothing else:
+
+| File | What it defines |
+|-|-|
+| objects.stet | The objects in a heap, and when its tables and references are sound |
+| reach.stet | What a stack reaches, and which pages it holds |
+| progress.stet | What's true partway through a collection, and why each step keeps it so |
+| outcome.stet | What that means once the collection has finished |
+| packing.stet, charges.stet | Tight packing, and a right report |
+
+Put no `proved require` on a `pub` function, or every program that imports the package has to prove it again. test/importer.sh checks that, and that such a program gets no warning.
