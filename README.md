@@ -73,7 +73,7 @@ test/interpreter.stet is an interpreter's run of 100 million allocations, which 
 ## What's proved, and what's tested
 **By the types:** `collect` can only read the stack, so it never changes a word of it.
 
-**Proved,** for any heap and any stack, on the tuned code with all its short cuts. The claims are in mostlycopy.stet.
+**Proved,** for any heap and any stack, on the tuned code with all its short cuts. The claims are in mostlycopy.stet, except for the last, which is in heap/memory.stet.
 - `find` returns the object that a word lands in, and nothing only if there is none. It never panics.
 - `allocate` makes a blank object and changes no other. A field gives back what was last put in it, and a write changes only that field.
 - Objects never overlap, and no reference dangles.
