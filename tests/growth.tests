@@ -31,3 +31,50 @@ test "a small object on the stack doesn't strand the old copy of a buffer" {
 
   expect heap.reserved_bytes() <= 4 * heap.used_bytes()
 }
+
+type Numbers = Int where 0 <= it <= 12_000
+
+type Step = make_garbage(Numbers) | replace_field(Numbers) | push_new(u8) | push_copy(u8)
+
+// What a recursion does at each of its levels.
+type Level = List<Step> where it.size <= 5
+
+// Each level's garbage and fields have `growth` more numbers than the last one's, so that they
+// never fit in exactly the same hole.
+test "the heap stays in proportion to what it keeps, whatever a recursion allocates" (
+  level: Level,
+  growth: u8,
+) {
+  var heap = Heap.new(min_budget_bytes: 0), most_kept = 0, most_made = 0
+  root = heap.allocate(Layout { references: level.size })
+  var stack: List<u64> = [root]
+  for depth in 0..60 {
+    used_before = heap.used_bytes()
+    for field, step in level {
+      numbers: Int = match step {
+        :make_garbage(count) | :replace_field(count) => count + depth * growth
+        :push_new(count) | :push_copy(count) => count
+      }
+
+      object = heap.allocate(Layout { numbers })
+      match step {
+        :make_garbage(_) => {}
+        :push_new(_) => stack.push(object)
+        :replace_field(_) | :push_copy(_) => heap.set_reference(root, field, object)
+      }
+    }
+
+    most_made = max(most_made, heap.used_bytes() - used_before)
+    if heap.should_collect() {
+      report = heap.collect(stack)
+      most_kept = max(most_kept, report.held_bytes() + report.copied_bytes())
+    }
+
+    for field, step in level {
+      if step is :push_copy(_) { stack.push(heap.reference(root, field)) }
+    }
+  }
+
+  // A word may cut off a hole of up to 4 KB, and the heap grows by 32 KB at a time.
+  expect heap.reserved_bytes() <= 4 * (most_kept + most_made) + 4096 * stack.size + 32_768
+}
