@@ -4,6 +4,7 @@
 - **Does an object that only fields reach move, if it lies on a held page?** The spec says both that the page stays and that such objects are copied. As in Bartlett's method, it stays with its page. If any part of it is on a page that isn't held, it's copied.
 - **Who is charged when several words hold back the same space?** The first of them on the stack, so that the report's rows add up to its totals. Clearing that word may just move the charge to a later one.
 - **Is "space held back" the pages that were held, or the objects that were kept alive?** The report gives both.
+- **May a large copy leave the rest of its last page empty?** The spec says that copies are tight, and nothing of the heap's size. One of over 4 KB does, if it passed over 4 KB of free pages in a row, since otherwise the heap can grow without end. A lower limit would give a smaller heap and looser copies.
 
 ## Rules that must always hold
 1. A collection never changes a word of my stack.

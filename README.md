@@ -56,9 +56,9 @@ demo/main.stet is a small stack machine to start from. Build it with `stet build
 The report's own `held_bytes()`, `wasted_bytes()`, `live_bytes()` and `copied_bytes()` are the totals. Printing it lists the costliest word first.
 
 ## Space and time
-A page is 512 bytes. An object takes 8 bytes for its header and 8 for each field, has fewer than 2^31 fields of each kind, and may cross pages. Copies leave a gap only where the next one doesn't fit in the rest of a run of free pages, and the gap is smaller than both that object and a page.
+A page is 512 bytes. An object takes 8 bytes for its header and 8 for each field, has fewer than 2^31 fields of each kind, and may cross pages. Objects go end to end until one doesn't fit in the rest of its run of free pages. That one goes to the lowest run that has room, and leaves a gap that's smaller than both itself and a page. If it had to pass over 4 KB of free pages in a row, the rest of its last page is left empty too.
 
-A collection needs room for the copies beside the originals, so expect a heap of three or four times its live data. It keeps its freed pages for reuse, and never shrinks.
+A collection needs room for the copies beside the originals, so expect a heap of three or four times its live data and held pages, plus `min_budget_bytes` and a few of its largest objects. Each word that holds a page can also cut off up to 4 KB of free pages, which only smaller objects can use, and which the report doesn't count. The heap keeps its freed pages for reuse, and never shrinks.
 
 test/interpreter.stet is an interpreter's run of 100 million allocations, which writes and reads every field and keeps 100 MB alive. It takes 12 s, of which 2.6 s is its 65 collections, and peaks at 306 MB. The times below are from test/large.stet. All are from one core of a busy x86-64 machine, and about halve when it's quiet.
 

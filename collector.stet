@@ -10,13 +10,14 @@
 
 import ./heap/charges { are_right_rows, charged_words, is_charged_page, is_doubtful, is_right_row }
 import ./heap/header
+import ./heap/holes { Run }
 import ./heap/memory {
   Address, Memory, address, address_of, has_start, null, page_words, position, position_of,
   word_bytes,
 }
 import ./heap/outcome { has_saved_roots, is_outcome }
 import ./heap/packing { is_packed }
-import ./heap/pages { Pages, Run, is_in_runs }
+import ./heap/pages { Pages, is_in_runs }
 import ./heap/progress { Progress, Stored }
 import ./heap/reach { is_held_page, is_reachable, is_root, lists_held_pages, stays }
 import ./heap/report { DoubtfulWord, Report }

@@ -40,7 +40,7 @@ pub spec fn is_packed(before: Memory, places: [Int], next: Int) -> Bool {
 }
 
 // Saving an object keeps that true if it stays, or goes at `next`, or starts a page because it's
-// too large for the rest of this one.
+// too large for the rest of this one. One of over 8 pages may leave no run open.
 pub proof fn saving_packs(
   before: Memory,
   places: [Int],
@@ -59,7 +59,7 @@ pub proof fn saving_packs(
   require if place == at {
     new_next == next
   } else {
-    new_next == place + size
+    (new_next == place + size or new_next == 0 and size > 512)
       and (place == next or place % 64 == 0 and (next % 64 == 0 or size > 64 - next % 64))
   }
 

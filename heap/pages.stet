@@ -2,22 +2,23 @@
 //
 // Objects go end to end in a run of free pages, and cross from one page to the next, so large ones
 // need no special case. A gap is left only when an object doesn't fit in the rest of its run.
+//
+// That run is the lowest that fits, which keeps small objects at the bottom of the heap. If they
+// followed large ones up it, each that was held could cut off a hole that's just too short for the
+// next large one, and the heap would grow without end.
 
-import sorted { SortedMap }
-
+import ./holes { Holes, Run }
 import ./memory { Memory, page_words }
 
 // The top of the heap rises by at least this many pages, so that few objects take the slow path.
 const growth_pages = 64
 
-// The pages from `first` up to, but not including, `end`.
-pub data Run { first: Size, end: Size } where first <= end
-
-pub fn Run.page_count(self) -> Size { @end - @first }
+// No run is left open above a hole of this many pages. That can cost a gap after a larger object,
+// and this is enough pages for the gap to be small beside it.
+const wide_hole_pages = 8
 
 pub type Pages {
-  // The free runs below `top`, each as its page count and its first page.
-  holes: SortedMap<(Int, Int), ()> = SortedMap.new(),
+  holes: Holes = Holes.new([]),
 
   // Every page from here up is free.
   top: Size = 0,
@@ -30,6 +31,9 @@ pub type Pages {
   start: Size = 0,
   pub readonly next: Size = 0,
   pub readonly limit: Size = 0,
+
+  // The index of the hole that it came from, unless it's at the top.
+  open_hole: Int? = none,
 }
 
 pub fn Pages.new() -> Pages {
@@ -48,13 +52,18 @@ pub fn Pages.room(self) -> Int { @limit - @next }
 pub inline fn Pages.reserve(edit self, edit space: Memory, size: Int) -> Size {
   claim space.extends(old space)
   claim if (old self).is_valid() and size > 0 { @hands_out(old self, result, result + size) }
-  claim @next == result + size
+  claim @next == result + size or @next == 0 and size > 512
   claim if (old self).is_valid() {
     result == old @next or result % 64 == 0 and size > old @limit - old @next
   }
 
-  if size > @room() { @make_room(edit space, size) }
-  @advance(size)
+  if size <= @room() { return @advance(size) }
+
+  needed = size.ceil_div(page_words)
+  @make_room(edit space, needed)
+  at = @advance(size)
+  if needed > wide_hole_pages and @is_above_wide_hole() { @close() }
+  at
 }
 
 // Hands out the next `size` words of the open run.
@@ -68,22 +77,25 @@ pub inline fn Pages.advance(edit self, size: Size) -> Size {
   at
 }
 
-// Opens the smallest hole that fits, which saves the large holes for large objects, or else raises
-// the top.
-fn Pages.make_room(edit self, edit space: Memory, size: Int) {
+// Opens the lowest hole that has `needed` pages, or else raises the top.
+fn Pages.make_room(edit self, edit space: Memory, needed: Int) {
   claim space.extends(old space)
   claim if (old self).is_valid() { @follows(old self) }
   claim @next == old @next or @next % 64 == 0
 
-  needed = size.ceil_div(page_words)
-  if @holes.iter().at_least((needed, 0)).first() is some(hole) {
-    (count, first) = hole.key
-    _ = @holes.remove((count, first))
-    @open(Run { first, end: first + count })
+  if @holes.lowest_fit(needed) is some(index) {
+    @close()
+    @open(@holes.runs[index])
+    @open_hole = index
+    @holes.set(index, Run { first: 0, end: 0 })
     return
   }
 
-  if not @is_open_at_top() { @open(Run { first: @top, end: @top }) }
+  if not @is_open_at_top() {
+    @close()
+    @open(Run { first: @top, end: @top })
+  }
+
   @top += max(needed, growth_pages)
   @limit = @top * page_words
   space.grow_to(@top)
@@ -91,8 +103,12 @@ fn Pages.make_room(edit self, edit space: Memory, size: Int) {
 
 fn Pages.is_open_at_top(self) -> Bool { @limit == @top * page_words }
 
+fn Pages.is_above_wide_hole(self) -> Bool {
+  @holes.lowest_fit(wide_hole_pages) is some(index)
+    and @holes.runs[index].first < @start / page_words
+}
+
 fn Pages.open(edit self, run: Run) {
-  @close()
   @start = run.first * page_words
   @next = @start
   @limit = run.end * page_words
@@ -106,17 +122,18 @@ fn Pages.close(edit self) {
   filled = Run { first: @start / page_words, end: @next.ceil_div(page_words) }
   spare = Run { first: filled.end, end: @limit / page_words }
   if filled.page_count() > 0 { @mark_used(filled) }
-  if @is_open_at_top() { @top = spare.first } else { @add_hole(spare) }
+  if @open_hole.take() is some(index) {
+    @holes.set(index, spare)
+  } else if @is_open_at_top() {
+    @top = spare.first
+  }
+
   (@start, @next, @limit) = (0, 0, 0)
 }
 
 fn Pages.mark_used(edit self, run: Run) {
   @closed.push(run)
   @closed_words += run.page_count() * page_words
-}
-
-fn Pages.add_hole(edit self, run: Run) {
-  if run.page_count() > 0 { _ = @holes.put((run.page_count(), run.first), ()) }
 }
 
 // Returns the runs that are in use. None of their pages is handed out before `end_collection`.
@@ -157,15 +174,20 @@ pub fn Pages.end_collection(edit self, held: [Run]) {
   }
 
   @closed.sort_by_int(run => run.first)
-  @holes.clear()
+  var gaps = List<Run>()
   @top = 0
-  for index in 0..@closed.size {
-    invariant @holes.is_valid() and @has_sound_holes()
+  for index, run in @closed {
+    invariant are_sound_holes(gaps, @top)
+    invariant every earlier in @closed[..index] {
+      earlier.end <= @top and every hole in gaps { misses(hole, earlier.first, earlier.end) }
+    }
 
-    run = @closed[index]
-    @add_hole(Run { first: @top, end: run.first })
+    gap = Run { first: @top, end: run.first }
+    if gap.page_count() > 0 { gaps.push(gap) }
     @top = run.end
   }
+
+  @holes = Holes.new(gaps)
 }
 
 // The claims are written in these terms. A word is *free* if it may be handed out, and *used* if it
@@ -177,7 +199,7 @@ pub spec fn is_in_runs(runs: [Run], page: Int) -> Bool {
 
 // Whether a page is free, and isn't in the open run.
 pub spec fn Pages.is_free_page(self, page: Int) -> Bool {
-  page >= @top or any hole in @holes.entries() { hole.key.1 <= page < hole.key.1 + hole.key.0 }
+  page >= @top or is_in_runs(@holes.runs, page)
 }
 
 pub spec fn Pages.is_free(self, at: Int) -> Bool { @next <= at < @limit or @is_free_page(at / 64) }
@@ -186,25 +208,28 @@ pub spec fn Pages.is_used(self, at: Int) -> Bool {
   @start <= at < @next or is_in_runs(@closed, at / 64)
 }
 
+// A run has none of the pages from `first` up to `end`.
+spec fn misses(run: Run, first: Int, end: Int) -> Bool {
+  run.first == run.end or run.end <= first or end <= run.first
+}
+
 // The pages from `first` up to `end` are below the top, and in no hole.
 spec fn Pages.is_set_aside(self, first: Int, end: Int) -> Bool {
-  end <= @top
-    and every hole in @holes.entries() { hole.key.1 + hole.key.0 <= first or end <= hole.key.1 }
+  end <= @top and every hole in @holes.runs { misses(hole, first, end) }
 }
 
 // The holes are below the top, and don't overlap.
-spec fn Pages.has_sound_holes(self) -> Bool {
-  every hole in @holes.entries() {
-    (count, first) = hole.key
-    count > 0 and first >= 0 and first + count <= @top and every other in @holes.entries() {
-      other.key == hole.key or other.key.1 + other.key.0 <= first or first + count <= other.key.1
-    }
+spec fn are_sound_holes(runs: [Run], top: Int) -> Bool {
+  every index, hole in runs {
+    hole.first == hole.end
+      or hole.end <= top and every other_index, other in runs {
+        other_index == index or misses(other, hole.first, hole.end)
+      }
   }
 }
 
 pub spec fn Pages.is_valid(self) -> Bool {
-  @holes.is_valid()
-    and @has_sound_holes()
+  are_sound_holes(@holes.runs, @top)
     and @start <= @next <= @limit
     and @start % 64 == 0
     and @limit % 64 == 0
@@ -229,7 +254,7 @@ pub spec fn Pages.follows(self, was: Pages) -> Bool {
 
 // The words from `first` up to `end` were free, and now they're used.
 pub spec fn Pages.hands_out(self, was: Pages, first: Int, end: Int) -> Bool {
-  @follows(was) and end <= @limit and every at in first..end { was.is_free(at) and @is_used(at) }
+  @follows(was) and every at in first..end { was.is_free(at) and @is_used(at) }
 }
 
 // Every word of every object is used.

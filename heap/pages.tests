@@ -7,19 +7,32 @@ test "objects go end to end, across pages and as the heap grows" {
   }
 }
 
-test "an object takes the smallest hole that it fits" {
+test "an object takes the lowest hole that it fits" {
   var pages = Pages.new(), space = Memory {}
-  _ = pages.reserve(edit space, 10 * 64)
-  expect pages.begin_collection() == [Run { first: 0, end: 10 }]
-  pages.end_collection([Run { first: 8, end: 9 }, Run { first: 5, end: 6 }])
+  _ = pages.reserve(edit space, 14 * 64)
+  expect pages.begin_collection() == [Run { first: 0, end: 14 }]
+  pages.end_collection([12, 3, 9].map(first => Run { first, end: first + 1 }))
 
-  expect pages.reserve(edit space, 64) == 6 * 64
-  expect pages.reserve(edit space, 5 * 64) == 0
-  expect pages.reserve(edit space, 64) == 7 * 64  // This is the rest of the first hole.
-  expect pages.reserve(edit space, 1) == 9 * 64
+  expect pages.reserve(edit space, 64) == 0
+  expect pages.reserve(edit space, 5 * 64) == 4 * 64
+  expect pages.reserve(edit space, 2 * 64) == 64  // This is the rest of the first hole.
+  expect pages.reserve(edit space, 2 * 64) == 10 * 64
+  expect pages.reserve(edit space, 1) == 13 * 64
 }
 
-type Words = Int where 1 <= it <= 300
+test "a small object follows a large one, unless there's a wide hole below them" {
+  var pages = Pages.new(), space = Memory {}
+  width = each(7, 8)
+  _ = pages.reserve(edit space, 10 * 64)
+  _ = pages.begin_collection()
+  pages.end_collection([Run { first: width, end: width + 1 }])
+
+  large = pages.reserve(edit space, 513)
+  expect large == (width + 1) * 64
+  expect pages.reserve(edit space, 2) == if width == 8 { 0 } else { large + 513 }
+}
+
+type Words = Int where 1 <= it <= 700
 type Round { made: List<Words>, copied: List<Words>, held_pages: u64 }
 
 // Reserves each size, and expects that none of the words was already taken.
@@ -53,6 +66,6 @@ test "no word is handed out twice, or while its page is held" (rounds: List<Roun
     pages.end_collection(held)
     taken = space.words.chunks(64).filter(page => page.has(1)).size
     expect pages.used_words() == taken * 64
-    expect taken + pages.holes.keys().sum(hole => hole.0) == pages.top
+    expect taken + pages.holes.runs.sum(hole => Int(hole.page_count())) == pages.top
   }
 }

@@ -41,10 +41,7 @@ type Level = List<Step> where it.size <= 5
 
 // Each level's garbage and fields have `growth` more numbers than the last one's, so that they
 // never fit in exactly the same hole.
-test "the heap stays in proportion to what it keeps, whatever a recursion allocates" (
-  level: Level,
-  growth: u8,
-) {
+fn expect_heap_in_proportion(level: [Step], growth: Int) {
   var heap = Heap.new(min_budget_bytes: 0), most_kept = 0, most_made = 0
   root = heap.allocate(Layout { references: level.size })
   var stack: List<u64> = [root]
@@ -77,4 +74,19 @@ test "the heap stays in proportion to what it keeps, whatever a recursion alloca
 
   // A word may cut off a hole of up to 4 KB, and the heap grows by 32 KB at a time.
   expect heap.reserved_bytes() <= 4 * (most_kept + most_made) + 4096 * stack.size + 32_768
+}
+
+test "the heap stays in proportion to what it keeps, whatever a recursion allocates" (
+  level: Level,
+  growth: u8,
+) {
+  expect_heap_in_proportion(level, growth)
+}
+
+test "small objects on the stack don't scatter among the slivers that growing buffers leave" {
+  expect_heap_in_proportion([:replace_field(11_183), :push_new(15)], 103)
+  expect_heap_in_proportion(
+    [:replace_field(8030), :push_new(0), :make_garbage(0), :replace_field(8530)],
+    58,
+  )
 }

@@ -73,11 +73,11 @@ pub fn PlainHeap.allocate(edit self, layout: Layout) -> Address {
   })
 }
 
-// Uses the open run, or else the smallest hole that fits, or else raises the top.
+// Uses the open run, or else the lowest hole that fits, or else raises the top.
 fn PlainHeap.place(edit self, take object: Object) -> Address {
   needed = object.size().ceil_div(64)
   if object.size() > @limit - @next {
-    if @holes.filter(hole => hole.0 >= needed).min() is some((count, first)) {
+    if @holes.filter(hole => hole.0 >= needed).min_by(hole => hole.1) is some((count, first)) {
       @holes.retain(hole => hole.1 != first)
       @close()
       (@start, @next, @limit) = (64 * first, 64 * first, 64 * (first + count))
@@ -95,6 +95,7 @@ fn PlainHeap.place(edit self, take object: Object) -> Address {
 
   at = @next
   @next += object.size()
+  if @holes.any(((count, first)) => count >= 8 and 64 * first < at) { @close() }
   @objects[at] = object
   address_of(at)
 }
