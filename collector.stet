@@ -16,8 +16,8 @@ import ./heap/memory {
   word_bytes,
 }
 import ./heap/outcome { has_saved_roots, is_outcome }
-import ./heap/packing { is_packed }
-import ./heap/pages { Pages, is_in_runs }
+import ./heap/packing { is_packed, room_for_copies }
+import ./heap/pages { Pages, is_in_runs, total_pages }
 import ./heap/progress { Progress, Stored }
 import ./heap/reach { is_held_page, is_reachable, is_root, lists_held_pages, stays }
 import ./heap/report { DoubtfulWord, Report }
@@ -63,6 +63,10 @@ internal fn Collector.collect(
   claim identical(@done.before, old space) and @done.stack == stack and is_outcome(@done, space)
   claim any last: Size { is_packed(@done.before, @done.places, last) }
   claim are_right_rows(result.words, old space, space, stack)
+  claim 8 * pool.used_words()
+    < result.words.sum(row => row.held_bytes)
+      + 8 * room_for_copies(@done.before, @done.places)
+      + 512
 
   var roots = @hold_pages(space, stack)
   @done = proof_only(Progress.new(space, stack))
@@ -90,7 +94,7 @@ fn forget_objects(edit space: Memory, edit pool: Pages) {
   proved require space.has_sound_tables() and pool.is_valid() and pool.accounts_for(space)
   claim space.words == old space.words and space.crossings == old space.crossings
   claim every at in 0..space.words.size { not space.starts_at(at) }
-  claim pool.is_valid() and pool.limit == 0
+  claim pool.is_valid() and pool.limit == 0 and pool.used_words() == 0
   claim every at: Size {
     if (old pool).is_used(at) { not pool.is_free_page(at / 64) }
   }
@@ -169,6 +173,7 @@ fn report_on(roots: [Root], space: Memory, stack: [u64], before: ProofOnly<Memor
   proved require space.has_sound_tables() and lists_words(roots, before, stack, stack.size)
   proved require every root in roots { root.live_words == charged_words(before, stack, root.slot) }
   claim are_right_rows(result.words, before, space, stack)
+  claim result.words.sum(row => row.held_bytes) == 512 * total_pages(roots.map(root => root.run))
 
   rows = List.filled_by(roots.size, index => {
     prefetch_root(space, roots, index + lookahead_roots)
@@ -182,6 +187,7 @@ fn Root.charges(self, space: Memory, stack: [u64], before: ProofOnly<Memory>) ->
   proved require space.has_sound_tables() and @is_right(before, stack)
   proved require @live_words == charged_words(before, stack, @slot)
   claim is_right_row(result, before, space, stack) and result.slot == @slot
+  claim result.held_bytes == 512 * @run.page_count()
 
   proof charges.charged_pages_are_run(
     before, stack, @slot, @run.first, @run.end, before.starts.size,
@@ -342,6 +348,7 @@ inline fn Collector.save(
   }
 
   proof packing.saving_packs(@done.before, @done.places, at, to, old pool.next, pool.next)
+  proof packing.saving_adds_room(@done.before, @done.places, at, to)
   @done = proof_only(@done.saving(at, to, to + size, was, @stored(space)))
   proof progress.saving_matches_crossings(old @done, @done, at, grown, space, @pending, @depth)
   address_of(to)
@@ -411,6 +418,7 @@ spec fn Collector.is_collecting(self, space: Memory, pool: Pages) -> Bool {
     and @done.matches_crossings(space)
     and @done.matches_pool(pool)
     and is_packed(@done.before, @done.places, pool.next)
+    and pool.used_words() <= room_for_copies(@done.before, @done.places)
     and lists_held_pages(@is_held, @done.before, @done.stack)
 }
 

@@ -8,7 +8,7 @@ import ./heap/charges { are_right_rows }
 import ./heap/header
 import ./heap/memory { Memory, address_of, position, small_words, word_bytes }
 import ./heap/outcome
-import ./heap/packing { is_packed }
+import ./heap/packing { is_packed, room_for_copies }
 import ./heap/pages { Pages, free_words_are_vacant }
 import ./heap/progress
 import ./heap/reach
@@ -143,6 +143,12 @@ pub fn Heap.collect(edit self, stack: [u64]) -> ignorable Report {
   // The copies lie end to end. Only a page's end can be left over, and only if a copy was too large
   // for it.
   claim any last: Size { is_packed(was.space, @collector.done.places, last) }
+
+  // Nothing stays in use but the held pages, the copies with their own gaps, and a page's end.
+  claim @used_bytes()
+    < result.words.sum(row => row.held_bytes)
+      + 8 * room_for_copies(was.space, @collector.done.places)
+      + 512
 
   // The report has a row for each word that lands in an object, with what that word holds back.
   claim are_right_rows(result.words, was.space, @space, stack)

@@ -5,7 +5,7 @@ import ./heap/header
 import ./heap/memory {
   address_of, lookahead_words, mark_start, null, page_words, position_of, small_words, start_bit,
 }
-import ./heap/packing { is_packed }
+import ./heap/packing { is_packed, room_for_copies }
 import ./heap/progress { Progress, Stored, reads_field, reads_object }
 import ./heap/reach { lists_held_pages, stays }
 
@@ -120,6 +120,7 @@ internal simd fn trace_small_objects(
       }
 
       proof packing.saving_packs(done.before, done.places, at, to, old_next, next)
+      proof packing.saving_adds_room(done.before, done.places, at, to)
       spec saved = Stored { words: copied_words, starts, pending, depth }
       done = proof_only(done.saving(at, to, limit, was, saved))
       done = proof_only(done.updating(field, end, saved, words))
@@ -191,5 +192,7 @@ spec fn has_advanced(
     and done.adds_small_objects(was, first, next)
     and done.has_room(next, limit)
     and is_packed(done.before, done.places, next)
+    and room_for_copies(done.before, done.places)
+      >= room_for_copies(was.before, was.places) + next - first
     and done.saved_words() == was.saved_words() + next - first + stayed_words
 }

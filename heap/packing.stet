@@ -39,8 +39,32 @@ pub spec fn is_packed(before: Memory, places: [Int], next: Int) -> Bool {
   }
 }
 
-// Saving an object keeps that true if it stays, or goes at `next`, or starts a page because it's
-// too large for the rest of this one. One of over 8 pages may leave no run open.
+// An object's size, with the gap that it may leave before it, and after it if it's over 8 pages.
+pub spec fn with_gaps(size: Int) -> Int {
+  size + min(size, 64) + if size > 512 { 64 } else { 0 }
+}
+
+// The most words that the copies may take. In `is_packed`, one large copy excuses any number of
+// gaps, but here each excuses only its own.
+pub spec fn room_for_copies(before: Memory, places: [Int]) -> Int {
+  opaque
+
+  range_list(0, places.size).sum(at => if places[at] >= 0 and places[at] != at {
+    with_gaps(before.end_of(at) - at)
+  } else {
+    0
+  })
+}
+
+pub proof fn saving_adds_room(before: Memory, places: [Int], at: Int, place: Int) {
+  require 0 <= at < places.size, places[at] < 0, place >= 0
+  claim room_for_copies(before, places.with_item_at(at, place))
+    == room_for_copies(before, places)
+      + if place == at { 0 } else { with_gaps(before.end_of(at) - at) }
+}
+
+// Saving an object keeps `is_packed` true if it stays, or goes at `next`, or starts a page because
+// it's too large for the rest of this one. One of over 8 pages may leave no run open.
 pub proof fn saving_packs(
   before: Memory,
   places: [Int],

@@ -9,6 +9,7 @@
 
 import ./holes { Holes, Run }
 import ./memory { Memory, page_words }
+import ./packing { with_gaps }
 
 // The top of the heap rises by at least this many pages, so that few objects take the slow path.
 const growth_pages = 64
@@ -57,6 +58,8 @@ pub inline fn Pages.reserve(edit self, edit space: Memory, size: Int) -> Size {
     result == old @next or result % 64 == 0 and size > old @limit - old @next
   }
 
+  claim if (old self).is_valid() { @used_words() <= (old self).used_words() + with_gaps(size) }
+
   if size <= @room() { return @advance(size) }
 
   needed = size.ceil_div(page_words)
@@ -82,6 +85,7 @@ fn Pages.make_room(edit self, edit space: Memory, needed: Int) {
   claim space.extends(old space)
   claim if (old self).is_valid() { @follows(old self) }
   claim @next == old @next or @next % 64 == 0
+  claim if (old self).is_valid() { @used_words() <= 64 * (old self).used_pages() }
 
   if @holes.lowest_fit(needed) is some(index) {
     @close()
@@ -117,7 +121,9 @@ fn Pages.open(edit self, run: Run) {
 // Closes the open run, and frees the pages of it that no object has touched.
 fn Pages.close(edit self) {
   claim @start == 0 and @next == 0 and @limit == 0
-  claim if (old self).is_valid() { @follows(old self) }
+  claim if (old self).is_valid() {
+    @follows(old self) and @used_pages() == (old self).used_pages()
+  }
 
   filled = Run { first: @start / page_words, end: @next.ceil_div(page_words) }
   spare = Run { first: filled.end, end: @limit / page_words }
@@ -138,7 +144,7 @@ fn Pages.mark_used(edit self, run: Run) {
 
 // Returns the runs that are in use. None of their pages is handed out before `end_collection`.
 pub fn Pages.begin_collection(edit self) -> List<Run> {
-  claim @limit == 0
+  claim @limit == 0 and @used_words() == 0
   claim if (old self).is_valid() {
     @is_valid() and every at: Size {
       if (old self).is_used(at) { is_in_runs(result, at / 64) and not @is_free_page(at / 64) }
@@ -159,9 +165,13 @@ pub fn Pages.end_collection(edit self, held: [Run]) {
     }
   }
 
+  claim if (old self).is_valid() { @used_pages() == (old self).used_pages() + total_pages(held) }
+
   @close()
   spec copied = @closed
   for index, run in held {
+    invariant total_pages(@closed) == total_pages(copied) + total_pages(held[..index])
+    invariant if (old self).is_valid() { @closed_words == 64 * total_pages(@closed) }
     invariant every page: Int {
       if is_in_runs(copied, page) or is_in_runs(held[..index], page) { is_in_runs(@closed, page) }
     }
@@ -197,6 +207,11 @@ pub spec fn is_in_runs(runs: [Run], page: Int) -> Bool {
   any run in runs { run.first <= page < run.end }
 }
 
+pub spec fn total_pages(runs: [Run]) -> Int { runs.sum(run => run.end - run.first) }
+
+// The count of pages that have any used word.
+pub spec fn Pages.used_pages(self) -> Int { total_pages(@closed) + (@next - @start + 63) / 64 }
+
 // Whether a page is free, and isn't in the open run.
 pub spec fn Pages.is_free_page(self, page: Int) -> Bool {
   page >= @top or is_in_runs(@holes.runs, page)
@@ -230,6 +245,7 @@ spec fn are_sound_holes(runs: [Run], top: Int) -> Bool {
 
 pub spec fn Pages.is_valid(self) -> Bool {
   are_sound_holes(@holes.runs, @top)
+    and @closed_words == 64 * total_pages(@closed)
     and @start <= @next <= @limit
     and @start % 64 == 0
     and @limit % 64 == 0
