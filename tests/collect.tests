@@ -151,6 +151,19 @@ test "the report charges shared space to the first word, and lists the costliest
     """
 }
 
+test "the report counts wasted space when it ranks the words" {
+  var heap = Heap.new()
+  full = block(edit heap, 64)
+  _ = block(edit heap, 63)
+  across_pages = block(edit heap, 2)
+  expect "{heap.collect([full, across_pages])}" == """
+      slot  word                  held      wasted        live   held back
+         1  0x5a00000003f8       1,024       1,008          16       1,024
+         0  0x5a0000000000         512           0         512         512
+    528 bytes live (0 copied), 1,536 held (1,008 wasted)
+    """
+}
+
 test "a collection is due after the least budget, or as much as the last one kept and read" {
   var heap = Heap.new(min_budget_bytes: 1024)
   root = block(edit heap, 127)

@@ -154,6 +154,7 @@ fn edges(model: Model) -> List<u64> {
 type Step =
   | allocate_small(u8, u8)
   | allocate_large(u8, u8)
+  | allocate_huge(u8, u8)
   | link(u8, u8, u8)
   | push_near(u8, u16)
   | push_number(u64)
@@ -176,6 +177,8 @@ fn take_step(edit model: Model, edit heap: Heap, step: Step) {
       allocate(edit model, edit heap, references % 4, numbers % 20)
     :allocate_large(references, numbers) =>
       allocate(edit model, edit heap, references % 70, numbers)
+    :allocate_huge(references, numbers) =>
+      allocate(edit model, edit heap, references % 70, 500 + 3 * Int(numbers))
     :link(from, field, to) => {
       source = model.pick(from) else return
       target = model.pick(to) else return
@@ -205,14 +208,15 @@ test "the heap agrees with the model" (steps: List<Step>) {
 }
 
 // Generated lists are short, and seldom build a tangled graph or a heap that's full of holes.
-test "the heap agrees with the model over a long run" {
-  var model = Model {}, heap = Heap.new(), rng = random.new(u64(each(0..12)))
-  for _ in 0..2000 {
+fn take_random_steps(seed: u64, count: Size) {
+  var model = Model {}, heap = Heap.new(), rng = random.new(seed)
+  for _ in 0..count {
     [a, b, c] = rng.bytes(3) else panic("three bytes were asked for")
     step: Step = match rng.below(100) {
       0..=19 => :allocate_small(a, b)
       20..=23 => :allocate_large(a, b)
-      24..=87 => :link(a, b, c)
+      24 => :allocate_huge(a, b)
+      25..=87 => :link(a, b, c)
       88..=92 => :push_near(a, u16(rng.below(4096)))
       93..=97 => :drop_word(a)
       else => :collect
@@ -221,3 +225,8 @@ test "the heap agrees with the model over a long run" {
     take_step(edit model, edit heap, step)
   }
 }
+
+test "the heap agrees with the model over a long run" { take_random_steps(u64(each(0..12)), 2000) }
+
+// This is the one that `stet test --for` can vary.
+test "the heap agrees with the model from any seed" (seed: u64) { take_random_steps(seed, 400) }
