@@ -5,6 +5,8 @@
 - **Who is charged when several words hold back the same space?** The first of them on the stack, so that the report's rows add up to its totals. Clearing that word may just move the charge to a later one.
 - **Is "space held back" the pages that were held, or the objects that were kept alive?** The report gives both.
 - **May a large copy leave the rest of its last page empty?** The spec says that copies are tight, and nothing of the heap's size. One of over 4 KB does, if it passed over 4 KB of free pages in a row, since otherwise the heap can grow without end. A lower limit would give a smaller heap and looser copies.
+- **Should a word just past an object's end keep it?** It doesn't, since the spec says "inside". But the spec also says that no object a word "might point at" moves, and a runtime whose only reference is a loop's end pointer loses its object. Counting that word would also keep the object before each one that's pointed at.
+- **Should a stale address, or one from another heap, always be refused?** It reads and writes whatever object now starts there, and every heap has the same addresses. Refusing it would take a tag in each address and each object.
 
 ## Rules that must always hold
 1. A collection never changes a word of my stack.
