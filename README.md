@@ -81,7 +81,7 @@ test/interpreter.stet is an interpreter's run of 100 million allocations, which 
 - A survivor keeps its layout and its numbers, and each of its references follows its target. So two references to one object still agree, and two objects never become one.
 - An object that a word lands in never moves, and nor does a live one that's wholly on held pages. Every other live object is copied to pages that had no object.
 - Each copy starts a page or follows another copy. Except after the last one, the rest of a page is left empty only if some copy was too large for it.
-- After a collection, no more is in use than the held pages, the copies, the rest of one page, and a gap for each copy that's no larger than it or a page. A copy of over 4 KB is allowed two gaps.
+- After a collection, the space in use is at most the total of the held pages, the copies, the rest of one page, and a gap for each copy that's no larger than it or a page. A copy of over 4 KB is allowed two gaps.
 - The report has a row for each word that lands in an object, in the stack's order. Its held, wasted and live bytes are exactly those of the pages that the word was the first to hold, and the objects that it was the first to reach.
 - The check of an address accepts each object's first byte, and nothing else.
 

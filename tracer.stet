@@ -54,6 +54,7 @@ internal simd fn trace_small_objects(
 
   var field = from.field, end = from.end, depth = from.depth, next = from.next, stayed_words = 0
   loop {
+    // Between two objects, everything that's stored agrees with `done`.
     invariant done.matches(words, starts, pending, depth) and done.matches_cursor(field, end)
     invariant has_advanced(done, old done, from.next, next, limit, stayed_words)
 

@@ -1,11 +1,11 @@
 // Hands out room for objects, both new ones and copies.
 //
-// Objects go end to end in a run of free pages, and cross from one page to the next, so large ones
-// need no special case. A gap is left only when an object doesn't fit in the rest of its run.
+// Objects go end to end in a run of free pages, and cross from one page to the next. One that
+// doesn't fit in the rest of its run leaves a gap, and opens the lowest run that has room.
 //
-// That run is the lowest that fits, which keeps small objects at the bottom of the heap. If they
-// followed large ones up it, each that was held could cut off a hole that's just too short for the
-// next large one, and the heap would grow without end.
+// That keeps small objects at the bottom of the heap. If they followed large ones up it, each that
+// was held could cut off a hole that's just too short for the next large one, and the heap would
+// grow without end.
 
 import ./holes { Holes, Run }
 import ./memory { Memory, page_words }

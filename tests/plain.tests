@@ -1,5 +1,5 @@
-// The heap as it was before it was tuned, with no short cuts and no packed tables. Unlike the
-// model, it chooses where each object goes, so it has an exact answer for every call.
+// The heap with no short cuts and no packed tables. Unlike the model, it chooses where each object
+// goes, so it has an exact answer for every call.
 
 import ../mostlycopy { Address, DoubtfulWord, Layout }
 
