@@ -1,4 +1,4 @@
-// A collection, which has four phases:
+// A collection, which has five phases:
 //
 // 1. Hold the pages of each object that a stack word lands in. Nothing moves until every word has
 //    been checked.
@@ -6,9 +6,12 @@
 // 3. Trace from the objects of phase 1, and give each object that's reached a start bit again:
 //    where it is if its pages are held, or else at its copy. So start bits double as mark bits, and
 //    a dead object on a held page is never scanned, and can't be found later.
-// 4. Free the old pages that aren't held.
+// 4. Point each handle at its target's new address, or clear it if the trace didn't reach its
+//    target.
+// 5. Free the old pages that aren't held.
 
 import ./heap/charges { are_right_rows, charged_words, is_charged_page, is_doubtful, is_right_row }
+import ./heap/handles { Handles }
 import ./heap/header
 import ./heap/holes { Run }
 import ./heap/memory {
@@ -56,6 +59,7 @@ internal fn Collector.collect(
   edit self,
   edit space: Memory,
   edit pool: Pages,
+  edit handles: Handles,
   stack: [u64],
 ) -> Report {
   proved require space.is_sound() and pool.is_valid() and pool.accounts_for(space) and @is_idle()
@@ -75,6 +79,7 @@ internal fn Collector.collect(
   proof outcome.sets_old_pages_aside(old space, stack, old pool, pool)
 
   @trace_roots(edit space, edit pool, edit roots)
+  cleared = handles.follow_targets(space)
 
   held = roots.map(root => root.run)
   prove every page: Int {
@@ -86,7 +91,7 @@ internal fn Collector.collect(
   pool.end_collection(held)
   proof outcome.frees_no_survivor(@done, space, filled, pool)
 
-  report_on(roots, space, stack, proof_only(old space))
+  Report { words: report_rows(roots, space, stack, proof_only(old space)), cleared }
 }
 
 // Clears every start bit, and sets aside the pages that are in use.
@@ -169,18 +174,21 @@ fn prefetch_root(space: Memory, roots: [Root], index: Int) {
 }
 
 // This has to wait until every root is traced, since a later one may keep a neighbor alive.
-fn report_on(roots: [Root], space: Memory, stack: [u64], before: ProofOnly<Memory>) -> Report {
+fn report_rows(
+  roots: [Root],
+  space: Memory,
+  stack: [u64],
+  before: ProofOnly<Memory>,
+) -> List<DoubtfulWord> {
   proved require space.has_sound_tables() and lists_words(roots, before, stack, stack.size)
   proved require every root in roots { root.live_words == charged_words(before, stack, root.slot) }
-  claim are_right_rows(result.words, before, space, stack)
-  claim result.words.sum(row => row.held_bytes) == 512 * total_pages(roots.map(root => root.run))
+  claim are_right_rows(result, before, space, stack)
+  claim result.sum(row => row.held_bytes) == 512 * total_pages(roots.map(root => root.run))
 
-  rows = List.filled_by(roots.size, index => {
+  List.filled_by(roots.size, index => {
     prefetch_root(space, roots, index + lookahead_roots)
     roots[index].charges(space, stack, before)
   })
-
-  Report { words: rows }
 }
 
 fn Root.charges(self, space: Memory, stack: [u64], before: ProofOnly<Memory>) -> DoubtfulWord {

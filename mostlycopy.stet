@@ -5,6 +5,7 @@ pub module
 
 import ./collector { Collector }
 import ./heap/charges { are_right_rows }
+import ./heap/handles { Handles }
 import ./heap/header
 import ./heap/memory { Memory, address_of, position, small_words, word_bytes }
 import ./heap/outcome
@@ -22,7 +23,11 @@ pub type Address = memory.Address
 // How many references and numbers an object has, as in `Layout { references: 2, numbers: 1 }`.
 pub type Layout = header.Layout
 
-// What `collect` returns: how much space each stack word held back.
+// A reference from outside the heap, which stays right across collections. It can be copied,
+// compared and used as a map's key, and is only for the heap that made it.
+pub type Handle = handles.Handle
+
+// What `collect` returns: how much space each stack word held back, and which handles it cleared.
 pub type Report = report.Report
 pub type DoubtfulWord = report.DoubtfulWord
 
@@ -32,10 +37,13 @@ pub const null: Address = memory.null
 pub const page_bytes = memory.page_words * word_bytes
 
 // A heap of objects, which grows as it needs to. A method that takes an `object` panics if no
-// object starts at that address, or if the object has no such field.
+// object starts at that address, or if the object has no such field. One that takes a `target`
+// panics unless that's null or an object's first byte, and one that takes a `handle` panics if
+// that has been released.
 pub type Heap {
   space: Memory,
   pages: Pages,
+  handles: Handles,
   collector: Collector,
   min_budget_bytes: Size,
 
@@ -55,6 +63,7 @@ pub fn Heap.new(min_budget_bytes: Size = 1 << 20) -> Heap {
   Heap {
     space: Memory {},
     pages: Pages.new(),
+    handles: Handles.new(),
     collector: Collector.new(),
     min_budget_bytes,
     due_at_words: min_budget_bytes.ceil_div(word_bytes),
@@ -153,7 +162,7 @@ pub fn Heap.collect(edit self, stack: [u64]) -> ignorable Report {
   // The report has a row for each word that lands in an object, with what that word holds back.
   claim are_right_rows(result.words, was.space, @space, stack)
 
-  held_back = @collector.collect(edit @space, edit @pages, stack)
+  held_back = @collector.collect(edit @space, edit @pages, edit @handles, stack)
   proof outcome.keeps_roots(@collector.done, @space)
   proof outcome.keeps_contents(@collector.done, @space)
   proof outcome.has_only_survivors(@collector.done, @space)
@@ -198,7 +207,7 @@ pub fn Heap.set_reference(edit self, object: Address, index: Int, target: Addres
       == Object { ..was, references: was.references.with_item_at(index, target) }
     and @matches_except(old self, object)
 
-  if target != null { _ = @space.locate(target) }
+  @check_target(target)
   @space.words[@reference_position(object, index)] = target
 }
 
@@ -218,11 +227,33 @@ pub fn Heap.set_number(edit self, object: Address, index: Int, value: u64) {
   @space.words[@number_position(object, index)] = value
 }
 
+// Makes a handle that keeps nothing alive. The collection that frees its target clears it to null,
+// and lists it in the report.
+pub fn Heap.weak_handle(edit self, target: Address) -> Handle {
+  @check_target(target)
+  @handles.add(:weak, target)
+}
+
+// The present address of a handle's target, or null.
+pub fn Heap.target(self, handle: Handle) -> Address { @handles.target(handle) }
+
+pub fn Heap.set_target(edit self, handle: Handle, target: Address) {
+  @check_target(target)
+  @handles.set_target(handle, target)
+}
+
+// Ends a handle, and every copy of it. A cleared handle has to be released too.
+pub fn Heap.release(edit self, handle: Handle) { @handles.release(handle) }
+
 // The bytes that can't be allocated before the next collection, whether they're live or not.
 pub fn Heap.used_bytes(self) -> Int { @pages.used_words() * word_bytes }
 
 // The size of all the heap's pages, in use or free. It never falls.
 pub fn Heap.reserved_bytes(self) -> Int { @space.words.size * word_bytes }
+
+inline fn Heap.check_target(self, target: Address) {
+  if target != null { _ = @space.locate(target) }
+}
 
 inline fn Heap.reference_position(self, object: Address, index: Int) -> Size {
   at = @space.locate(object)

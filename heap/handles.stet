@@ -3,7 +3,8 @@
 
 import idmap { Id, IdMap }
 
-import ./memory { Address }
+import ./header
+import ./memory { Address, Memory, null, position_of }
 
 pub type Strength = strong | weak
 
@@ -34,6 +35,30 @@ pub fn Handles.set_target(edit self, handle: Handle, target: Address) {
 }
 
 pub fn Handles.release(edit self, handle: Handle) { _ = @entries.remove(@locate(handle)) }
+
+// Once a collection has traced everything, this points each handle at its target's new address, or
+// clears it if its target is dead. Returns those that it cleared, in the order they were made.
+pub fn Handles.follow_targets(edit self, space: Memory) -> List<Handle> {
+  var cleared = List<Handle>()
+  for index in 0..@count() {
+    id = @entries.id_at(index)
+    edit entry = @entries.at(id)
+    if entry.target == null { continue }
+    entry.target = surviving_address(space, entry.target)
+    if entry.target == null { cleared.push(Handle { id, serial: entry.serial }) }
+  }
+
+  cleared.sort_by_int(handle => handle.serial)
+  cleared
+}
+
+// Returns where the trace left an object, or null if it didn't reach it.
+fn surviving_address(space: Memory, object: Address) -> Address {
+  at = position_of(object)
+  first_word = space.words[at]
+  if header.is_forwarding(first_word) { return header.forwarded_address(first_word) }
+  if space.has_object(at) { object } else { null }
+}
 
 // Returns the id of a handle's entry, and panics if it has none.
 inline fn Handles.locate(self, handle: Handle) -> Id<Entry> {

@@ -147,7 +147,7 @@ proof fn survivors_are_sound(done: Progress, space: Memory) {
   claim space.has_sound_tables(), space.has_sound_references()
 }
 
-// Phase 4 keeps the held pages and the copies' pages, and so every survivor's.
+// Phase 5 keeps the held pages and the copies' pages, and so every survivor's.
 pub proof fn frees_no_survivor(done: Progress, space: Memory, was: Pages, pool: Pages) {
   require is_outcome(done, space), done.matches_pool(was), space.has_sound_tables()
   require every at: Size {

@@ -1,5 +1,7 @@
 // What a collection tells its caller.
 
+import ./handles { Handle }
+
 // A stack word that landed inside an object, and so might have been a reference. Space that several
 // words share is charged to the first of them on the stack.
 pub data DoubtfulWord {
@@ -21,8 +23,13 @@ pub data DoubtfulWord {
 // All the space that's charged to this word.
 pub fn DoubtfulWord.held_back_bytes(self) -> Int { @live_bytes + @wasted_bytes }
 
-// It has a row for each doubtful word, in the stack's order.
-pub data Report { words: List<DoubtfulWord> }
+pub data Report {
+  // A row for each doubtful word, in the stack's order.
+  words: List<DoubtfulWord>,
+
+  // The weak handles that this collection cleared, in the order in which they were made.
+  cleared: List<Handle> = [],
+}
 
 pub fn Report.held_bytes(self) -> Int { @words.sum(word => Int(word.held_bytes)) }
 
