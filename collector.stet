@@ -3,9 +3,10 @@
 // 1. Hold the pages of each object that a stack word lands in. Nothing moves until every word has
 //    been checked.
 // 2. Forget every object, by clearing its start bit. Its words are still there to be read.
-// 3. Trace from the objects of phase 1, and give each object that's reached a start bit again:
-//    where it is if its pages are held, or else at its copy. So start bits double as mark bits, and
-//    a dead object on a held page is never scanned, and can't be found later.
+// 3. Trace from the strong handles, and then from the objects of phase 1. Give each object that's
+//    reached a start bit again: where it is if its pages are held, or else at its copy. So start
+//    bits double as mark bits, and a dead object on a held page is never scanned, and can't be
+//    found later.
 // 4. Point each handle at its target's new address, or clear it if the trace didn't reach its
 //    target.
 // 5. Free the old pages that aren't held.
@@ -73,11 +74,14 @@ internal fn Collector.collect(
       + 512
 
   var roots = @hold_pages(space, stack)
+  strong = handles.strong_targets()
   @done = proof_only(Progress.new(space, stack))
 
   forget_objects(edit space, edit pool)
   proof outcome.sets_old_pages_aside(old space, stack, old pool, pool)
 
+  // The handles come first, so that no word is charged for what they reach.
+  handle_words = @trace_handles(edit space, edit pool, strong)
   @trace_roots(edit space, edit pool, edit roots)
   cleared = handles.follow_targets(space)
 
@@ -91,7 +95,11 @@ internal fn Collector.collect(
   pool.end_collection(held)
   proof outcome.frees_no_survivor(@done, space, filled, pool)
 
-  Report { words: report_rows(roots, space, stack, proof_only(old space)), cleared }
+  Report {
+    words: report_rows(roots, space, stack, proof_only(old space)),
+    handle_bytes: handle_words * word_bytes,
+    cleared,
+  }
 }
 
 // Clears every start bit, and sets aside the pages that are in use.
@@ -114,6 +122,22 @@ fn forget_objects(edit space: Memory, edit pool: Pages) {
 
     space.starts[run.first..run.end].fill(0)
   }
+}
+
+// Traces from the strong handles' targets, and returns the size of all that they reach.
+fn Collector.trace_handles(
+  edit self,
+  edit space: Memory,
+  edit pool: Pages,
+  strong: [Address],
+) -> Size {
+  @saved_words = 0
+  for index, target in strong {
+    if strong.get(index + lookahead_roots) is some(later) { space.prefetch(position_of(later)) }
+    @trace(edit space, edit pool, target)
+  }
+
+  @saved_words
 }
 
 // Traces from each root in turn, and notes how much it was the first to reach.

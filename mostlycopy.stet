@@ -97,9 +97,10 @@ fn Heap.allocate_any(edit self, layout: Layout) -> Address {
   address_of(at)
 }
 
-// Frees every object that can't be reached from `stack`, which has to include the runtime's
-// registers and globals. An object that one of its words lands inside stays where it is. Any other
-// may move, so an address that's kept anywhere but in `stack` or a reference field goes stale.
+// Frees every object that can't be reached from a strong handle or from `stack`, which has to
+// include the runtime's registers, and any globals that aren't handles. An object that one of its
+// words lands inside stays where it is. Any other may move, so an address that's kept anywhere but
+// in `stack`, a handle or a reference field goes stale.
 pub fn Heap.collect(edit self, stack: [u64]) -> ignorable Report {
   spec was = old self
 
@@ -225,6 +226,13 @@ pub fn Heap.set_number(edit self, object: Address, index: Int, value: u64) {
     and @matches_except(old self, object)
 
   @space.words[@number_position(object, index)] = value
+}
+
+// Makes a handle that keeps its target alive, with all that it reaches. It holds no page, so the
+// target may move, and the handle follows it.
+pub fn Heap.strong_handle(edit self, target: Address) -> Handle {
+  @check_target(target)
+  @handles.add(:strong, target)
 }
 
 // Makes a handle that keeps nothing alive. The collection that frees its target clears it to null,

@@ -36,6 +36,15 @@ pub fn Handles.set_target(edit self, handle: Handle, target: Address) {
 
 pub fn Handles.release(edit self, handle: Handle) { _ = @entries.remove(@locate(handle)) }
 
+// The objects that strong handles refer to. An object is listed once for each of them.
+pub fn Handles.strong_targets(self) -> List<Address> {
+  @entries.values.filter_map(entry => entry.strong_target())
+}
+
+fn Entry.strong_target(self) -> Address? {
+  if @strength is :strong and @target != null { @target } else { none }
+}
+
 // Once a collection has traced everything, this points each handle at its target's new address, or
 // clears it if its target is dead. Returns those that it cleared, in the order they were made.
 pub fn Handles.follow_targets(edit self, space: Memory) -> List<Handle> {

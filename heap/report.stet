@@ -16,7 +16,8 @@ pub data DoubtfulWord {
   // The part of those pages that has no live object, and yet can't be reused.
   wasted_bytes: Size,
 
-  // The size of the objects that it kept alive, whether they stayed or were copied.
+  // The size of the objects that it kept alive, whether they stayed or were copied. Those that a
+  // strong handle reaches don't count.
   live_bytes: Size,
 }
 
@@ -27,6 +28,9 @@ pub data Report {
   // A row for each doubtful word, in the stack's order.
   words: List<DoubtfulWord>,
 
+  // The size of the objects that strong handles reach. No word is charged for those.
+  handle_bytes: Size = 0,
+
   // The weak handles that this collection cleared, in the order in which they were made.
   cleared: List<Handle> = [],
 }
@@ -35,7 +39,7 @@ pub fn Report.held_bytes(self) -> Int { @words.sum(word => Int(word.held_bytes))
 
 pub fn Report.wasted_bytes(self) -> Int { @words.sum(word => Int(word.wasted_bytes)) }
 
-pub fn Report.live_bytes(self) -> Int { @words.sum(word => Int(word.live_bytes)) }
+pub fn Report.live_bytes(self) -> Int { @handle_bytes + @words.sum(word => Int(word.live_bytes)) }
 
 pub fn Report.copied_bytes(self) -> Int { @live_bytes() - (@held_bytes() - @wasted_bytes()) }
 
@@ -46,6 +50,10 @@ pub Report is Shown {
     for row in @words.sorted_by(word => -word.held_back_bytes()) {
       sizes: List<Int> = [row.held_bytes, row.wasted_bytes, row.live_bytes, row.held_back_bytes()]
       out.add(table_row("{row.slot}", "0x{row.word.hex(12)}", sizes.map(n => n.with_commas())))
+    }
+
+    if @handle_bytes > 0 {
+      out.add("{@handle_bytes.with_commas()} bytes kept by handles\n")
     }
 
     out.add("{@live_bytes().with_commas()} bytes live ({@copied_bytes().with_commas()} copied), ")

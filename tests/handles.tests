@@ -3,6 +3,94 @@ import tasks
 
 import ../mostlycopy { Address, Handle, Heap, Layout, null }
 
+const heading = "  slot  word                  held      wasted        live   held back"
+
+// Makes an owner of 16 bytes, which refers to an array of 8,008 whose last number is 42.
+fn owner_of_array(edit heap: Heap) -> Address {
+  owner = heap.allocate(Layout { references: 1 })
+  array = heap.allocate(Layout { numbers: 1000 })
+  heap.set_number(array, 999, 42)
+  heap.set_reference(owner, 0, array)
+  owner
+}
+
+test "a strong handle keeps what its target reaches, and holds no page" {
+  var heap = Heap.new()
+  owner = owner_of_array(edit heap)
+  handle = heap.strong_handle(owner)
+
+  report = heap.collect([])
+  moved = heap.target(handle)
+  expect moved != owner and heap.number(heap.reference(moved, 0), 999) == 42
+  expect report.words.is_empty() and report.cleared.is_empty()
+  expect "{report}" == """
+    {heading}
+    8,024 bytes kept by handles
+    8,024 bytes live (8,024 copied), 0 held (0 wasted)
+    """
+}
+
+test "a word isn't charged for what a strong handle reaches, but still holds its page" {
+  var heap = Heap.new()
+  owner = owner_of_array(edit heap)
+  first = heap.strong_handle(owner)
+  second = heap.strong_handle(owner)
+
+  report = heap.collect([7, owner + 8])
+  expect heap.target(first) == owner and heap.target(second) == owner
+  expect (report.handle_bytes, report.live_bytes(), report.copied_bytes()) == (8024, 8024, 8008)
+  expect "{report}" == """
+    {heading}
+         1  0x5a0000000008         512         496           0         496
+    8,024 bytes kept by handles
+    8,024 bytes live (8,008 copied), 512 held (496 wasted)
+    """
+}
+
+test "a weak handle follows its target for as long as a handle or a word keeps it" {
+  var heap = Heap.new()
+  owner = owner_of_array(edit heap)
+  weak = heap.weak_handle(heap.reference(owner, 0))
+  strong = heap.strong_handle(owner)
+  expect heap.collect([]).cleared.is_empty()
+  moved = heap.target(strong)
+  expect heap.target(weak) == heap.reference(moved, 0)
+
+  heap.release(strong)
+  report = heap.collect([moved])
+  expect heap.target(weak) == heap.reference(moved, 0) and report.cleared.is_empty()
+  expect report.words is [row] and row.live_bytes == 8024
+  expect not "{report}".contains("handles")
+
+  expect heap.collect([]).cleared == [weak]
+  expect heap.target(weak) == null and heap.used_bytes() == 0
+}
+
+test "a strong handle keeps only its latest target" {
+  var heap = Heap.new()
+  owner = owner_of_array(edit heap)
+  strong = heap.strong_handle(owner)
+  weak = heap.weak_handle(owner)
+  heap.set_target(strong, heap.reference(owner, 0))
+  report = heap.collect([])
+  expect report.handle_bytes == 8008 and report.cleared == [weak]
+
+  heap.set_target(strong, null)
+  expect heap.collect([]).cleared.is_empty() and heap.used_bytes() == 0
+}
+
+test "scattered objects that handles keep end up side by side" {
+  var heap = Heap.new()
+  for index in 0..400_000 {
+    object = heap.allocate(Layout { references: 2, numbers: 1 })
+    if index % 20 == 0 { _ = heap.strong_handle(object) }
+  }
+
+  report = heap.collect([])
+  expect report.words.is_empty() and report.handle_bytes == 640_000
+  expect report.copied_bytes() == 640_000 and heap.used_bytes() == 640_000
+}
+
 test "a weak handle is cleared even if its dead target shares a held page" {
   var heap = Heap.new()
   a = heap.allocate(Layout { numbers: 1 })
@@ -49,7 +137,8 @@ type Misuse =
   | read_released
   | set_released
   | release_again
-  | make_interior
+  | strong_interior
+  | weak_interior
   | set_interior
   | make_collected
   | set_collected
@@ -60,7 +149,8 @@ fn commit(take heap: Heap, misuse: Misuse, object: Address, released: Handle, va
     :read_released => _ = heap.target(released)
     :set_released => heap.set_target(released, object)
     :release_again => heap.release(released)
-    :make_interior => _ = heap.weak_handle(object + 8)
+    :strong_interior => _ = heap.strong_handle(object + 8)
+    :weak_interior => _ = heap.weak_handle(object + 8)
     :set_interior => heap.set_target(valid, object + 8)
     :make_collected => _ = heap.weak_handle(object)
     :set_collected => heap.set_target(valid, object)
@@ -70,7 +160,7 @@ fn commit(take heap: Heap, misuse: Misuse, object: Address, released: Handle, va
 test "a released handle or a bad target panics, however many handles have been made since" {
   var heap = Heap.new()
   object = heap.allocate(Layout { numbers: 2 })
-  first = heap.weak_handle(object)
+  first = if each(true, false) { heap.strong_handle(object) } else { heap.weak_handle(object) }
   heap.release(first)
   later = List.filled_by(1000, _ => heap.weak_handle(object))
   expect not later.has(first) and Set.of(later).size == 1000
