@@ -133,6 +133,23 @@ test "releasing a handle doesn't change the order of the others" {
   expect heap.collect([]).cleared == handles
 }
 
+test "an unreleased handle takes no heap space, but puts off a collection as a stack word does" {
+  var heap = Heap.new(min_budget_bytes: 0)
+  strong = List.filled_by(75, _ => heap.strong_handle(null))
+  weak = List.filled_by(75, _ => heap.weak_handle(null))
+  for index in 0..25 {
+    heap.release(strong[index])
+    heap.release(weak[index])
+  }
+
+  expect heap.collect([]).cleared.is_empty()
+  expect heap.used_bytes() == 0 and heap.reserved_bytes() == 0
+  for _ in 0..49 { _ = heap.allocate(Layout { numbers: 1 }) }
+  expect not heap.should_collect()
+  _ = heap.allocate(Layout { numbers: 1 })
+  expect heap.should_collect()
+}
+
 type Misuse =
   | read_released
   | set_released
