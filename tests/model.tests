@@ -3,7 +3,7 @@
 
 import random
 
-import ../mostlycopy { DoubtfulWord, Heap, Layout }
+import ../mostlycopy { DoubtfulWord, Handle, Heap, Layout }
 
 type Object { address: u64, references: List<Size?>, numbers: List<u64> }
 
@@ -20,8 +20,25 @@ fn Object.bytes_on(self, page: Int) -> Int {
   max(0, min(Int(@end()), 512 * (page + 1)) - max(Int(@address), 512 * page))
 }
 
+type ModelHandle { handle: Handle, is_strong: Bool, target: Size? }
+
 // An object's id is its place in `objects`, where it stays after it has been collected.
-type Model { objects: List<Object> = [], existing: List<Size> = [], stack: List<u64> = [] }
+type Model {
+  objects: List<Object> = [],
+  existing: List<Size> = [],
+  stack: List<u64> = [],
+
+  // The unreleased handles, in the order in which they were made.
+  handles: List<ModelHandle> = [],
+}
+
+fn Model.address(self, target: Size?) -> u64 {
+  if target is some(id) { @objects[id].address } else { 0 }
+}
+
+fn Model.strong_targets(self) -> List<Size> {
+  @handles.filter(entry => entry.is_strong).filter_map(entry => entry.target)
+}
 
 fn Model.find(self, word: u64) -> Size? {
   @existing.first_where(id => @objects[id].address <= word < @objects[id].end())
@@ -41,15 +58,27 @@ fn Model.reachable(self, roots: [Size]) -> List<Size> {
   found
 }
 
+fn Model.reachable_bytes(self, roots: [Size]) -> Int {
+  @reachable(roots).sum(id => @objects[id].bytes())
+}
+
 fn Model.pick(self, choice: u8) -> Size? {
   if @existing.is_empty() { none } else { @existing[Int(choice) % @existing.size] }
 }
 
-// Learns where each survivor is now by following the heap's fields. It expects that no root has
-// moved, that no contents have changed, and that all the references to an object agree.
+// Learns where each survivor is now by following the strong handles and the heap's fields. It
+// expects that no root has moved, that no contents have changed, and that all the references to an
+// object agree.
 fn new_addresses(model: Model, heap: Heap, roots: [Size]) -> Map<Size, u64> {
   var addresses = Map.of(roots, id => (id, model.objects[id].address))
-  for id in model.reachable(roots) {
+  for entry in model.handles {
+    if entry.is_strong and entry.target is some(id) {
+      actual = heap.target(entry.handle)
+      expect addresses.get_or_insert(id, actual) == actual
+    }
+  }
+
+  for id in model.reachable(model.strong_targets() + roots) {
     object = model.objects[id]
     address = addresses.get(id) else panic("an object comes after one that refers to it")
     layout = Layout { references: object.references.size, numbers: object.numbers.size }
@@ -78,17 +107,18 @@ fn expect_tight(copies: [Object]) {
   expect ends.difference(starts).count(end => Int(end.round_up(512) - end) >= largest) <= 1
 }
 
-// Charges each doubtful word with what it adds to the words before it. The model has been
-// collected.
+// Charges each doubtful word with what it adds to the strong handles and the words before it. The
+// model has been collected.
 fn expected_rows(model: Model, slots: [Int]) -> List<DoubtfulWord> {
-  var rows = List<DoubtfulWord>(), roots = List<Size>(), held = Set<Int>(), live_before = 0
+  var rows = List<DoubtfulWord>(), roots = model.strong_targets(), held = Set<Int>()
+  var live_before = model.reachable_bytes(roots)
   for slot in slots {
     word = model.stack[slot]
     root = model.find(word) else panic("a doubtful word's object has moved")
     roots.push(root)
     pages = model.objects[root].pages().filter(page => not held.has(page))
     held.extend(pages)
-    live = model.reachable(roots).sum(id => model.objects[id].bytes())
+    live = model.reachable_bytes(roots)
     rows.push(DoubtfulWord {
       slot,
       word,
@@ -104,6 +134,18 @@ fn expected_rows(model: Model, slots: [Int]) -> List<DoubtfulWord> {
   }
 
   rows
+}
+
+fn clear_dead_handles(edit model: Model) -> List<Handle> {
+  var cleared = List<Handle>()
+  for edit entry in model.handles {
+    if entry.target is some(id) and not model.existing.has(id) {
+      entry.target = none
+      cleared.push(entry.handle)
+    }
+  }
+
+  cleared
 }
 
 fn collect_and_compare(edit model: Model, edit heap: Heap) {
@@ -133,7 +175,14 @@ fn collect_and_compare(edit model: Model, edit heap: Heap) {
   fresh_pages = Set.of(copies.flat_map(object => object.pages()))
   expect heap.used_bytes() == 512 * (held.size + fresh_pages.size)
 
-  model.existing = model.reachable(roots)
+  model.existing = model.reachable(model.strong_targets() + roots)
+  expect report.cleared == clear_dead_handles(edit model)
+  for entry in model.handles {
+    expect heap.target(entry.handle) == model.address(entry.target)
+  }
+
+  expect report.handle_bytes == model.reachable_bytes(model.strong_targets())
+  expect report.live_bytes() == model.existing.sum(id => model.objects[id].bytes())
   expect report.words == expected_rows(model, slots)
   expect report.copied_bytes() == copies.sum(object => object.bytes())
 
@@ -159,6 +208,9 @@ type Step =
   | push_near(u8, u16)
   | push_number(u64)
   | drop_word(u8)
+  | make_handle(Bool, u8?)
+  | set_target(u8, u8?)
+  | release(u8)
   | collect
 
 fn allocate(edit model: Model, edit heap: Heap, references: Int, count: Int) {
@@ -170,6 +222,8 @@ fn allocate(edit model: Model, edit heap: Heap, references: Int, count: Int) {
   model.existing.push(model.objects.size)
   model.objects.push(Object { address, references: List.filled(references, none), numbers })
 }
+
+fn Model.pick_target(self, choice: u8?) -> Size? { @pick(try choice) }
 
 fn take_step(edit model: Model, edit heap: Heap, step: Step) {
   match step {
@@ -197,6 +251,21 @@ fn take_step(edit model: Model, edit heap: Heap, step: Step) {
     :drop_word(choice) => if model.stack.size > 0 {
       model.stack.remove(Int(choice) % model.stack.size)
     }
+    :make_handle(is_strong, to) => {
+      target = model.pick_target(to)
+      address = model.address(target)
+      handle = if is_strong { heap.strong_handle(address) } else { heap.weak_handle(address) }
+      model.handles.push(ModelHandle { handle, is_strong, target })
+    }
+    :set_target(choice, to) => if model.handles.size > 0 {
+      target = model.pick_target(to)
+      index = Int(choice) % model.handles.size
+      model.handles[index].target = target
+      heap.set_target(model.handles[index].handle, model.address(target))
+    }
+    :release(choice) => if model.handles.size > 0 {
+      heap.release(model.handles.remove(Int(choice) % model.handles.size).handle)
+    }
     :collect => collect_and_compare(edit model, edit heap)
   }
 }
@@ -208,25 +277,33 @@ test "the heap agrees with the model" (steps: List<Step>) {
 }
 
 // Generated lists are short, and seldom build a tangled graph or a heap that's full of holes.
-fn take_random_steps(seed: u64, count: Size) {
+fn take_random_steps(seed: u64, count: Size, has_handles: Bool) {
   var model = Model {}, heap = Heap.new(), rng = random.new(seed)
   for _ in 0..count {
     [a, b, c] = rng.bytes(3) else panic("three bytes were asked for")
-    step: Step = match rng.below(100) {
+    target: u8? = if c < 32 { none } else { b }
+    step: Step = match rng.below(if has_handles { 118 } else { 100 }) {
       0..=19 => :allocate_small(a, b)
       20..=23 => :allocate_large(a, b)
       24 => :allocate_huge(a, b)
       25..=87 => :link(a, b, c)
       88..=92 => :push_near(a, u16(rng.below(4096)))
       93..=97 => :drop_word(a)
-      else => :collect
+      98..=99 => :collect
+      100..=107 => :make_handle(rng.chance(0.3), target)
+      108..=111 => :set_target(a, target)
+      else => :release(a)
     }
 
     take_step(edit model, edit heap, step)
   }
 }
 
-test "the heap agrees with the model over a long run" { take_random_steps(u64(each(0..12)), 2000) }
+test "the heap agrees with the model over a long run" {
+  take_random_steps(u64(each(0..12)), 2000, each(false, true))
+}
 
 // This is the one that `stet test --for` can vary.
-test "the heap agrees with the model from any seed" (seed: u64) { take_random_steps(seed, 400) }
+test "the heap agrees with the model from any seed" (seed: u64) {
+  take_random_steps(seed, 400, each(false, true))
+}
