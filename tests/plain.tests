@@ -1,7 +1,7 @@
 // The heap with no short cuts and no packed tables. Unlike the model, it chooses where each object
 // goes, so it has an exact answer for every call.
 
-import ../mostlycopy { Address, DoubtfulWord, Layout }
+import ../mostlycopy { Address, DoubtfulWord, Handle, Layout, Report }
 
 const base: Address = 0x5a00_0000_0000
 
@@ -17,12 +17,18 @@ fn pages_of(at: Size, size: Size) -> List<Int> {
   List.filled_by((at + size).ceil_div(64) - at / 64, index => at / 64 + index)
 }
 
+pub data PlainHandle { is_strong: Bool, target: Address }
+
 pub type PlainHeap {
   min_budget_bytes: Size,
   due_at_bytes: Int,
 
   // Each object, by the position of its first word.
   objects: Map<Size, Object> = Map(),
+
+  // The unreleased handles, in the order in which they're traced, and all that were ever made.
+  pub handles: Map<Handle, PlainHandle> = Map(),
+  made: List<Handle> = [],
 
   // The pages in use, apart from the open run's, and the free runs as (page count, first page).
   closed: Set<Int> = Set(),
@@ -71,6 +77,12 @@ pub fn PlainHeap.allocate(edit self, layout: Layout) -> Address {
     references: List.filled(layout.references, 0),
     numbers: List.filled(layout.numbers, 0),
   })
+}
+
+// Only a real heap can make a Handle, so this is given one.
+pub fn PlainHeap.add_handle(edit self, handle: Handle, entry: PlainHandle) {
+  @handles[handle] = entry
+  @made.push(handle)
 }
 
 // Uses the open run, or else the lowest hole that fits, or else raises the top.
@@ -155,7 +167,7 @@ fn PlainHeap.trace(edit self, edit collection: Collection, root: Address) -> Siz
   collection.saved_bytes
 }
 
-pub fn PlainHeap.collect(edit self, stack: [u64]) -> List<DoubtfulWord> {
+pub fn PlainHeap.collect(edit self, stack: [u64]) -> Report {
   var collection = Collection { old_objects: @objects }
   var roots = List<(Size, Address, List<Int>)>()
   for slot, word in stack {
@@ -168,7 +180,13 @@ pub fn PlainHeap.collect(edit self, stack: [u64]) -> List<DoubtfulWord> {
   @close()
   @closed.clear()
   @objects.clear()
-  var live_bytes = List<Size>()
+  var handle_bytes = 0, live_bytes = List<Size>()
+  for entry in @handles.values() {
+    if entry.is_strong and entry.target != 0 {
+      handle_bytes += @trace(edit collection, entry.target)
+    }
+  }
+
   for (_, root, _) in roots { live_bytes.push(@trace(edit collection, root)) }
   @close()
   @closed.add_all(collection.held)
@@ -180,8 +198,9 @@ pub fn PlainHeap.collect(edit self, stack: [u64]) -> List<DoubtfulWord> {
     @top = page + 1
   }
 
-  @due_at_bytes = @used_bytes() + max(@min_budget_bytes, @used_bytes() + 8 * stack.size)
-  List.filled_by(roots.size, index => {
+  @due_at_bytes =
+    @used_bytes() + max(@min_budget_bytes, @used_bytes() + 8 * (stack.size + @handles.size))
+  words = List.filled_by(roots.size, index => {
     (slot, object, pages) = roots[index]
     DoubtfulWord {
       slot,
@@ -192,6 +211,21 @@ pub fn PlainHeap.collect(edit self, stack: [u64]) -> List<DoubtfulWord> {
       live_bytes: live_bytes[index],
     }
   })
+
+  Report { words, handle_bytes, cleared: @update_handles(collection) }
+}
+
+// Returns the handles that it cleared.
+fn PlainHeap.update_handles(edit self, collection: Collection) -> List<Handle> {
+  var cleared = List<Handle>()
+  for handle in @made {
+    edit entry = @handles.get(handle) else continue
+    if entry.target == 0 { continue }
+    entry.target = collection.new_addresses.get(entry.target) else 0
+    if entry.target == 0 { cleared.push(handle) }
+  }
+
+  cleared
 }
 
 fn PlainHeap.occupied_words(self, page: Int) -> Int {

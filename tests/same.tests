@@ -3,8 +3,8 @@
 
 import random
 
-import ../mostlycopy { Address, Heap, Layout, null }
-import ./plain { PlainHeap }
+import ../mostlycopy { Address, Handle, Heap, Layout, null }
+import ./plain { PlainHandle, PlainHeap }
 
 type Pair { heap: Heap, plain: PlainHeap, objects: List<Address> = [], stack: List<u64> = [] }
 
@@ -48,9 +48,26 @@ fn Pair.link(edit self, from: Address, field: Size, to: Address) {
   @plain.references(from)[field % count] = to
 }
 
-fn Pair.collect(edit self) {
-  expect @heap.collect(@stack).words == @plain.collect(@stack)
+fn Pair.make_handle(edit self, is_strong: Bool, target: Address) {
+  handle = if is_strong { @heap.strong_handle(target) } else { @heap.weak_handle(target) }
+  @plain.add_handle(handle, PlainHandle { is_strong, target })
   @expect_same_sizes()
+}
+
+fn Pair.set_target(edit self, handle: Handle, target: Address) {
+  @heap.set_target(handle, target)
+  @plain.handles[handle].target = target
+}
+
+fn Pair.release(edit self, handle: Handle) {
+  @heap.release(handle)
+  @plain.handles.swap_remove(handle)
+}
+
+fn Pair.collect(edit self) {
+  expect @heap.collect(@stack) == @plain.collect(@stack)
+  @expect_same_sizes()
+  for handle, entry in @plain.handles { expect @heap.target(handle) == entry.target }
   for word in @objects { expect @heap.find(word) == @plain.find(word) }
 
   @objects = @plain.addresses()
@@ -61,6 +78,11 @@ fn Pair.pick(self, choice: u16) -> Address? {
   if @objects.is_empty() { none } else { @objects[Int(choice) % @objects.size] }
 }
 
+fn Pair.pick_handle(self, choice: u8) -> Handle? {
+  count = @plain.handles.size
+  if count == 0 { none } else { @plain.handles.key_at(Int(choice) % count) }
+}
+
 type Step =
   | allocate_small(u8, u8)
   | allocate_large(u8, u8)
@@ -68,6 +90,9 @@ type Step =
   | unlink(u16, u8)
   | push_near(u16, u8)
   | drop_word(u8)
+  | make_handle(Bool, u16)
+  | set_target(u8, u16)
+  | release(u8)
   | collect
 
 fn Pair.take_step(edit self, step: Step) {
@@ -79,6 +104,9 @@ fn Pair.take_step(edit self, step: Step) {
     :unlink(from, field) => @link(@pick(from) else return, field, null)
     :push_near(choice, offset) => @stack.push((@pick(choice) else return) + u64(offset) - 1)
     :drop_word(choice) => if @stack.size > 0 { @stack.remove(Int(choice) % @stack.size) }
+    :make_handle(is_strong, to) => @make_handle(is_strong, @pick(to) else null)
+    :set_target(choice, to) => @set_target(@pick_handle(choice) else return, @pick(to) else null)
+    :release(choice) => @release(@pick_handle(choice) else return)
     :collect => @collect()
   }
 }
@@ -91,16 +119,20 @@ test "the heap gives the plain version's answers" (min_budget_bytes: u16, steps:
 
 test "the heap gives the plain version's answers for a tangled graph" {
   var pair = Pair.new(2000), rng = random.new(u64(each(0..8)))
+  has_handles = each(false, true)
   for _ in 0..4000 {
     (a, b, c) = (u16.wrap(rng.next()), u8.wrap(rng.next()), u16.wrap(rng.next()))
-    pair.take_step(match rng.below(200) {
+    pair.take_step(match rng.below(if has_handles { 230 } else { 200 }) {
       0..=39 => :allocate_small(u8.wrap(a), b)
       40..=41 => :allocate_large(u8.wrap(a), b)
       42..=179 => :link(a, b, c)
       180..=183 => :unlink(a, b)
       184..=190 => :push_near(a, b)
       191..=197 => :drop_word(b)
-      else => :collect
+      198..=199 => :collect
+      200..=213 => :make_handle(rng.chance(0.3), a)
+      214..=218 => :set_target(b, a)
+      else => :release(b)
     })
   }
 }
@@ -116,6 +148,7 @@ test "the heap gives the plain version's answers for an object at its very end" 
 
   pair.link(root, 0, last)
   pair.stack = [root, each(null, last)]
+  pair.make_handle(each(false, true), last)
   pair.collect()
 }
 
