@@ -23,3 +23,14 @@ test "each handle keeps its target while others come and go, and no two are equa
     for handle, target in targets { expect handles.target(handle) == target }
   }
 }
+
+test "the memory of released handles is used again" {
+  var handles = Handles.new()
+  for _ in 0..100 {
+    for handle in List.filled_by(10, _ => handles.add(:strong, null)) { handles.release(handle) }
+  }
+
+  expect handles.entries.size == 0
+    and handles.indexes.size == 10
+    and handles.spare_tickets.size == 10
+}

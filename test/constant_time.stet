@@ -1,14 +1,16 @@
-// Checks that the time to check a word doesn't grow with its object or with the heap.
+// Checks that the time to check a word doesn't grow with its object or with the heap, that the time
+// to use a handle doesn't grow with their number, and that released ones cost a collection nothing.
 //
 // A busy machine only adds time, so the cases take turns at short rounds, and each is judged by its
 // best. Each round's words are close together, so that cache misses don't count.
 
-import mostlycopy { Heap, Layout }
+import mostlycopy { Heap, Layout, null }
 
 const rounds = 100
 const words_per_round = 10_000
 const huge_fields = 16_000_000
 const many_objects = 4_000_000
+const many_handles = 1_000_000
 
 // The cases are within a third of each other, so this leaves room for noise. A walk over an
 // object's pages would take thousands of times as long.
@@ -41,6 +43,14 @@ fn in_freed_object(numbers: Size) -> Case {
   Case { name, heap, word: object + u64(4 * numbers), object: none }
 }
 
+fn with_handles(kept: Size, released: Size) -> Case {
+  var case = in_object(2, 0)
+  case.name = "{kept.with_commas()} handles, and {released.with_commas()} released"
+  handles = List.filled_by(released + kept, _ => case.heap.strong_handle(case.word))
+  for handle in handles[..released] { case.heap.release(handle) }
+  case
+}
+
 fn Case.words(self) -> List<u64> {
   List.filled_by(words_per_round, index => @word + u64(index % 16))
 }
@@ -59,6 +69,18 @@ fn Case.time_collect(edit self) -> Duration {
   stack = @words()
   start = Clock.monotonic()
   @heap.collect(stack)
+  Clock.monotonic() - start
+}
+
+fn Case.time_handles(edit self) -> Duration {
+  start = Clock.monotonic()
+  for _ in 0..words_per_round {
+    handle = @heap.weak_handle(null)
+    @heap.set_target(handle, @word)
+    if @heap.target(handle) != @word { panic("expected the handle to read its target") }
+    @heap.release(handle)
+  }
+
   Clock.monotonic() - start
 }
 
@@ -95,7 +117,12 @@ fn find_is_level() -> Bool {
 
 // This object has 1,000 pages, so paying for them once is small beside a round's words.
 fn collect_is_level() -> Bool {
-  var cases: List<Case> = [in_object(2, 0), in_object(64_000, 0), in_object(64_000, 63_999)]
+  var cases: List<Case> = [
+    in_object(2, 0),
+    in_object(64_000, 0),
+    in_object(64_000, 63_999),
+    with_handles(1, 4 * many_handles),
+  ]
   var best = List.filled(cases.size, 1h)
   for _ in 0..rounds {
     for index, edit case in cases { best[index] = min(best[index], case.time_collect()) }
@@ -104,9 +131,25 @@ fn collect_is_level() -> Bool {
   are_level("collect", cases, best)
 }
 
+fn handles_are_level() -> Bool {
+  var cases: List<Case> = [
+    with_handles(1, 0),
+    with_handles(many_handles, 0),
+    with_handles(1, many_handles),
+  ]
+  var best = List.filled(cases.size, 1h)
+  for _ in 0..rounds {
+    for index, edit case in cases { best[index] = min(best[index], case.time_handles()) }
+  }
+
+  are_level("make, set, read and release", cases, best)
+}
+
 fn main() {
   if not find_is_level() { panic("expected find to take constant time") }
   if not collect_is_level() {
     panic("expected collect to take constant time for each word")
   }
+
+  if not handles_are_level() { panic("expected a handle to take constant time") }
 }

@@ -14,10 +14,11 @@ cd "$program"
 stet new . tool empty > /dev/null
 stet add "$package" local/mostlycopy > /dev/null 2>&1
 cat > src/main.stet <<'STET'
-import local/mostlycopy { FieldCount, Heap, Layout }
+import local/mostlycopy { FieldCount, Handle, Heap, Layout }
 
 fn main() {
-  var heap = Heap.new()
+  var heap = Heap.new(), counts = Map<Handle, Int>()
+  latest = heap.strong_handle(mostlycopy.null)
   for argument in Env.args() {
     count = FieldCount.of(argument.to_int() else continue) else continue
     object = heap.allocate(Layout { references: count, numbers: 2 })
@@ -25,6 +26,12 @@ fn main() {
     heap.set_number(heap.reference(object, 0), 1, heap.number(object, 0))
     if heap.should_collect() { Console.print("{heap.collect([object])}") }
     Console.print("{heap.layout(heap.find(object + 1) else object).references}")
+    counts[heap.weak_handle(object)] = count
+    heap.set_target(latest, object)
+    for handle in heap.collect([]).cleared {
+      Console.print("{handle == latest} {heap.target(handle)} {counts.swap_remove(handle) else 0}")
+      heap.release(handle)
+    }
   }
 }
 STET

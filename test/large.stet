@@ -173,6 +173,27 @@ fn held_chain(length: Size) {
   print_time("cells of a chain left on held pages", start, 4 * length)
 }
 
+// Each object has a weak handle, and every other one has a strong handle too.
+fn many_handles(count: Size) {
+  var heap = Heap.new(), rng = random.new(1)
+  var objects = List.filled_by(count, _ => heap.allocate(Layout { references: 2, numbers: 1 }))
+  rng.shuffle(edit objects)
+  for index, object in objects { heap.set_number(object, 0, u64(index)) }
+  weak = List.filled_by(count, index => heap.weak_handle(objects[index]))
+  strong = List.filled_by(count / 2, index => heap.strong_handle(objects[2 * index]))
+
+  start = Clock.monotonic()
+  report = heap.collect([])
+  print_time("handles to scattered objects followed or cleared", start, weak.size + strong.size)
+  check(report.handle_bytes == 32 * strong.size, "only the strong handles keep anything")
+  check(report.cleared.size == count - strong.size, "the other objects' handles are listed")
+  for index, handle in strong {
+    check(heap.number(heap.target(handle), 0) == u64(2 * index), "each target keeps its number")
+    check(heap.target(weak[2 * index]) == heap.target(handle), "handles to one object agree")
+    check(report.cleared[index] == weak[2 * index + 1], "the cleared handles are in order")
+  }
+}
+
 fn main() {
   tiny_heaps(100_000)
   short_lived(50_000_000)
@@ -184,4 +205,5 @@ fn main() {
   random_graph(1, 1_000_000)
   random_graph(30, 200_000)
   held_chain(3_200_000)
+  many_handles(2_000_000)
 }
