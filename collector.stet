@@ -12,18 +12,20 @@
 // 5. Free the old pages that aren't held.
 
 import ./heap/charges { are_right_rows, charged_words, is_charged_page, is_doubtful, is_right_row }
-import ./heap/handles { Handles }
+import ./heap/handles { Entry, Handle, Handles }
 import ./heap/header
 import ./heap/holes { Run }
 import ./heap/memory {
   Address, Memory, address, address_of, has_start, null, page_words, position, position_of,
   word_bytes,
 }
-import ./heap/outcome { has_saved_roots, is_outcome }
+import ./heap/outcome { has_saved_roots, is_outcome, new_address }
 import ./heap/packing { is_packed, room_for_copies }
 import ./heap/pages { Pages, is_in_runs, total_pages }
 import ./heap/progress { Progress, Stored }
-import ./heap/reach { is_held_page, is_reachable, is_root, lists_held_pages, stays }
+import ./heap/reach {
+  is_held_page, is_reachable, is_root, lists_held_pages, reachable_words, stays,
+}
 import ./heap/report { DoubtfulWord, Report }
 import ./tracer { Cursor }
 
@@ -44,7 +46,7 @@ pub type Collector {
   saved_words: Size = 0,
 
   // What the current collection has done, or else what the last one did.
-  pub readonly done: ProofOnly<Progress> = proof_only(Progress.new(Memory {}, [])),
+  pub readonly done: ProofOnly<Progress> = proof_only(Progress.new(Memory {}, [], [])),
 }
 
 // An object that a stack word landed in, and those of its pages that no earlier word held.
@@ -64,10 +66,20 @@ internal fn Collector.collect(
   stack: [u64],
 ) -> Report {
   proved require space.is_sound() and pool.is_valid() and pool.accounts_for(space) and @is_idle()
+  proved require handles.are_sound(space)
   claim space.is_sound() and pool.is_valid() and pool.accounts_for(space) and @is_idle()
   claim identical(@done.before, old space) and @done.stack == stack and is_outcome(@done, space)
+  claim @done.strong == (old handles).strong()
+  claim every handle: Handle {
+    if (old handles).entry(handle) is some(was) {
+      handles.entry(handle) == Entry { ..was, target: new_address(@done, was.target) else null }
+    } else {
+      handles.entry(handle) is none
+    }
+  }
+
   claim any last: Size { is_packed(@done.before, @done.places, last) }
-  claim are_right_rows(result.words, old space, space, stack)
+  claim are_right_rows(result.words, old space, space, @done.strong, stack)
   claim 8 * pool.used_words()
     < result.words.sum(row => row.held_bytes)
       + 8 * room_for_copies(@done.before, @done.places)
@@ -75,14 +87,15 @@ internal fn Collector.collect(
 
   var roots = @hold_pages(space, stack)
   strong = handles.strong_targets()
-  @done = proof_only(Progress.new(space, stack))
+  @done = proof_only(Progress.new(space, strong, stack))
 
   forget_objects(edit space, edit pool)
-  proof outcome.sets_old_pages_aside(old space, stack, old pool, pool)
+  proof outcome.sets_old_pages_aside(old space, strong, stack, old pool, pool)
 
   // The handles come first, so that no word is charged for what they reach.
   handle_words = @trace_handles(edit space, edit pool, strong)
   @trace_roots(edit space, edit pool, edit roots)
+  proof outcome.leaves_new_addresses(@done, space, @pending)
   cleared = handles.follow_targets(space)
 
   held = roots.map(root => root.run)
@@ -96,7 +109,7 @@ internal fn Collector.collect(
   proof outcome.frees_no_survivor(@done, space, filled, pool)
 
   Report {
-    words: report_rows(roots, space, stack, proof_only(old space)),
+    words: report_rows(roots, space, stack, proof_only(old space), proof_only(strong)),
     handle_bytes: handle_words * word_bytes,
     cleared,
   }
@@ -131,32 +144,49 @@ fn Collector.trace_handles(
   edit pool: Pages,
   strong: [Address],
 ) -> Size {
+  proved require @is_collecting(space, pool) and @is_between_roots()
+  proved require @done.traced == strong and @done.saved_words() == 0
+  proved require every target in strong { @done.before.is_object(target) }
+  claim @is_collecting(space, pool) and @is_between_roots()
+  claim @done.continues(old @done) and has_saved_roots(@done)
+  claim result == reachable_words(@done.before, strong)
+
   @saved_words = 0
   for index, target in strong {
+    invariant @is_collecting(space, pool) and @is_between_roots()
+    invariant @done.continues(old @done) and @earlier_words() == 0
+    invariant every earlier in strong[..index] { @done.is_saved(position(earlier)) }
+
+    proof reach.root_is_reachable(@done.before, @done.traced, position(target))
     if strong.get(index + lookahead_roots) is some(later) { space.prefetch(position_of(later)) }
     @trace(edit space, edit pool, target)
   }
 
+  proof outcome.has_saved_all(@done, @stored(space))
   @saved_words
 }
 
 // Traces from each root in turn, and notes how much it was the first to reach.
 fn Collector.trace_roots(edit self, edit space: Memory, edit pool: Pages, edit roots: [Root]) {
   spec before = old @done.before
+  spec strong = old @done.strong
   spec stack = old @done.stack
 
-  proved require @is_collecting(space, pool) and @is_between_roots() and @done.traced == []
+  proved require @is_collecting(space, pool) and @is_between_roots()
+  proved require @done.traced == strong and has_saved_roots(@done)
   proved require lists_words(roots, before, stack, stack.size)
   claim @is_collecting(space, pool) and @is_between_roots()
-  claim identical(@done.before, before) and @done.stack == stack
+  claim identical(@done.before, before) and @done.strong == strong and @done.stack == stack
   claim is_outcome(@done, space) and space.is_sound()
-  claim are_charged(roots, old roots, roots.size, before, stack)
+  claim are_charged(roots, old roots, roots.size, before, strong, stack)
 
   for index in 0..roots.size {
     invariant @is_collecting(space, pool) and @is_between_roots() and has_saved_roots(@done)
     invariant identical(@done.before, old @done.before) and @done.stack == old @done.stack
-    invariant @done.traced == @done.stack[..if index == 0 { 0 } else { roots[index - 1].slot + 1 }]
-    invariant are_charged(roots, old roots, index, @done.before, @done.stack)
+    invariant @done.strong == old @done.strong
+    invariant @done.traced
+      == @done.strong + @done.stack[..if index == 0 { 0 } else { roots[index - 1].slot + 1 }]
+    invariant are_charged(roots, old roots, index, @done.before, @done.strong, @done.stack)
 
     // The words since the last root land in nothing, so they add nothing to what's been saved.
     @done = proof_only(@done.tracing(roots[index].slot, @stored(space)))
@@ -203,22 +233,32 @@ fn report_rows(
   space: Memory,
   stack: [u64],
   before: ProofOnly<Memory>,
+  strong: ProofOnly<List<u64>>,
 ) -> List<DoubtfulWord> {
   proved require space.has_sound_tables() and lists_words(roots, before, stack, stack.size)
-  proved require every root in roots { root.live_words == charged_words(before, stack, root.slot) }
-  claim are_right_rows(result, before, space, stack)
+  proved require every root in roots {
+    root.live_words == charged_words(before, strong, stack, root.slot)
+  }
+
+  claim are_right_rows(result, before, space, strong, stack)
   claim result.sum(row => row.held_bytes) == 512 * total_pages(roots.map(root => root.run))
 
   List.filled_by(roots.size, index => {
     prefetch_root(space, roots, index + lookahead_roots)
-    roots[index].charges(space, stack, before)
+    roots[index].charges(space, stack, before, strong)
   })
 }
 
-fn Root.charges(self, space: Memory, stack: [u64], before: ProofOnly<Memory>) -> DoubtfulWord {
+fn Root.charges(
+  self,
+  space: Memory,
+  stack: [u64],
+  before: ProofOnly<Memory>,
+  strong: ProofOnly<List<u64>>,
+) -> DoubtfulWord {
   proved require space.has_sound_tables() and @is_right(before, stack)
-  proved require @live_words == charged_words(before, stack, @slot)
-  claim is_right_row(result, before, space, stack) and result.slot == @slot
+  proved require @live_words == charged_words(before, strong, stack, @slot)
+  claim is_right_row(result, before, space, strong, stack) and result.slot == @slot
   claim result.held_bytes == 512 * @run.page_count()
 
   proof charges.charged_pages_are_run(
@@ -430,10 +470,19 @@ spec fn lists_words(roots: [Root], space: Memory, stack: [u64], count: Int) -> B
 }
 
 // The first `count` roots have their `live_words`, and nothing else about them has changed.
-spec fn are_charged(roots: [Root], was: [Root], count: Int, before: Memory, stack: [u64]) -> Bool {
+spec fn are_charged(
+  roots: [Root],
+  was: [Root],
+  count: Int,
+  before: Memory,
+  strong: [u64],
+  stack: [u64],
+) -> Bool {
   roots.size == was.size and every index, root in roots {
     root == Root { ..was[index], live_words: root.live_words }
-      and if index < count { root.live_words == charged_words(before, stack, root.slot) }
+      and if index < count {
+        root.live_words == charged_words(before, strong, stack, root.slot)
+      }
   }
 }
 

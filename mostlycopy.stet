@@ -54,6 +54,8 @@ pub type Heap {
   claim @space.is_sound()
   // No object's space can be handed out again.
   claim @pages.is_valid() and @pages.accounts_for(@space)
+  // No handle dangles.
+  claim @handles.are_sound(@space)
   claim @collector.is_idle()
 
 // `min_budget_bytes` is the least that's allocated before `should_collect` asks for a collection.
@@ -112,7 +114,7 @@ pub fn Heap.collect(edit self, stack: [u64]) -> ignorable Report {
     }
   }
 
-  // An object survives if the stack could reach it, and not otherwise.
+  // An object survives if the stack or a strong handle could reach it, and not otherwise.
   claim every object: u64 {
     (@new_address(object) is not none) == was.can_reach(stack, object)
   }
@@ -161,7 +163,7 @@ pub fn Heap.collect(edit self, stack: [u64]) -> ignorable Report {
       + 512
 
   // The report has a row for each word that lands in an object, with what that word holds back.
-  claim are_right_rows(result.words, was.space, @space, stack)
+  claim are_right_rows(result.words, was.space, @space, was.handles.strong(), stack)
 
   held_back = @collector.collect(edit @space, edit @pages, edit @handles, stack)
   proof outcome.keeps_roots(@collector.done, @space)
@@ -307,9 +309,11 @@ pub spec fn Heap.is_moved(self, after: Object, before: Object) -> Bool {
   outcome.is_moved(@collector.done, after, before)
 }
 
-// Whether a stack word lands in an object, or references lead to it from one that a word lands in.
+// Whether a stack word lands in an object or a strong handle refers to it, or references lead to it
+// from such an object.
 pub spec fn Heap.can_reach(self, stack: [u64], object: u64) -> Bool {
-  @space.is_object(object) and reach.is_reachable(@space, stack, position(object))
+  @space.is_object(object)
+    and reach.is_reachable(@space, @handles.strong() + stack, position(object))
 }
 
 // Whether each of an object's pages has some part of an object that a stack word lands in.

@@ -1,6 +1,7 @@
 // What each row of a report has to say, in the prover's terms. None of this is compiled.
 //
-// A word is charged for what it adds to the words before it, so nothing is charged twice or missed.
+// A word is charged for what it adds to the strong handles and the words before it, so nothing is
+// charged twice or missed.
 
 import ./memory { Memory, position }
 import ./reach { is_held_page, reachable_words }
@@ -17,10 +18,12 @@ pub spec fn charged_pages(before: Memory, stack: [u64], slot: Int) -> [Int] {
   range_list(0, before.starts.size).filter(page => is_charged_page(before, stack, slot, page))
 }
 
-// The size of the objects that the word in `slot` is the first to reach.
-pub spec fn charged_words(before: Memory, stack: [u64], slot: Int) -> Int {
+// The size of the objects that the word in `slot` is the first to reach. `strong` is the strong
+// handles' targets.
+pub spec fn charged_words(before: Memory, strong: [u64], stack: [u64], slot: Int) -> Int {
   if not 0 <= slot < stack.size { return 0 }
-  reachable_words(before, stack[..slot + 1]) - reachable_words(before, stack[..slot])
+  reachable_words(before, strong + stack[..slot + 1])
+    - reachable_words(before, strong + stack[..slot])
 }
 
 // Whether a word lands in any object.
@@ -28,12 +31,18 @@ pub spec fn is_doubtful(space: Memory, word: u64) -> Bool {
   any at in 0..space.words.size { space.covers(at, word) }
 }
 
-pub spec fn is_right_row(row: DoubtfulWord, before: Memory, after: Memory, stack: [u64]) -> Bool {
+pub spec fn is_right_row(
+  row: DoubtfulWord,
+  before: Memory,
+  after: Memory,
+  strong: [u64],
+  stack: [u64],
+) -> Bool {
   pages = charged_pages(before, stack, row.slot)
   stack.get(row.slot) == row.word
     and before.is_object(row.object)
     and before.covers(position(row.object), row.word)
-    and row.live_bytes == 8 * charged_words(before, stack, row.slot)
+    and row.live_bytes == 8 * charged_words(before, strong, stack, row.slot)
     and row.held_bytes == 512 * pages.size
     and row.wasted_bytes
       == 8 * pages.sum(page => 64 - after.count_occupied(64 * page, 64 * page + 64))
@@ -44,9 +53,10 @@ pub spec fn are_right_rows(
   rows: [DoubtfulWord],
   before: Memory,
   after: Memory,
+  strong: [u64],
   stack: [u64],
 ) -> Bool {
-  (every row in rows { is_right_row(row, before, after, stack) })
+  (every row in rows { is_right_row(row, before, after, strong, stack) })
     and (every index in 1..rows.size { rows[index - 1].slot < rows[index].slot })
     and every slot, word in stack {
       if is_doubtful(before, word) {

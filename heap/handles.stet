@@ -160,7 +160,28 @@ pub spec fn Handles.has_just_made(self, was: Handles, handle: Handle) -> Bool {
   handle.serial == was.made and @made == was.made + 1 and was.entry(handle) is none
 }
 
+// Each handle is null or refers to an object.
+pub spec fn Handles.are_sound(self, space: Memory) -> Bool {
+  every handle: Handle {
+    if @entry(handle) is some(entry) { entry.target == null or space.is_object(entry.target) }
+  }
+}
+
 pub spec fn Handles.strong(self) -> [u64] {
+  opaque
+
+  claim every target in result {
+    target != null and any handle: Handle {
+      @entry(handle) == Entry { handle, strength: :strong, target }
+    }
+  }
+
+  claim every handle: Handle {
+    if @entry(handle) is some(entry) and entry.strength is :strong and entry.target != null {
+      result.has(entry.target)
+    }
+  }
+
   @entries
     .filter(entry => entry.strength is :strong and entry.target != null)
     .map(entry => entry.target)

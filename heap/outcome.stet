@@ -1,6 +1,7 @@
 // How a collection's Progress starts, and what it means once it has finished. None of this is
 // compiled.
 
+import ./handles { address_after_trace }
 import ./memory { Memory, Object, address, null, position }
 import ./pages { Pages }
 import ./progress { Progress, Stored, is_fresh }
@@ -10,7 +11,7 @@ import ./reach { is_held_page, is_reachable, is_reachable_in, is_root, reachable
 pub spec fn is_outcome(done: Progress, space: Memory) -> Bool {
   done.places.size == done.before.words.size
     and (every at in 0..done.places.size {
-      done.is_saved(at) == is_reachable(done.before, done.stack, at)
+      done.is_saved(at) == is_reachable(done.before, done.strong + done.stack, at)
         and if done.is_saved(at) { has_survived(done, space, at) }
     })
     and every place in 0..space.words.size {
@@ -43,14 +44,20 @@ pub spec fn has_survived(done: Progress, space: Memory, at: Int) -> Bool {
 }
 
 // A page is set aside whole, so the gaps between old objects can't be handed out either.
-pub proof fn sets_old_pages_aside(before: Memory, stack: [u64], was: Pages, pool: Pages) {
+pub proof fn sets_old_pages_aside(
+  before: Memory,
+  strong: [u64],
+  stack: [u64],
+  was: Pages,
+  pool: Pages,
+) {
   require before.has_sound_tables(), was.accounts_for(before), pool.is_valid(), pool.limit == 0
   require every at: Size {
     if was.is_used(at) { not pool.is_free_page(at / 64) }
   }
 
   require before.words.size <= 1 << 56
-  claim Progress.new(before, stack).matches_pool(pool)
+  claim Progress.new(before, strong, stack).matches_pool(pool)
 
   prove every at in 0..before.words.size {
     if before.starts_at(at) {
@@ -124,10 +131,12 @@ pub proof fn has_saved_all(done: Progress, stored: Stored) {
   }
 }
 
-// It ends when the whole stack has been traced.
+// It ends when the strong handles and the whole stack have been traced.
 pub proof fn ends_well(done: Progress, space: Memory, pending: [Size]) {
   require done.matches(space.words, space.starts, pending, 0), not done.needs_scan(done.current)
-  require done.matches_crossings(space), has_saved_roots(done), done.traced == done.stack
+  require done.matches_crossings(space),
+    has_saved_roots(done),
+    done.traced == done.strong + done.stack
   claim is_outcome(done, space) and space.is_sound()
 
   has_saved_all(done, Stored { words: space.words, starts: space.starts, pending, depth: 0 })
@@ -176,10 +185,30 @@ pub spec fn is_moved(done: Progress, after: Object, before: Object) -> Bool {
     }
 }
 
+// What phase 4 reads at each old object is its new address, or null if it has none.
+pub proof fn leaves_new_addresses(done: Progress, space: Memory, pending: [Size]) {
+  require done.matches(space.words, space.starts, pending, 0)
+  claim every object: u64 {
+    if done.before.is_object(object) {
+      address_after_trace(space, object) == (new_address(done, object) else null)
+    }
+  } by {
+    progress.reads_object(done, space.words, space.starts, pending, 0, position(object))
+  }
+}
+
 pub proof fn keeps_roots(done: Progress, space: Memory) {
   require is_outcome(done, space), done.before.is_sound()
   claim every at in 0..done.places.size {
     if is_root(done.before, done.stack, at) { done.place_of(at) == at }
+  } by {
+    reach.root_is_reachable(done.before, done.strong + done.stack, at)
+  }
+
+  claim every target in done.strong {
+    if done.before.is_object(target) { done.is_saved(position(target)) }
+  } by {
+    reach.root_is_reachable(done.before, done.strong + done.stack, position(target))
   }
 }
 

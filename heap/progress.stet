@@ -12,10 +12,13 @@ import ./reach { is_reachable, stays }
 // An object is always named by the position that it had before the collection.
 pub spec data Progress {
   before: Memory,
+
+  // The strong handles' targets, which keep objects alive as stack words do, but hold no pages.
+  strong: List<u64>,
   stack: List<u64>,
 
-  // The start of the stack, up to the word that's being traced.
-  traced: List<u64> = [],
+  // Those targets, and then the start of the stack, up to the word that's being traced.
+  traced: List<u64>,
 
   // For each object, its position now, or -1 if it hasn't been saved.
   places: List<Int>,
@@ -28,9 +31,16 @@ pub spec data Progress {
   current: Int = -1,
 }
 
-pub spec fn Progress.new(before: Memory, stack: [u64]) -> Progress {
+pub spec fn Progress.new(before: Memory, strong: [u64], stack: [u64]) -> Progress {
   positions = range_list(0, before.words.size)
-  Progress { before, stack, places: positions.map(_ => -1), updated: positions.map(_ => 0) }
+  Progress {
+    before,
+    strong,
+    stack,
+    traced: strong,
+    places: positions.map(_ => -1),
+    updated: positions.map(_ => 0),
+  }
 }
 
 pub spec fn Progress.place_of(self, at: Int) -> Int { @places.get(at) else -1 }
@@ -223,6 +233,7 @@ pub spec fn Progress.matches_pool(self, pool: Pages) -> Bool {
 // It's the same collection, and whatever was saved is still where it was.
 pub spec fn Progress.continues(self, was: Progress) -> Bool {
   identical(@before, was.before)
+    and @strong == was.strong
     and @stack == was.stack
     and @traced == was.traced
     and @places.size == was.places.size
@@ -513,13 +524,13 @@ pub spec fn Progress.tracing(self, count: Int, stored: Stored) -> Progress {
   opaque
 
   require @matches(stored.words, stored.starts, stored.pending, stored.depth)
-  require @traced.size <= count <= @stack.size and @traced == @stack[..@traced.size]
-  claim result == Progress { ..self, traced: @stack[..count] }
+  require 0 <= count <= @stack.size and @traced.is_prefix_of(@strong + @stack[..count])
+  claim result == Progress { ..self, traced: @strong + @stack[..count] }
   claim result.matches(stored.words, stored.starts, stored.pending, stored.depth)
 
-  proof reach.reaches_no_less(@before, @traced, @stack[..count])
+  proof reach.reaches_no_less(@before, @traced, @strong + @stack[..count])
 
-  Progress { ..self, traced: @stack[..count] }
+  Progress { ..self, traced: @strong + @stack[..count] }
 }
 
 // Words that the pool may hand out are room for a copy.
