@@ -78,6 +78,9 @@ internal fn Collector.collect(
     }
   }
 
+  claim handles.lists_cleared(old handles, result.cleared) and handles.made == old handles.made
+  claim result.handle_bytes == 8 * reachable_words(old space, @done.strong)
+  claim result.handle_bytes + result.words.sum(row => row.live_bytes) == 8 * @done.saved_words()
   claim any last: Size { is_packed(@done.before, @done.places, last) }
   claim are_right_rows(result.words, old space, space, @done.strong, stack)
   claim 8 * pool.used_words()
@@ -149,7 +152,7 @@ fn Collector.trace_handles(
   proved require every target in strong { @done.before.is_object(target) }
   claim @is_collecting(space, pool) and @is_between_roots()
   claim @done.continues(old @done) and has_saved_roots(@done)
-  claim result == reachable_words(@done.before, strong)
+  claim result == @done.saved_words() == reachable_words(@done.before, strong)
 
   @saved_words = 0
   for index, target in strong {
@@ -179,6 +182,7 @@ fn Collector.trace_roots(edit self, edit space: Memory, edit pool: Pages, edit r
   claim identical(@done.before, before) and @done.strong == strong and @done.stack == stack
   claim is_outcome(@done, space) and space.is_sound()
   claim are_charged(roots, old roots, roots.size, before, strong, stack)
+  claim @done.saved_words() == (old @done).saved_words() + roots.sum(root => root.live_words)
 
   for index in 0..roots.size {
     invariant @is_collecting(space, pool) and @is_between_roots() and has_saved_roots(@done)
@@ -187,6 +191,8 @@ fn Collector.trace_roots(edit self, edit space: Memory, edit pool: Pages, edit r
     invariant @done.traced
       == @done.strong + @done.stack[..if index == 0 { 0 } else { roots[index - 1].slot + 1 }]
     invariant are_charged(roots, old roots, index, @done.before, @done.strong, @done.stack)
+    invariant @done.saved_words()
+      == (old @done).saved_words() + roots[..index].sum(root => root.live_words)
 
     // The words since the last root land in nothing, so they add nothing to what's been saved.
     @done = proof_only(@done.tracing(roots[index].slot, @stored(space)))
@@ -241,6 +247,7 @@ fn report_rows(
   }
 
   claim are_right_rows(result, before, space, strong, stack)
+  claim result.sum(row => row.live_bytes) == 8 * roots.sum(root => root.live_words)
   claim result.sum(row => row.held_bytes) == 512 * total_pages(roots.map(root => root.run))
 
   List.filled_by(roots.size, index => {

@@ -57,10 +57,15 @@ pub type Heap {
   // No handle dangles.
   claim @handles.are_sound(@space)
   claim @collector.is_idle()
+  claim every pub method except [collect, strong_handle, weak_handle, set_target, release] {
+    identical(@handles, old @handles)
+  }
+  claim every pub method { @handles.made >= old @handles.made }
 
 // `min_budget_bytes` is the least that's allocated before `should_collect` asks for a collection.
 pub fn Heap.new(min_budget_bytes: Size = 1 << 20) -> Heap {
   claim every word: u64 { result.object_at(word) is none }
+  claim every handle: Handle { result.target_of(handle) is none }
 
   Heap {
     space: Memory {},
@@ -165,6 +170,38 @@ pub fn Heap.collect(edit self, stack: [u64]) -> ignorable Report {
   // The report has a row for each word that lands in an object, with what that word holds back.
   claim are_right_rows(result.words, was.space, @space, was.handles.strong(), stack)
 
+  // The strong handles are charged for all that they reach, and the words for the other survivors.
+  claim result.handle_bytes == 8 * reach.reachable_words(was.space, was.handles.strong())
+  claim result.handle_bytes + result.words.sum(row => row.live_bytes)
+    == 8 * @collector.done.saved_words()
+
+  // Each handle follows its target, or is null if that didn't survive. None is made or released.
+  claim every handle: Handle {
+    if was.target_of(handle) is some(target) {
+      @target_of(handle) == (@new_address(target) else null)
+        and @is_strong(handle) == was.is_strong(handle)
+    } else {
+      @target_of(handle) is none
+    }
+  }
+
+  // A strong handle never loses its target.
+  claim every handle: Handle {
+    if was.is_strong(handle) and was.target_of(handle) != null {
+      @target_of(handle) is some(target) and @object_at(target) is not none
+    }
+  }
+
+  // The report lists the handles whose targets this collection freed, once each and oldest first.
+  claim every handle: Handle {
+    result.cleared.has(handle)
+      == (was.target_of(handle) is some(target)
+        and target != null
+        and not was.can_reach(stack, target))
+  }
+
+  claim handles.are_oldest_first(result.cleared)
+
   held_back = @collector.collect(edit @space, edit @pages, edit @handles, stack)
   proof outcome.keeps_roots(@collector.done, @space)
   proof outcome.keeps_contents(@collector.done, @space)
@@ -234,6 +271,9 @@ pub fn Heap.set_number(edit self, object: Address, index: Int, value: u64) {
 // Makes a handle that keeps its target alive, with all that it reaches. It holds no page, so the
 // target may move, and the handle follows it.
 pub fn Heap.strong_handle(edit self, target: Address) -> Handle {
+  claim @target_of(result) == target and @is_strong(result)
+  claim @handles.has_just_made(old @handles, result) and @matches_except_handle(old self, result)
+
   @check_target(target)
   @handles.add(:strong, target)
 }
@@ -241,20 +281,37 @@ pub fn Heap.strong_handle(edit self, target: Address) -> Handle {
 // Makes a handle that keeps nothing alive. The collection that frees its target clears it to null,
 // and lists it in the report.
 pub fn Heap.weak_handle(edit self, target: Address) -> Handle {
+  claim @target_of(result) == target and not @is_strong(result)
+  claim @handles.has_just_made(old @handles, result) and @matches_except_handle(old self, result)
+
   @check_target(target)
   @handles.add(:weak, target)
 }
 
 // The present address of a handle's target, or null.
-pub fn Heap.target(self, handle: Handle) -> Address { @handles.target(handle) }
+pub fn Heap.target(self, handle: Handle) -> Address {
+  claim @target_of(handle) == result
+  claim result == null or @object_at(result) is not none
+
+  @handles.target(handle)
+}
 
 pub fn Heap.set_target(edit self, handle: Handle, target: Address) {
+  claim @target_of(handle) == target and @is_strong(handle) == (old self).is_strong(handle)
+  claim (old self).target_of(handle) is not none
+  claim @matches_except_handle(old self, handle)
+
   @check_target(target)
   @handles.set_target(handle, target)
 }
 
 // Ends a handle, and every copy of it. A cleared handle has to be released too.
-pub fn Heap.release(edit self, handle: Handle) { @handles.release(handle) }
+pub fn Heap.release(edit self, handle: Handle) {
+  claim (old self).target_of(handle) is not none and @target_of(handle) is none
+  claim @matches_except_handle(old self, handle)
+
+  @handles.release(handle)
+}
 
 // The bytes that can't be allocated before the next collection, whether they're live or not.
 pub fn Heap.used_bytes(self) -> Int { @pages.used_words() * word_bytes }
@@ -297,6 +354,21 @@ pub spec fn Heap.lands_in(self, word: u64, object: u64) -> Bool {
 // No other object has been made, changed or freed.
 pub spec fn Heap.matches_except(self, was: Heap, object: u64) -> Bool {
   every other: u64 { other == object or @object_at(other) == was.object_at(other) }
+}
+
+// A handle's target, which may be null, or none if the handle has been released.
+pub spec fn Heap.target_of(self, handle: Handle) -> u64? { @handles.entry(handle)?.target }
+
+pub spec fn Heap.is_strong(self, handle: Handle) -> Bool {
+  @handles.entry(handle) is some(entry) and entry.strength is :strong
+}
+
+// No other handle has been made, changed or released, and the rest of the heap is as it was.
+pub spec fn Heap.matches_except_handle(self, was: Heap, handle: Handle) -> Bool {
+  @handles.matches_except(was.handles, handle)
+    and identical(@space, was.space)
+    and identical(@pages, was.pages)
+    and @due_at_words == was.due_at_words
 }
 
 // Where the last collection put the object that was at an address, or none if it didn't keep one.

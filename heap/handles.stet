@@ -22,7 +22,7 @@ pub type Handles {
   // For each ticket that's in use, the index of its entry.
   indexes: List<Size> = [],
   spare_tickets: List<Size> = [],
-  made: Size = 0,
+  pub readonly made: Size = 0,
 }
   claim every index, entry in @entries {
     @indexes.get(entry.handle.ticket) == index
@@ -195,7 +195,11 @@ pub spec fn Handles.lists_cleared(self, was: Handles, cleared: [Handle]) -> Bool
         and before.target != null
         and @entry(handle) is some(after)
         and after.target == null)
-  }) and every index in 1..cleared.size { cleared[index - 1].serial < cleared[index].serial }
+  }) and are_oldest_first(cleared)
+}
+
+pub spec fn are_oldest_first(list: [Handle]) -> Bool {
+  every index in 1..list.size { list[index - 1].serial < list[index].serial }
 }
 
 // What an old object's first word and start bit say has become of it.
