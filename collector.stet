@@ -187,7 +187,6 @@ fn Collector.trace_roots(edit self, edit space: Memory, edit pool: Pages, edit r
   for index in 0..roots.size {
     invariant @is_collecting(space, pool) and @is_between_roots() and has_saved_roots(@done)
     invariant identical(@done.before, old @done.before) and @done.stack == old @done.stack
-    invariant @done.strong == old @done.strong
     invariant @done.traced
       == @done.strong + @done.stack[..if index == 0 { 0 } else { roots[index - 1].slot + 1 }]
     invariant are_charged(roots, old roots, index, @done.before, @done.strong, @done.stack)

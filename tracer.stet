@@ -95,6 +95,8 @@ internal simd fn trace_small_objects(
         }
 
         if size > page_words or not is_held[(at + size - 1) / page_words] { break }
+
+        // It has at most two pages, and both are held.
         prove stays(done.before, done.stack, at)
         stayed_words += size
       } else {
@@ -105,6 +107,7 @@ internal simd fn trace_small_objects(
           words.prefetch(position_of(words[field + lookahead_fields]))
         }
 
+        // Its first page isn't held.
         prove not stays(done.before, done.stack, at)
         if not try_copy(edit words, at, size, next, limit) { break }
         to = next

@@ -192,8 +192,6 @@ pub proof fn leaves_new_addresses(done: Progress, space: Memory, pending: [Size]
     if done.before.is_object(object) {
       address_after_trace(space, object) == (new_address(done, object) else null)
     }
-  } by {
-    progress.reads_object(done, space.words, space.starts, pending, 0, position(object))
   }
 }
 
@@ -201,14 +199,10 @@ pub proof fn keeps_roots(done: Progress, space: Memory) {
   require is_outcome(done, space), done.before.is_sound()
   claim every at in 0..done.places.size {
     if is_root(done.before, done.stack, at) { done.place_of(at) == at }
-  } by {
-    reach.root_is_reachable(done.before, done.strong + done.stack, at)
   }
 
   claim every target in done.strong {
     if done.before.is_object(target) { done.is_saved(position(target)) }
-  } by {
-    reach.root_is_reachable(done.before, done.strong + done.stack, position(target))
   }
 }
 
