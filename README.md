@@ -1,5 +1,5 @@
 # mostlycopy
-A garbage collector for a runtime that knows the layout of its heap objects, but can't tell numbers from references on its stack. It follows Bartlett's mostly copying method. A stack word that lands inside an object holds that object's pages in place, and the other live objects are copied end to end into fresh pages. Each collection reports how much space each such word held back.
+A garbage collector for a runtime that knows the layout of its heap objects, but can't tell numbers from references on its stack. It follows Bartlett's mostly copying method. A stack word that lands inside an object holds that object's pages in place, and the other live objects are copied end to end into fresh pages. Each collection reports how much space each such word held back. Strong and weak handles let the runtime keep or watch an object without holding a page.
 
 ## Using it
 Add the package with `stet add DIR local/mostlycopy`, where DIR is this folder.
@@ -27,7 +27,7 @@ fn main() {
 42
 ```
 
-**Give `collect` every word that may be a reference,** including registers and globals. An address that's kept anywhere else, as `array` is above, is stale afterward. Using it panics, or reaches another object that has taken its place. Use an address only with the heap that it came from.
+**Give `collect` every word that may be a reference,** including registers, and any globals that aren't handles. An address that's kept anywhere else, as `array` is above, is stale afterward. Using it panics, or reaches another object that has taken its place. Use an address only with the heap that it came from.
 
 | Call | What it does |
 |-|-|
@@ -37,11 +37,48 @@ fn main() {
 | `number(object, i)`, `set_number(object, i, value)` | Read and write a word that the collector never looks at. |
 | `layout(object)` | Says how many references and numbers an object has. |
 | `find(word)` | Returns the object that a word lands in, if any. Every byte of it counts, and the one just past its end doesn't. |
-| `should_collect()` | Is true once you've allocated as much as the last collection kept plus the size of its stack, and at least `min_budget_bytes`. |
-| `collect(stack)` | Frees what the stack can't reach, and returns a `Report`. |
-| `used_bytes()`, `reserved_bytes()` | Return the space that's taken, and the size of the whole heap. |
+| `should_collect()` | Is true once you've allocated as much as the last collection kept plus 8 bytes for each of its stack words and unreleased handles, and at least `min_budget_bytes`. |
+| `collect(stack)` | Frees what the stack and the strong handles can't reach, and returns a `Report`. |
+| `used_bytes()`, `reserved_bytes()` | Return the space that's taken, and the size of the whole heap. Neither counts handles. |
 
 demo/main.stet is a small stack machine to start from. Build it with `stet build demo/main.stet -o tmp/demo`, and run `tmp/demo`.
+
+## Handles
+A `Handle` refers to an object from outside the heap, and stays right across collections. It holds no page, so its target is copied like one that a field reaches. A *strong* handle keeps its target alive, which suits a global. A *weak* one keeps nothing alive, which suits a symbol table, or a file to close. The collection that frees its target clears it to `null`, and lists it.
+
+```stet
+import local/mostlycopy { Handle, Heap, Layout }
+
+fn main() {
+  var heap = Heap.new(), files = Map<Handle, Text>()
+  log = heap.allocate(Layout { numbers: 1 })
+  scratch = heap.allocate(Layout { numbers: 1 })
+  heap.set_number(log, 0, 42)
+  global = heap.strong_handle(log)
+  files[heap.weak_handle(log)] = "log.txt"
+  files[heap.weak_handle(scratch)] = "scratch.txt"
+
+  for handle in heap.collect([]).cleared {
+    if files.swap_remove(handle) is some(name) { Console.print("closing {name}") }
+    heap.release(handle)
+  }
+
+  Console.print("{heap.number(heap.target(global), 0)}")
+}
+```
+```text
+closing scratch.txt
+42
+```
+
+| Call | What it does |
+|-|-|
+| `strong_handle(target)`, `weak_handle(target)` | Make a handle. A target is `null` or the address of an object's first byte. |
+| `target(handle)` | Returns the target's present address. Read it again after a collection. |
+| `set_target(handle, target)` | Sets another target, even if the handle was cleared. |
+| `release(handle)` | Ends the handle, and every copy of it. Until then, even a cleared one takes memory, and time in each collection. |
+
+None of these collects or moves an object, and each takes constant time on average. A handle can be copied, compared with `==` and used as a map's key. No two that one heap has made are equal, and using a released one always panics. Use a handle only with the heap that made it, since another may take it for one of its own.
 
 ## The report
 `report.words` has a row for each stack word that landed in an object, with its `slot`, `word` and `object`. Space that several words share is charged to the first of them.
@@ -50,15 +87,17 @@ demo/main.stet is a small stack machine to start from. Build it with `stet build
 |-|-|
 | `held_bytes` | The pages that the word held in place |
 | `wasted_bytes` | The part of those pages that has no live object |
-| `live_bytes` | The objects that it kept alive, whether they stayed or were copied |
+| `live_bytes` | The objects that it reaches and no strong handle does, whether they stayed or were copied |
 | `held_back_bytes()` | Live plus wasted |
 
-The report's own `held_bytes()`, `wasted_bytes()`, `live_bytes()` and `copied_bytes()` are the totals. Printing it lists the costliest word first.
+The report's own `held_bytes()`, `wasted_bytes()`, `live_bytes()` and `copied_bytes()` are the totals. `report.handle_bytes` is the size of all the objects that strong handles reach. No word is charged for those, but the live and copied totals cover them. `report.cleared` lists the weak handles that this collection cleared, in the order in which they were made.
+
+Printing a report lists the costliest word first. If `handle_bytes` isn't 0, a line such as `8,024 bytes kept by handles` comes just above the totals.
 
 ## Space and time
 A page is 512 bytes. An object takes 8 bytes for its header and 8 for each field, has fewer than 2^31 fields of each kind, and may cross pages. Objects go end to end until one doesn't fit in the rest of its run of free pages. That one goes to the lowest run that has room, and leaves a gap that's smaller than both itself and a page. If it had to pass over 4 KB of free pages in a row, the rest of its last page is left empty too.
 
-A collection needs room for the copies beside the originals, so expect a heap of three or four times its live data and held pages, plus `min_budget_bytes` and a few of its largest objects. Each word that holds a page can also cut off up to 4 KB of free pages, which only smaller objects can use, and which the report doesn't count. The heap keeps its freed pages for reuse, and never shrinks.
+A collection needs room for the copies beside the originals, so expect a heap of three or four times its live data and held pages, plus `min_budget_bytes` and a few of its largest objects. Each word that holds a page can also cut off up to 4 KB of free pages, which only smaller objects can use, and which the report doesn't count. The heap keeps its freed pages for reuse, and never shrinks. The table of handles takes about 50 bytes for each of the most that it has had at once.
 
 test/interpreter.stet is an interpreter's run of 100 million allocations, which writes and reads every field and keeps 100 MB alive. It takes 12 s, of which 2.6 s is its 65 collections, and peaks at 306 MB. The times below are from test/large.stet. All are from one core of a busy x86-64 machine, and about halve when it's quiet.
 
@@ -69,20 +108,24 @@ test/interpreter.stet is an interpreter's run of 100 million allocations, which 
 | Copying a million small objects that refer to each other at random | 86 ns |
 | Checking a word, in an object of 2 fields or of 20 million | 4 to 5 ns |
 | Collecting for 250,000 stack words that each hold one page and copy another | 530 ns |
+| Collecting for 3 million handles to scattered objects, of which a third are cleared | 60 ns |
 
 ## What's proved, and what's tested
 **By the types:** `collect` can only read the stack, so it never changes a word of it.
 
-**Proved,** for any heap and any stack, on the tuned code with all its short cuts. The claims are in mostlycopy.stet, except for the last, which is in heap/memory.stet.
+**Proved,** for any heap, handles and stack, on the tuned code with all its short cuts. The claims are in mostlycopy.stet, except for the last, which is in heap/memory.stet.
 - `find` returns the object that a word lands in, and nothing only if there is none. It never panics.
 - `allocate` makes a blank object and changes no other. A field gives back what was last put in it, and a write changes only that field.
-- Objects never overlap, and no reference dangles.
-- An object survives a collection if the stack could reach it, and not otherwise. So a dead object keeps nothing alive, even on a held page, and no later word can find it.
+- Objects never overlap, and no reference or handle dangles.
+- An object survives a collection if the stack or a strong handle could reach it, and not otherwise. So a weak handle keeps nothing alive. Nor does a dead object, even on a held page, and no later word can find it.
 - A survivor keeps its layout and its numbers, and each of its references follows its target. So two references to one object still agree, and two objects never become one.
+- A handle gives back the target that it was last given, until a collection or its release. Making, setting or releasing one changes no other handle and no object. A new one has a higher serial number than any before it, and so equals none of them.
+- After a collection, each handle has its target's new address, or `null` if the target was freed, which a strong one's never is. The report lists exactly the handles whose targets it freed, once each and oldest first.
 - An object that a word lands in never moves, and nor does a live one that's wholly on held pages. Every other live object is copied to pages that had no object.
 - Each copy starts a page or follows another copy. Except after the last one, the rest of a page is left empty only if some copy was too large for it.
 - After a collection, the space in use is at most the total of the held pages, the copies, the rest of one page, and a gap for each copy that's no larger than it or a page. A copy of over 4 KB is allowed two gaps.
-- The report has a row for each word that lands in an object, in the stack's order. Its held, wasted and live bytes are exactly those of the pages that the word was the first to hold, and the objects that it was the first to reach.
+- The report has a row for each word that lands in an object, in the stack's order. Its held, wasted and live bytes are exactly those of the pages that the word was the first to hold, and the objects that it was the first to reach and no strong handle reaches.
+- `handle_bytes` is exactly what the strong handles reach. With the rows' live bytes, it adds up to the size of the survivors.
 - The check of an address accepts each object's first byte, and nothing else.
 
 **Where the proofs stop.** They're about calls that return. That a valid call does return, and doesn't panic at one of the guards that remain or loop forever, is only tested. They say nothing of time or of the heap's size.
@@ -90,12 +133,13 @@ test/interpreter.stet is an interpreter's run of 100 million allocations, which 
 **Only tested,** with examples and against a plain model (tests/model.tests):
 - The pages that a collection leaves out of use are used again. tests/growth.tests checks the heap's size under a stack that keeps growing.
 - The exact answers of `used_bytes`, `reserved_bytes` and `should_collect`.
-- The report's totals, `held_back_bytes` and its printed table.
+- The methods that give the report's totals, `held_back_bytes` and the printed table.
+- A released handle's memory is used again (heap/handles.tests).
 - Which free pages an object goes to. tests/same.tests makes the same calls on a plain version of the heap that has no short cuts, and expects the same answers, down to each address.
 
-**Timed:** checking a word has no loop. test/constant_time.stet fails if it takes over three times as long in an object of 16 million fields, or among 4 million objects, as in a heap of one tiny object. It compares a collection's time for each stack word too, with an object of 1,000 pages.
+**Timed:** checking a word has no loop. test/constant_time.stet fails if it takes over three times as long in an object of 16 million fields, or among 4 million objects, as in a heap of one tiny object. It compares a collection's time for each stack word too, with an object of 1,000 pages and after 4 million handles were released, and the time to make, set, read and release a handle among a million others.
 
-**Checked on every call:** a method panics if no object starts at an address that it's given, or if the object has no such field.
+**Checked on every call:** a method panics if no object starts at an address that it's given, if the object has no such field, or if a handle has been released.
 
 ### Changing the proved code
 A line that begins with `proof`, `prove`, `spec` or `invariant`, or that sets `done`, isn't compiled, and `stet doc FILE --code` prints a file without its proofs. These files in heap/ have nothing else:

@@ -42,7 +42,8 @@ pub type Collector {
   pending: List<Size> = [],
   depth: Size = 0,
 
-  // The size of the objects that the current root was the first to reach.
+  // The size of the objects that the current root was the first to reach. The strong handles count
+  // as one root.
   saved_words: Size = 0,
 
   // What the current collection has done, or else what the last one did.

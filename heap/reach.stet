@@ -1,5 +1,8 @@
 // What a stack means for a heap: which objects it can reach, and which pages it holds. This is the
 // spec in the prover's terms, and none of it is compiled.
+//
+// A strong handle reaches what a word with its target's address would. So to ask what survives,
+// put those targets before the stack, and to ask what's held, leave them out.
 
 import ./memory { Memory, address }
 
