@@ -1,7 +1,7 @@
 # Notes
 
 ## Open questions
-- **Should a handle from another heap be refused?** A handle is only for the heap that made it, and that's left to the runtime, as it is for an address. Another heap panics, or takes it for a handle of its own. Refusing it would take an identity for each heap, which is now a plain value that can be copied.
+- **May the newest object be taken back while something refers to it?** The ticket doesn't say. The offer is declined while a field of another object, even a dead one, or a handle of either kind refers to it. Taking it back would leave a field or a strong handle dangling, against rules 3 and 10, and only a collection may clear a weak handle, by rule 8. A runtime can overwrite the field or release the handle, and offer again.
 
 ## Rules that must always hold
 1. A collection never changes a word of my stack.
@@ -13,8 +13,13 @@
 7. The report charges each held page to exactly one word. It charges each surviving byte once: to the strong handles if they reach it, and otherwise to one word.
 8. A weak handle keeps nothing alive, and is cleared and listed by just the collection that frees its target.
 9. No two handles that one heap has made are equal, and a released one never works again.
+10. No reference field or handle ever dangles.
+11. An object that's taken back is gone, and its space can be allocated again at once.
+12. An offer that's declined changes nothing.
 
 ## Other rules
 - An object that crosses pages holds all of them, wherever in it the word lands.
 - A word that lands in a gap, a free page or a collected object holds nothing, and has no row in the report.
 - Addresses start at 0x5a00_0000_0000, so that everyday numbers don't land in the heap.
+- An object's references to itself don't stop it from being taken back, and nor do references or handles that no longer refer to it.
+- A handle from another heap needn't be refused: the heap panics, or takes it for one of its own.
