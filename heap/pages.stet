@@ -43,7 +43,7 @@ pub fn Pages.new() -> Pages {
   Pages {}
 }
 
-// The words that can't be handed out again before a collection.
+// The words that have been handed out and not freed, with the gaps between them.
 pub fn Pages.used_words(self) -> Int { @closed_words + @next - @start }
 
 // The free words that are left in the open run.
@@ -78,6 +78,30 @@ pub inline fn Pages.advance(edit self, size: Size) -> Size {
   at = @next
   @next += size
   at
+}
+
+// Frees the words that were handed out last, which begin at `at`. If as many are asked for next,
+// they'll be the same ones.
+pub fn Pages.take_back(edit self, at: Size) {
+  if @limit > 0 { @next = at } else { @free_last_run(at) }
+}
+
+// Frees a run that `reserve` opened for one large object, and closed at once. Its pages rejoin the
+// hole that they came from, or the top. To open it again would let small objects follow it up.
+fn Pages.free_last_run(edit self, at: Size) {
+  run = @closed.pop() else panic("no run is in use")
+  if run.first * page_words != at { panic("the last object shares its run") }
+  @closed_words -= run.page_count() * page_words
+  if run.end == @top {
+    @top = run.first
+    return
+  }
+
+  // No run is open, so every hole is in its place in the order.
+  index = @holes.runs.partition_point(hole => hole.first < run.end)
+  spare = @holes.runs[index]
+  if spare.first != run.end { panic("no hole follows the last run") }
+  @holes.set(index, Run { first: run.first, end: spare.end })
 }
 
 // Opens the lowest hole that has `needed` pages, or else raises the top.

@@ -32,6 +32,36 @@ test "a small object follows a large one, unless there's a wide hole below them"
   expect pages.reserve(edit space, 2) == if width == 8 { 0 } else { large + 513 }
 }
 
+test "words that are taken back are the next to be handed out, wherever they were" {
+  // The holes have 2, 8, 12 and 20 pages.
+  var pages = Pages.new(), space = Memory {}
+  _ = pages.reserve(edit space, 46 * 64)
+  _ = pages.begin_collection()
+  pages.end_collection([2, 11, 24, 45].map(first => Run { first, end: first + 1 }))
+
+  sizes = [1, 64, 65, 128, 129, 512, 513, 768, 769, 1280, 1281, 5000]
+  _ = pages.reserve(edit space, each(sizes))
+  used = pages.used_words()
+  size = each(sizes)
+  at = pages.reserve(edit space, size)
+  reserved = space.words.size
+  for _ in 0..3 {
+    pages.take_back(at)
+    expect pages.used_words() == if at % 64 == 0 { used.round_up(64) } else { used }
+    expect pages.reserve(edit space, size) == at and space.words.size == reserved
+  }
+}
+
+test "a small object doesn't take the place of a large one above a wide hole" {
+  var pages = Pages.new(), space = Memory {}
+  _ = pages.reserve(edit space, 30 * 64)
+  _ = pages.begin_collection()
+  pages.end_collection([8, each(9, 29)].map(first => Run { first, end: first + 1 }))
+
+  pages.take_back(pages.reserve(edit space, 513))
+  expect pages.reserve(edit space, 2) == 0
+}
+
 type Words = Int where 1 <= it <= 700
 type Round { made: List<Words>, copied: List<Words>, held_pages: u64 }
 
