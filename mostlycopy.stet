@@ -8,6 +8,7 @@ import ./heap/charges { are_right_rows }
 import ./heap/handles { Handles }
 import ./heap/header
 import ./heap/memory { Memory, address_of, position, small_words, word_bytes }
+import ./heap/newest { Newest }
 import ./heap/outcome
 import ./heap/packing { is_packed, room_for_copies }
 import ./heap/pages { Pages, free_words_are_vacant }
@@ -45,6 +46,7 @@ pub type Heap {
   pages: Pages,
   handles: Handles,
   collector: Collector,
+  newest: Newest,
   min_budget_bytes: Size,
 
   // A collection is due when this many words are in use.
@@ -72,6 +74,7 @@ pub fn Heap.new(min_budget_bytes: Size = 1 << 20) -> Heap {
     pages: Pages.new(),
     handles: Handles.new(),
     collector: Collector.new(),
+    newest: Newest {},
     min_budget_bytes,
     due_at_words: min_budget_bytes.ceil_div(word_bytes),
   }
@@ -89,6 +92,7 @@ pub inline fn Heap.allocate(edit self, layout: Layout) -> Address {
   proof free_words_are_vacant(@pages, @space, @pages.next, @pages.next + small_words)
   at = @pages.advance(layout.words())
   @space.create_small(at, layout)
+  @newest = Newest { object: address_of(at) }
   address_of(at)
 }
 
@@ -101,7 +105,20 @@ fn Heap.allocate_any(edit self, layout: Layout) -> Address {
   proof free_words_are_vacant(old @pages, old @space, at, at + layout.words())
   proof memory.growth_keeps_objects(old @space, @space, at, at + layout.words())
   @space.create(at, layout)
+  @newest = Newest { object: address_of(at) }
   address_of(at)
+}
+
+// Offers an object that the runtime has no use for, and returns whether the heap took it back. It
+// does if that's the last one allocated, with no collection since, and no handle or other object
+// refers to it. Otherwise the object is left for a collection.
+pub fn Heap.give_back(edit self, object: Address) -> ignorable Bool {
+  at = @space.locate(object)
+  if object != @newest.object or @newest.referrers != 0 { return false }
+  @space.remove(at)
+  @pages.take_back(at)
+  @newest = Newest {}
+  true
 }
 
 // Frees every object that can't be reached from a strong handle or from `stack`, which has to
@@ -202,6 +219,7 @@ pub fn Heap.collect(edit self, stack: [u64]) -> ignorable Report {
 
   claim handles.are_oldest_first(result.cleared)
 
+  @newest = Newest {}
   held_back = @collector.collect(edit @space, edit @pages, edit @handles, stack)
   proof outcome.keeps_roots(@collector.done, @space)
   proof outcome.keeps_contents(@collector.done, @space)
@@ -249,7 +267,9 @@ pub fn Heap.set_reference(edit self, object: Address, index: Int, target: Addres
     and @matches_except(old self, object)
 
   @check_target(target)
-  @space.words[@reference_position(object, index)] = target
+  field = @reference_position(object, index)
+  if object != @newest.object { @newest.retarget(@space.words[field], target) }
+  @space.words[field] = target
 }
 
 // An object's numbers are counted from 0, apart from its references.
@@ -275,6 +295,7 @@ pub fn Heap.strong_handle(edit self, target: Address) -> Handle {
   claim @handles.has_just_made(old @handles, result) and @matches_except_handle(old self, result)
 
   @check_target(target)
+  @newest.retarget(null, target)
   @handles.add(:strong, target)
 }
 
@@ -285,6 +306,7 @@ pub fn Heap.weak_handle(edit self, target: Address) -> Handle {
   claim @handles.has_just_made(old @handles, result) and @matches_except_handle(old self, result)
 
   @check_target(target)
+  @newest.retarget(null, target)
   @handles.add(:weak, target)
 }
 
@@ -302,6 +324,7 @@ pub fn Heap.set_target(edit self, handle: Handle, target: Address) {
   claim @matches_except_handle(old self, handle)
 
   @check_target(target)
+  @newest.retarget(@handles.target(handle), target)
   @handles.set_target(handle, target)
 }
 
@@ -310,10 +333,11 @@ pub fn Heap.release(edit self, handle: Handle) {
   claim (old self).target_of(handle) is not none and @target_of(handle) is none
   claim @matches_except_handle(old self, handle)
 
+  @newest.retarget(@handles.target(handle), null)
   @handles.release(handle)
 }
 
-// The bytes that can't be allocated before the next collection, whether they're live or not.
+// The bytes that are taken, whether they're live or not. Only `collect` and `give_back` free any.
 pub fn Heap.used_bytes(self) -> Int { @pages.used_words() * word_bytes }
 
 // The size of all the heap's pages, in use or free. It never falls.

@@ -142,6 +142,9 @@ pub inline fn Memory.create_small(edit self, at: Size, layout: Layout) {
   mark_start(edit @starts, at)
 }
 
+// Ends the object at `at`. Its words stay as they are, until `create` clears them for another.
+pub fn Memory.remove(edit self, at: Size) { @starts[at / page_words] &= ~start_bit(at) }
+
 // Returns the position of the object that has the byte at address `word`, if there is one. It has
 // to take constant time, so neither it nor its helpers may loop.
 pub fn Memory.find(self, word: u64) -> Size? {

@@ -1,0 +1,148 @@
+import sim
+import tasks
+
+import ../mostlycopy { Address, Heap, Layout, null }
+
+const cell = Layout { numbers: 1 }
+const array = Layout { numbers: 1000 }
+
+fn offer_to_copy(take heap: Heap, object: Address) -> Bool { heap.give_back(object) }
+
+test "an object that's taken back is gone, and the next of its layout takes its place" {
+  var heap = Heap.new()
+  a = heap.allocate(cell)
+  heap.set_number(a, 0, 7)
+  b = heap.allocate(array)
+  heap.set_number(b, 999, 42)
+  reserved = heap.reserved_bytes()
+  expect heap.used_bytes() == 8024
+
+  expect heap.give_back(b)
+  expect heap.used_bytes() == 16 and heap.reserved_bytes() == reserved and heap.number(a, 0) == 7
+  for word in [b, b + 8, b + 8007] { expect heap.find(word) is none }
+  sim.allow_panics(2)
+  expect tasks.isolated(() => heap.number(b, 0)) fails tasks.StopReport { .. }
+  expect tasks.isolated(() => offer_to_copy(heap, b)) fails tasks.StopReport { .. }
+
+  c = heap.allocate(array)
+  expect c == b and heap.number(c, 999) == 0 and heap.used_bytes() == 8024
+  expect heap.give_back(c)
+}
+
+test "only the newest object is taken back, and the one before it doesn't become the newest" {
+  var heap = Heap.new()
+  a = heap.allocate(cell)
+  b = heap.allocate(cell)
+  expect not heap.give_back(a)
+  expect heap.used_bytes() == 32
+  expect heap.give_back(b)
+  expect not heap.give_back(a)
+  expect heap.used_bytes() == 16
+
+  sim.allow_panics(1)
+  word = each(a + 8, null)
+  expect tasks.isolated(() => offer_to_copy(heap, word)) fails tasks.StopReport { .. }
+}
+
+test "no object is the newest after a collection" {
+  var heap = Heap.new()
+  a = heap.allocate(cell)
+  heap.set_number(a, 0, 7)
+  heap.collect([a])
+  expect not heap.give_back(a)
+  expect heap.number(a, 0) == 7 and heap.used_bytes() == 512
+}
+
+test "an object that was taken back holds nothing, and keeps nothing alive" {
+  var heap = Heap.new()
+  a = heap.allocate(cell)
+  c = heap.allocate(cell)
+  b = heap.allocate(Layout { references: 1 })
+  heap.set_reference(b, 0, c)
+  expect heap.give_back(b)
+
+  report = heap.collect([b, a])
+  expect report.words is [row]
+    and (row.slot, row.held_bytes, row.wasted_bytes, row.live_bytes) == (1, 512, 496, 16)
+}
+
+test "taking an object back can put off a collection that was due" {
+  var heap = Heap.new(min_budget_bytes: 1024)
+  object = heap.allocate(Layout { numbers: 127 })
+  expect heap.should_collect()
+  expect heap.give_back(object)
+  expect not heap.should_collect() and heap.used_bytes() == 0
+}
+
+test "buffers that are given back neither grow the heap nor bring a collection nearer" {
+  var heap = Heap.new()
+  for _ in 0..1000 {
+    buffer = heap.allocate(Layout { numbers: 8191 })
+    heap.set_number(buffer, 8190, 42)
+    expect not heap.should_collect()
+    expect heap.give_back(buffer)
+    expect not heap.should_collect()
+  }
+
+  expect heap.used_bytes() == 0 and heap.reserved_bytes() == 65_536
+}
+
+test "a large object that passed over free pages is taken back, with the rest of its last page" {
+  var heap = Heap.new()
+  _ = heap.allocate(Layout { numbers: 1023 })
+  a = heap.allocate(cell)
+  heap.collect([a])
+  expect heap.used_bytes() == 512
+
+  b = heap.allocate(Layout { numbers: 2000 })
+  expect heap.give_back(b)
+  expect heap.used_bytes() == 512
+  expect heap.allocate(Layout { numbers: 2000 }) == b
+}
+
+test "an offer is declined until no field of another object refers to the object" {
+  var heap = Heap.new()
+  owner = heap.allocate(Layout { references: 2 })
+  object = heap.allocate(cell)
+  for index in [0, 0, 1] { heap.set_reference(owner, index, object) }
+  expect not heap.give_back(object)
+  heap.set_reference(owner, 0, null)
+  expect not heap.give_back(object)
+  expect heap.layout(heap.reference(owner, 1)) == cell and heap.used_bytes() == 40
+
+  heap.set_reference(owner, 1, owner)
+  expect heap.give_back(object)
+}
+
+test "an offer is declined until no handle refers to the object" {
+  var heap = Heap.new()
+  earlier = heap.weak_handle(null)
+  object = heap.allocate(cell)
+  handle = if each(true, false) { heap.strong_handle(object) } else { heap.weak_handle(object) }
+  expect not heap.give_back(object)
+  heap.set_target(earlier, object)
+  heap.release(handle)
+  expect not heap.give_back(object)
+  expect heap.layout(heap.target(earlier)) == cell
+
+  heap.set_target(earlier, null)
+  expect heap.give_back(object)
+  expect heap.collect([]).cleared.is_empty()
+}
+
+test "an object that a weak handle watches is left for the collection that lists the handle" {
+  var heap = Heap.new()
+  object = heap.allocate(cell)
+  handle = heap.weak_handle(object)
+  expect not heap.give_back(object)
+  expect heap.collect([]).cleared == [handle]
+}
+
+test "an object's references to itself don't keep it, and nor do those to an earlier object" {
+  var heap = Heap.new()
+  _ = heap.strong_handle(heap.allocate(cell))
+  object = heap.allocate(Layout { references: 3 })
+  for index in 0..3 { heap.set_reference(object, index, object) }
+  heap.set_reference(object, 0, null)
+  expect heap.give_back(object)
+}
