@@ -268,7 +268,12 @@ pub fn Heap.set_reference(edit self, object: Address, index: Int, target: Addres
 
   @check_target(target)
   field = @reference_position(object, index)
-  if object != @newest.object { @newest.retarget(@space.words[field], target) }
+
+  // Reading the field can be a wait for memory, so that's only done if the count may change.
+  if (target == @newest.object or @newest.referrers != 0) and object != @newest.object {
+    @newest.retarget(@space.words[field], target)
+  }
+
   @space.words[field] = target
 }
 

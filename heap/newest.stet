@@ -5,9 +5,13 @@
 
 import ./memory { Address }
 
+// This is neither null nor an object's address, so it equals no target. An optional in its place
+// made allocating a pair a quarter slower.
+pub const no_object: Address = 1
+
 pub data Newest {
   // The last object that was allocated, until it's taken back or there's a collection.
-  object: Address? = none,
+  object: Address = no_object,
 
   // How many handles, and fields of other objects, refer to it.
   referrers: Int = 0,
