@@ -32,6 +32,18 @@ test "a small object on the stack doesn't strand the old copy of a buffer" {
   expect heap.reserved_bytes() <= 4 * heap.used_bytes()
 }
 
+test "a small object on the stack doesn't follow a buffer that was given back up the heap" {
+  var heap = Heap.new(), stack = List<u64>()
+  for _ in 0..50 {
+    _ = heap.allocate(buffer)
+    expect heap.give_back(heap.allocate(buffer))
+    stack.push(heap.allocate(cell))
+    heap.collect(stack)
+  }
+
+  expect heap.reserved_bytes() <= 4 * (heap.used_bytes() + buffer_bytes)
+}
+
 type Numbers = Int where 0 <= it <= 12_000
 
 type Step = make_garbage(Numbers) | replace_field(Numbers) | push_new(u8) | push_copy(u8)

@@ -22,6 +22,9 @@ fn Object.bytes_on(self, page: Int) -> Int {
 
 type ModelHandle { handle: Handle, is_strong: Bool, target: Size? }
 
+// The last object that was allocated, and the bytes that were in use just before.
+type Newest { id: Size, used_before: Int }
+
 // An object's id is its place in `objects`, where it stays after it has been collected.
 type Model {
   objects: List<Object> = [],
@@ -30,6 +33,7 @@ type Model {
 
   // The unreleased handles, in the order in which they were made.
   handles: List<ModelHandle> = [],
+  newest: Newest? = none,
 }
 
 fn Model.address(self, target: Size?) -> u64 {
@@ -158,6 +162,7 @@ fn collect_and_compare(edit model: Model, edit heap: Heap) {
   var probes = edges(model)
 
   report = heap.collect(model.stack)
+  model.newest = none
 
   var copies = List<Object>()
   for id, address in new_addresses(model, heap, roots) {
@@ -211,9 +216,12 @@ type Step =
   | make_handle(Bool, u8?)
   | set_target(u8, u8?)
   | release(u8)
+  | offer(u8)
+  | offer_last(Bool)
   | collect
 
 fn allocate(edit model: Model, edit heap: Heap, references: Int, count: Int) {
+  model.newest = Newest { id: model.objects.size, used_before: heap.used_bytes() }
   address = heap.allocate(Layout { references, numbers: count })
 
   // Every other number looks like an address nearby, and the rest have to start as 0.
@@ -221,6 +229,34 @@ fn allocate(edit model: Model, edit heap: Heap, references: Int, count: Int) {
   for index in 0..count by 2 { heap.set_number(address, index, numbers[index]) }
   model.existing.push(model.objects.size)
   model.objects.push(Object { address, references: List.filled(references, none), numbers })
+}
+
+// Whether a handle or another object refers to an object.
+fn Model.is_referred_to(self, id: Size) -> Bool {
+  @handles.any(entry => entry.target == id)
+    or @existing.any(other => other != id and @objects[other].references.has(id))
+}
+
+fn offer_and_compare(edit model: Model, edit heap: Heap, id: Size) -> ignorable Bool {
+  object = model.objects[id]
+  (used, reserved) = (heap.used_bytes(), heap.reserved_bytes())
+  is_taken = heap.give_back(object.address)
+  expect is_taken == (model.newest?.id == id and not model.is_referred_to(id))
+  expect heap.reserved_bytes() == reserved
+  if is_taken and model.newest.take() is some(newest) {
+    // A gap is the rest of a page, and only an object that starts a page can have left one.
+    expect heap.used_bytes() == newest.used_before
+      or object.address % 512 == 0 and heap.used_bytes() == newest.used_before.round_up(512)
+    model.existing.retain(other => other != id)
+  } else {
+    expect heap.used_bytes() == used
+  }
+
+  for word in object.address..object.end() by 8 {
+    expect heap.find(word) == if is_taken { none } else { object.address }
+  }
+
+  is_taken
 }
 
 fn Model.pick_target(self, choice: u8?) -> Size? { @pick(try choice) }
@@ -266,6 +302,15 @@ fn take_step(edit model: Model, edit heap: Heap, step: Step) {
     :release(choice) => if model.handles.size > 0 {
       heap.release(model.handles.remove(Int(choice) % model.handles.size).handle)
     }
+    :offer(choice) => offer_and_compare(edit model, edit heap, model.pick(choice) else return)
+    :offer_last(is_made_again) => {
+      id = model.existing.last() else return
+      object = model.objects[id]
+      if offer_and_compare(edit model, edit heap, id) and is_made_again {
+        allocate(edit model, edit heap, object.references.size, object.numbers.size)
+        expect model.objects.last()?.address == object.address
+      }
+    }
     :collect => collect_and_compare(edit model, edit heap)
   }
 }
@@ -277,7 +322,7 @@ test "the heap agrees with the model" (steps: List<Step>) {
 }
 
 // Generated lists are short, and seldom build a tangled graph or a heap that's full of holes.
-fn take_random_steps(seed: u64, count: Size, has_handles: Bool) {
+fn take_random_steps(seed: u64, count: Size, has_handles: Bool, has_offers: Bool) {
   var model = Model {}, heap = Heap.new(), rng = random.new(seed)
   for _ in 0..count {
     [a, b, c] = rng.bytes(3) else panic("three bytes were asked for")
@@ -296,14 +341,21 @@ fn take_random_steps(seed: u64, count: Size, has_handles: Bool) {
     }
 
     take_step(edit model, edit heap, step)
+    if has_offers and rng.chance(0.1) {
+      take_step(edit model, edit heap, if c < 32 { :offer(a) } else { :offer_last(c % 2 == 0) })
+    }
   }
 }
 
 test "the heap agrees with the model over a long run" {
-  take_random_steps(u64(each(0..12)), 2000, each(false, true))
+  take_random_steps(u64(each(0..12)), 2000, each(false, true), has_offers: false)
+}
+
+test "the heap agrees with the model over a long run with offers" {
+  take_random_steps(u64(each(0..12)), 2000, has_handles: true, has_offers: true)
 }
 
 // This is the one that `stet test --for` can vary.
 test "the heap agrees with the model from any seed" (seed: u64) {
-  take_random_steps(seed, 400, each(false, true))
+  take_random_steps(seed, 400, each(false, true), each(false, true))
 }

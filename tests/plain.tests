@@ -25,6 +25,7 @@ pub type PlainHeap {
 
   // Each object, by the position of its first word.
   objects: Map<Size, Object> = Map(),
+  newest: Address? = none,
 
   // The unreleased handles, in the order in which they're traced, and all that were ever made.
   pub handles: Map<Handle, PlainHandle> = Map(),
@@ -73,10 +74,41 @@ pub fn PlainHeap.references(self, object: Address) -> edit [Address] { @object(o
 pub fn PlainHeap.numbers(self, object: Address) -> edit [u64] { @object(object).numbers }
 
 pub fn PlainHeap.allocate(edit self, layout: Layout) -> Address {
-  @place(Object {
+  address = @place(Object {
     references: List.filled(layout.references, 0),
     numbers: List.filled(layout.numbers, 0),
   })
+
+  @newest = address
+  address
+}
+
+pub fn PlainHeap.give_back(edit self, address: Address) -> Bool {
+  at = position_of(address)
+  if address != @newest
+      or @handles.any((_, entry) => entry.target == address)
+      or @objects.any((other, object) => other != at and object.references.has(address)) {
+    return false
+  }
+
+  if @start <= at < @next { @next = at } else { @free(pages_of(at, @object(address).size())) }
+  @objects.swap_remove(at)
+  @newest = none
+  true
+}
+
+// Each page joins the free ones just above it.
+fn PlainHeap.free(edit self, pages: [Int]) {
+  for page in reverse pages {
+    @closed.swap_remove(page)
+    if page + 1 == @top {
+      @top = page
+    } else {
+      above = @holes.filter(hole => hole.1 == page + 1).sum(hole => hole.0)
+      @holes.retain(hole => hole.1 != page + 1)
+      @holes.push((above + 1, page))
+    }
+  }
 }
 
 // Only a real heap can make a Handle, so this is given one.
@@ -180,6 +212,7 @@ pub fn PlainHeap.collect(edit self, stack: [u64]) -> Report {
   @close()
   @closed.clear()
   @objects.clear()
+  @newest = none
   var handle_bytes = 0, live_bytes = List<Size>()
   for entry in @handles.values() {
     if entry.is_strong and entry.target != 0 {

@@ -41,6 +41,14 @@ fn Pair.allocate(edit self, layout: Layout) -> ignorable Address {
   object
 }
 
+fn Pair.offer(edit self, object: Address) {
+  is_taken = @heap.give_back(object)
+  expect is_taken == @plain.give_back(object)
+  expect @heap.find(object) == @plain.find(object)
+  @expect_same_sizes()
+  if is_taken { @objects.retain(other => other != object) } else { @expect_same_object(object) }
+}
+
 fn Pair.link(edit self, from: Address, field: Size, to: Address) {
   count = @plain.references(from).size
   if count == 0 { return }
@@ -93,6 +101,8 @@ type Step =
   | make_handle(Bool, u16)
   | set_target(u8, u16)
   | release(u8)
+  | offer(u16)
+  | offer_last
   | collect
 
 fn Pair.take_step(edit self, step: Step) {
@@ -107,6 +117,8 @@ fn Pair.take_step(edit self, step: Step) {
     :make_handle(is_strong, to) => @make_handle(is_strong, @pick(to) else null)
     :set_target(choice, to) => @set_target(@pick_handle(choice) else return, @pick(to) else null)
     :release(choice) => @release(@pick_handle(choice) else return)
+    :offer(choice) => @offer(@pick(choice) else return)
+    :offer_last => @offer(@objects.last() else return)
     :collect => @collect()
   }
 }
@@ -134,6 +146,30 @@ test "the heap gives the plain version's answers for a tangled graph" {
       214..=218 => :set_target(b, a)
       else => :release(b)
     })
+  }
+}
+
+// With few objects, the newest often gains and loses referrers. With many words and collections,
+// large ones often pass over holes.
+test "the heap gives the plain version's answers to offers among holes" {
+  var pair = Pair.new(2000), rng = random.new(u64(each(0..8)))
+  for _ in 0..2000 {
+    (a, b, c) = (u16.wrap(rng.next()), u8.wrap(rng.next()), u16.wrap(rng.next()))
+    last = pair.objects.last() else null
+    match rng.below(100) {
+      0..=14 => pair.take_step(:allocate_small(u8.wrap(a), b))
+      15..=24 => pair.allocate(Layout { references: 1, numbers: rng.below(1500) })
+      25..=29 => pair.link(pair.pick(a) else continue, b, last)
+      30..=49 => pair.take_step(:unlink(a, b))
+      50..=52 => pair.make_handle(rng.chance(0.3), last)
+      53..=57 => pair.take_step(:set_target(b, c))
+      58..=62 => pair.take_step(:release(b))
+      63..=67 => pair.take_step(:push_near(a, b))
+      68..=72 => pair.take_step(:drop_word(b))
+      73..=75 => pair.collect()
+      76..=79 => pair.take_step(:offer(a))
+      else => pair.take_step(:offer_last)
+    }
   }
 }
 
