@@ -1,5 +1,6 @@
 // Checks that the time to check a word doesn't grow with its object or with the heap, that the time
 // to use a handle doesn't grow with their number, and that released ones cost a collection nothing.
+// An offer's time mustn't grow with the objects, fields or handles that could refer to its object.
 //
 // A busy machine only adds time, so the cases take turns at short rounds, and each is judged by its
 // best. Each round's words are close together, so that cache misses don't count.
@@ -51,6 +52,13 @@ fn with_handles(kept: Size, released: Size) -> Case {
   case
 }
 
+fn with_references(count: Size) -> Case {
+  var case = in_object(2, 0)
+  case.name = "an object of {count.with_commas()} references"
+  _ = case.heap.allocate(Layout { references: count })
+  case
+}
+
 fn Case.words(self) -> List<u64> {
   List.filled_by(words_per_round, index => @word + u64(index % 16))
 }
@@ -79,6 +87,20 @@ fn Case.time_handles(edit self) -> Duration {
     @heap.set_target(handle, @word)
     if @heap.target(handle) != @word { panic("expected the handle to read its target") }
     @heap.release(handle)
+  }
+
+  Clock.monotonic() - start
+}
+
+fn Case.time_offers(edit self) -> Duration {
+  owner = @heap.allocate(Layout { references: 1 })
+  start = Clock.monotonic()
+  for _ in 0..words_per_round {
+    object = @heap.allocate(Layout { numbers: 2 })
+    @heap.set_reference(owner, 0, object)
+    if @heap.give_back(object) { panic("expected the offer to be declined") }
+    @heap.set_reference(owner, 0, null)
+    if not @heap.give_back(object) { panic("expected the object to be taken back") }
   }
 
   Clock.monotonic() - start
@@ -145,6 +167,21 @@ fn handles_are_level() -> Bool {
   are_level("make, set, read and release", cases, best)
 }
 
+fn offers_are_level() -> Bool {
+  var cases: List<Case> = [
+    with_references(1),
+    with_references(huge_fields),
+    among_objects(many_objects, 0),
+    with_handles(many_handles, 0),
+  ]
+  var best = List.filled(cases.size, 1h)
+  for _ in 0..rounds {
+    for index, edit case in cases { best[index] = min(best[index], case.time_offers()) }
+  }
+
+  are_level("allocate and offer twice", cases, best)
+}
+
 fn main() {
   if not find_is_level() { panic("expected find to take constant time") }
   if not collect_is_level() {
@@ -152,4 +189,5 @@ fn main() {
   }
 
   if not handles_are_level() { panic("expected a handle to take constant time") }
+  if not offers_are_level() { panic("expected an offer to take constant time") }
 }

@@ -21,6 +21,7 @@ fn main() {
   latest = heap.strong_handle(mostlycopy.null)
   for argument in Env.args() {
     count = FieldCount.of(argument.to_int() else continue) else continue
+    if not heap.give_back(heap.allocate(Layout { numbers: count })) { continue }
     object = heap.allocate(Layout { references: count, numbers: 2 })
     heap.set_reference(object, count - 1, object)
     heap.set_number(heap.reference(object, 0), 1, heap.number(object, 0))

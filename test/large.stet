@@ -194,6 +194,30 @@ fn many_handles(count: Size) {
   }
 }
 
+// Each buffer passes over a wide hole and many narrow ones, so its pages have to find their way
+// back to the last hole of all. This would take minutes if an offer looked at each hole.
+fn unused_buffers(holes: Size, count: Size) {
+  var heap = Heap.new(), stack = List<u64>()
+  for index in 0..holes {
+    pages = if index == 0 { 8 } else if index == holes - 1 { 20 } else { 1 }
+    _ = heap.allocate(Layout { numbers: 64 * pages - 1 })
+    stack.push(heap.allocate(Layout { numbers: 63 }))
+  }
+
+  heap.collect(stack)
+  reserved = heap.reserved_bytes()
+  start = Clock.monotonic()
+  for _ in 0..count {
+    buffer = heap.allocate(Layout { numbers: 512 })
+    check(buffer == stack[holes - 2] + 512, "each buffer is in the last hole")
+    check(heap.give_back(buffer), "each buffer is taken back")
+  }
+
+  print_time("buffers of 4 KB made and given back above {holes.with_commas()} holes", start, count)
+  check(heap.used_bytes() == 512 * holes, "only the held pages are in use")
+  check(heap.reserved_bytes() == reserved, "the heap hasn't grown")
+}
+
 fn main() {
   tiny_heaps(100_000)
   short_lived(50_000_000)
@@ -206,4 +230,5 @@ fn main() {
   random_graph(30, 200_000)
   held_chain(3_200_000)
   many_handles(2_000_000)
+  unused_buffers(250_000, 1_000_000)
 }
