@@ -8,7 +8,7 @@ import ./heap/charges { are_right_rows }
 import ./heap/handles { Handles }
 import ./heap/header
 import ./heap/memory { Memory, address_of, position, small_words, word_bytes }
-import ./heap/newest { Newest }
+import ./heap/newest { Newest, no_object }
 import ./heap/outcome
 import ./heap/packing { is_packed, room_for_copies }
 import ./heap/pages { Pages, free_words_are_vacant }
@@ -59,6 +59,12 @@ pub type Heap {
   // No handle dangles.
   claim @handles.are_sound(@space)
   claim @collector.is_idle()
+  // No object follows the newest in its run, and all that refers to the newest is counted.
+  claim @newest.object == no_object or @newest.is_last(@space, @pages)
+  claim @newest.object == no_object or @newest.has_right_count(@space, @handles)
+  claim every pub method except [allocate, give_back, collect] {
+    @newest_object() == (old self).newest_object() and identical(@pages, old @pages)
+  }
   claim every pub method except [collect, strong_handle, weak_handle, set_target, release] {
     identical(@handles, old @handles)
   }
@@ -68,6 +74,7 @@ pub type Heap {
 pub fn Heap.new(min_budget_bytes: Size = 1 << 20) -> Heap {
   claim every word: u64 { result.object_at(word) is none }
   claim every handle: Handle { result.target_of(handle) is none }
+  claim result.newest_object() is none
 
   Heap {
     space: Memory {},
@@ -88,6 +95,10 @@ pub inline fn Heap.allocate(edit self, layout: Layout) -> Address {
     and made.is_blank(layout)
     and @matches_except(old self, result)
 
+  // It's the newest, and to take it back would leave only a gap of less than a page.
+  claim @newest_object() == result
+  claim (old self).used_bytes() <= @used_bytes_without_newest() < (old self).used_bytes() + 512
+
   if layout.words() > small_words or @pages.room() < small_words { return @allocate_any(layout) }
   proof free_words_are_vacant(@pages, @space, @pages.next, @pages.next + small_words)
   at = @pages.advance(layout.words())
@@ -100,11 +111,15 @@ fn Heap.allocate_any(edit self, layout: Layout) -> Address {
   claim @space.is_object(result)
     and not (old @space).is_object(result)
     and @space.adds(old @space, position(result), layout)
+  claim @newest_object() == result
+  claim (old self).used_bytes() <= @used_bytes_without_newest() < (old self).used_bytes() + 512
 
   at = @pages.reserve(edit @space, layout.words())
   proof free_words_are_vacant(old @pages, old @space, at, at + layout.words())
+  proof free_words_are_vacant(old @pages, old @space, at, @pages.last_end())
   proof memory.growth_keeps_objects(old @space, @space, at, at + layout.words())
   @space.create(at, layout)
+  proof newest.starts_uncounted(old @space, @space, address_of(at), layout)
   @newest = Newest { object: address_of(at) }
   address_of(at)
 }
@@ -113,7 +128,31 @@ fn Heap.allocate_any(edit self, layout: Layout) -> Address {
 // does if that's the last one allocated, with no collection since, and no handle or other object
 // refers to it. Otherwise the object is left for a collection.
 pub fn Heap.give_back(edit self, object: Address) -> ignorable Bool {
+  spec was = old self
+
+  claim was.object_at(object) is not none
+  claim result == (was.newest_object() == object and not was.is_referred_to(object))
+
+  // An offer that's declined changes nothing.
+  claim result or identical(self, was)
+
+  // An object that's taken back is gone, and no other changes or becomes the newest.
+  claim if result {
+    @object_at(object) is none and @matches_except(was, object) and @newest_object() is none
+  }
+
+  // No word lands in its space, which is free to be allocated.
+  claim every word: u64 {
+    if result and was.lands_in(word, object) {
+      @find(word) is none and @pages.is_free(position(word))
+    }
+  }
+
+  claim if result { @used_bytes() == was.used_bytes_without_newest() }
+  claim @reserved_bytes() == was.reserved_bytes() and @due_at_words == was.due_at_words
+
   at = @space.locate(object)
+  proof newest.counts_other_objects(@space, object)
   if object != @newest.object or @newest.referrers != 0 { return false }
   @space.remove(at)
   @pages.take_back(at)
@@ -219,6 +258,9 @@ pub fn Heap.collect(edit self, stack: [u64]) -> ignorable Report {
 
   claim handles.are_oldest_first(result.cleared)
 
+  // No survivor can be given back.
+  claim @newest_object() is none
+
   @newest = Newest {}
   held_back = @collector.collect(edit @space, edit @pages, edit @handles, stack)
   proof outcome.keeps_roots(@collector.done, @space)
@@ -275,6 +317,7 @@ pub fn Heap.set_reference(edit self, object: Address, index: Int, target: Addres
   }
 
   @space.words[field] = target
+  proof newest.counts_write(old @space, @space, field, @newest.object)
 }
 
 // An object's numbers are counted from 0, apart from its references.
@@ -290,7 +333,9 @@ pub fn Heap.set_number(edit self, object: Address, index: Int, value: u64) {
     and @object_at(object) == Object { ..was, numbers: was.numbers.with_item_at(index, value) }
     and @matches_except(old self, object)
 
-  @space.words[@number_position(object, index)] = value
+  field = @number_position(object, index)
+  @space.words[field] = value
+  proof newest.counts_write(old @space, @space, field, @newest.object)
 }
 
 // Makes a handle that keeps its target alive, with all that it reaches. It holds no page, so the
@@ -383,6 +428,23 @@ pub spec fn Heap.lands_in(self, word: u64, object: u64) -> Bool {
 // No other object has been made, changed or freed.
 pub spec fn Heap.matches_except(self, was: Heap, object: u64) -> Bool {
   every other: u64 { other == object or @object_at(other) == was.object_at(other) }
+}
+
+// The last object that was allocated, unless it has been taken back or there's been a collection.
+pub spec fn Heap.newest_object(self) -> u64? {
+  if @newest.object == no_object { none } else { @newest.object }
+}
+
+// The bytes that would be in use if the newest object were taken back.
+pub spec fn Heap.used_bytes_without_newest(self) -> Int {
+  8 * @pages.used_words_before(position(@newest.object))
+}
+
+// Whether a handle or another object refers to an object.
+pub spec fn Heap.is_referred_to(self, object: u64) -> Bool {
+  (any handle: Handle { @target_of(handle) == object }) or any other: u64 {
+    other != object and @object_at(other) is some(found) and found.references.has(object)
+  }
 }
 
 // A handle's target, which may be null, or none if the handle has been released.

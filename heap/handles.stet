@@ -47,6 +47,7 @@ pub fn Handles.count(self) -> Size { @entries.size }
 pub fn Handles.add(edit self, strength: Strength, target: Address) -> Handle {
   claim @entry(result) == Entry { handle: result, strength, target }
   claim @matches_except(old self, result) and @has_just_made(old self, result)
+  claim @has_retargeted(old self, null, target)
 
   handle = Handle { ticket: @spare_tickets.pop() else @indexes.size, serial: @made }
   @made += 1
@@ -65,6 +66,7 @@ pub fn Handles.target(self, handle: Handle) -> Address {
 pub fn Handles.set_target(edit self, handle: Handle, target: Address) {
   claim (old self).entry(handle) is some(was) and @entry(handle) == Entry { ..was, target }
   claim @matches_except(old self, handle)
+  claim (old self).entry(handle) is some(was) and @has_retargeted(old self, was.target, target)
 
   @entries[@locate(handle)].target = target
 }
@@ -72,6 +74,7 @@ pub fn Handles.set_target(edit self, handle: Handle, target: Address) {
 pub fn Handles.release(edit self, handle: Handle) {
   claim (old self).entry(handle) is not none and @entry(handle) is none
   claim @matches_except(old self, handle)
+  claim (old self).entry(handle) is some(was) and @has_retargeted(old self, was.target, null)
 
   index = @locate(handle)
   @indexes[@entries[@entries.size - 1].handle.ticket] = index
@@ -158,6 +161,22 @@ pub spec fn Handles.matches_except(self, was: Handles, handle: Handle) -> Bool {
 // A handle has the next serial. Nothing lowers `made`, so no earlier handle is equal to it.
 pub spec fn Handles.has_just_made(self, was: Handles, handle: Handle) -> Bool {
   handle.serial == was.made and @made == was.made + 1 and was.entry(handle) is none
+}
+
+// How many handles refer to an object.
+pub spec fn Handles.count_to(self, object: u64) -> Int {
+  claim result >= 0
+  claim (result == 0) == every handle: Handle { @entry(handle)?.target != object }
+
+  @entries.count(entry => entry.target == object)
+}
+
+// One handle fewer refers to `from`, and one more to `to`.
+pub spec fn Handles.has_retargeted(self, was: Handles, from: u64, to: u64) -> Bool {
+  every object: u64 {
+    object == null
+      or @count_to(object) == was.count_to(object) + Int(to == object) - Int(from == object)
+  }
 }
 
 // Each handle is null or refers to an object.

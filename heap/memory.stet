@@ -143,7 +143,18 @@ pub inline fn Memory.create_small(edit self, at: Size, layout: Layout) {
 }
 
 // Ends the object at `at`. Its words stay as they are, until `create` clears them for another.
-pub fn Memory.remove(edit self, at: Size) { @starts[at / page_words] &= ~start_bit(at) }
+pub fn Memory.remove(edit self, at: Size) {
+  claim @words == old @words and @crossings == old @crossings
+  claim every other: Int {
+    @starts_at(other) == (other != at and (old self).starts_at(other))
+  }
+
+  claim if (old self).has_sound_tables() and (old self).starts_at(at) {
+    @has_sound_tables() and @is_vacant(at, @end_of(at))
+  }
+
+  @starts[at / page_words] &= ~start_bit(at)
+}
 
 // Returns the position of the object that has the byte at address `word`, if there is one. It has
 // to take constant time, so neither it nor its helpers may loop.

@@ -3,7 +3,10 @@
 // Nothing refers to an object when it's made. So counting from then on gives an exact answer, and
 // an offer needn't search the heap.
 
-import ./memory { Address }
+import ./handles { Handles }
+import ./header { Layout }
+import ./memory { Address, Memory, address_of, null, position }
+import ./pages { Pages }
 
 // This is neither null nor an object's address, so it equals no target. An optional in its place
 // made allocating a pair a quarter slower.
@@ -20,4 +23,85 @@ pub data Newest {
 // Counts a change to a handle, or to a field of another object.
 pub inline fn Newest.retarget(edit self, from: Address, to: Address) {
   @referrers += Int(to == @object) - Int(from == @object)
+}
+
+// The claims are written in these terms.
+
+// The object exists, and is the last in the last run.
+pub spec fn Newest.is_last(self, space: Memory, pool: Pages) -> Bool {
+  at = position(@object)
+  space.is_object(@object)
+    and pool.is_in_last_run(at)
+    and space.end_of(at) <= pool.last_end()
+    and every later in at + 1..pool.last_end() { not space.starts_at(later) }
+}
+
+pub spec fn Newest.has_right_count(self, space: Memory, table: Handles) -> Bool {
+  @referrers == count_fields(space, @object) + table.count_to(@object)
+}
+
+// Whether a position is a reference field of another object, and refers to this one.
+pub spec fn refers_to(space: Memory, field: Int, object: u64) -> Bool {
+  space.word(field) == object and any at in 0..space.words.size {
+    space.starts_at(at) and at != position(object) and at < field <= at + space.references_of(at)
+  }
+}
+
+pub spec fn count_fields(space: Memory, object: u64) -> Int {
+  claim result >= 0
+  claim (result == 0) == every field in 0..space.words.size { not refers_to(space, field, object) }
+
+  range_list(0, space.words.size).count(field => refers_to(space, field, object))
+}
+
+// A write to one field changes the count by what that field adds to it.
+pub proof fn counts_write(was: Memory, now: Memory, written: Int, object: u64) {
+  require was.words.size == now.words.size, 0 <= written < now.words.size
+  require every field in 0..now.words.size {
+    field == written or refers_to(now, field, object) == refers_to(was, field, object)
+  }
+
+  claim count_fields(now, object) - Int(refers_to(now, written, object))
+    == count_fields(was, object) - Int(refers_to(was, written, object))
+
+  counts_write_below(was, now, written, object, now.words.size)
+}
+
+proof fn counts_write_below(was: Memory, now: Memory, written: Int, object: u64, end: Int) {
+  require 0 <= written, 0 <= end
+  require every field in 0..end {
+    field == written or refers_to(now, field, object) == refers_to(was, field, object)
+  }
+
+  claim range_list(0, end).count(field => refers_to(now, field, object))
+      - Int(written < end and refers_to(now, written, object))
+    == range_list(0, end).count(field => refers_to(was, field, object))
+      - Int(written < end and refers_to(was, written, object))
+  decreases end
+
+  if end > 0 { counts_write_below(was, now, written, object, end - 1) }
+}
+
+// No field refers to a new object, since none dangled.
+pub proof fn starts_uncounted(was: Memory, now: Memory, object: u64, layout: Layout) {
+  require was.is_sound(), object != null, not was.is_object(object)
+  require now.adds(was, position(object), layout)
+  claim count_fields(now, object) == 0
+}
+
+// A field is counted just if it's among another object's references.
+pub proof fn counts_other_objects(space: Memory, object: u64) {
+  require space.is_sound(), space.is_object(object)
+  claim (count_fields(space, object) != 0) == any other: u64 {
+    other != object and space.object_at(other) is some(found) and found.references.has(object)
+  }
+
+  prove every at in 0..space.words.size {
+    every field in at + 1..at + 1 + space.references_of(at) {
+      if space.starts_at(at) {
+        space.object_at(address_of(at)) is some(found)
+          and found.references.get(field - at - 1) == space.word(field)
+      }
+    }
+  }
 }

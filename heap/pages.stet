@@ -59,6 +59,7 @@ pub inline fn Pages.reserve(edit self, edit space: Memory, size: Int) -> Size {
   }
 
   claim if (old self).is_valid() { @used_words() <= (old self).used_words() + with_gaps(size) }
+  claim if (old self).is_valid() and size > 0 { @can_undo(old self, result, result + size) }
 
   if size <= @room() { return @advance(size) }
 
@@ -83,6 +84,11 @@ pub inline fn Pages.advance(edit self, size: Size) -> Size {
 // Frees the words that were handed out last, which begin at `at`. If as many are asked for next,
 // they'll be the same ones.
 pub fn Pages.take_back(edit self, at: Size) {
+  claim @limit == old @limit
+  claim if (old self).is_valid() and (old self).is_in_last_run(at) {
+    @frees(old self, at, (old self).last_end())
+  }
+
   if @limit > 0 { @next = at } else { @free_last_run(at) }
 }
 
@@ -295,6 +301,41 @@ pub spec fn Pages.follows(self, was: Pages) -> Bool {
 // The words from `first` up to `end` were free, and now they're used.
 pub spec fn Pages.hands_out(self, was: Pages, first: Int, end: Int) -> Bool {
   @follows(was) and every at in first..end { was.is_free(at) and @is_used(at) }
+}
+
+// Where the used words end in the open run, or else in the last that was closed.
+pub spec fn Pages.last_end(self) -> Int {
+  if @limit > 0 { @next } else { 64 * (@closed.last()?.end else 0) }
+}
+
+// A word is used in that run, which shares no page with another.
+pub spec fn Pages.is_in_last_run(self, at: Int) -> Bool {
+  if @limit > 0 { return @start <= at < @next }
+  @closed.last() is some(run)
+    and 64 * run.first <= at < 64 * run.end
+    and every index in 0..@closed.size - 1 { misses(@closed[index], run.first, run.end) }
+}
+
+// The words that would be in use if those of the last run were freed from `at` up.
+pub spec fn Pages.used_words_before(self, at: Int) -> Int { @used_words() - (@last_end() - at) }
+
+// The last run has the words from `first` up to `end`. To free it from there up would free nothing
+// that was used in `was`, and leave at most the rest of one page in use that wasn't.
+pub spec fn Pages.can_undo(self, was: Pages, first: Int, end: Int) -> Bool {
+  @is_in_last_run(first)
+    and end <= @last_end()
+    and (every at in first..@last_end() { was.is_free(at) })
+    and was.used_words() <= @used_words_before(first) < was.used_words() + 64
+}
+
+// The words from `first` up to `end` are free, and any other that was used still is.
+pub spec fn Pages.frees(self, was: Pages, first: Int, end: Int) -> Bool {
+  @is_valid()
+    and @used_words() == was.used_words() - (end - first)
+    and (every at in first..end { @is_free(at) })
+    and every at: Size {
+      if was.is_used(at) and not first <= at < end { @is_used(at) }
+    }
 }
 
 // Every word of every object is used.
