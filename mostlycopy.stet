@@ -115,7 +115,6 @@ fn Heap.allocate_any(edit self, layout: Layout) -> Address {
   claim (old self).used_bytes() <= @used_bytes_without_newest() < (old self).used_bytes() + 512
 
   at = @pages.reserve(edit @space, layout.words())
-  proof free_words_are_vacant(old @pages, old @space, at, at + layout.words())
   proof free_words_are_vacant(old @pages, old @space, at, @pages.last_end())
   proof memory.growth_keeps_objects(old @space, @space, at, at + layout.words())
   @space.create(at, layout)
