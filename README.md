@@ -33,6 +33,7 @@ fn main() {
 |-|-|
 | `Heap.new(min_budget_bytes = 1 << 20)` | Makes an empty heap, which grows as it needs to. |
 | `allocate(layout)` | Returns a new object's address, which is a `u64`. Its references are `null`, and its numbers are 0. This never collects. |
+| `give_back(object)` | Offers an object that you have no use for, and returns whether the heap took it back. |
 | `reference(object, i)`, `set_reference(object, i, target)` | Read and write a reference, which is `null` or the address of an object's first byte. |
 | `number(object, i)`, `set_number(object, i, value)` | Read and write a word that the collector never looks at. |
 | `layout(object)` | Says how many references and numbers an object has. |
@@ -42,6 +43,28 @@ fn main() {
 | `used_bytes()`, `reserved_bytes()` | Return the space that's taken, and the size of the whole heap. Neither counts handles. |
 
 demo/main.stet is a small stack machine to start from. Build it with `stet build demo/main.stet -o tmp/demo`, and run `tmp/demo`.
+
+## Giving an object back
+A buffer for a read that returned nothing needn't wait for a collection, or bring one nearer.
+
+```stet
+import local/mostlycopy { Heap, Layout }
+
+fn main() {
+  var heap = Heap.new()
+  buffer = heap.allocate(Layout { numbers: 8191 })
+  if heap.give_back(buffer) { Console.print("{heap.used_bytes()} bytes in use") }
+}
+```
+```text
+0 bytes in use
+```
+
+The heap takes an object back if both of these hold. Otherwise nothing changes, and the object is left for a collection.
+- It's the *newest*: the last that was allocated, with no collection since. Taking it back doesn't make the one before it the newest.
+- No handle, strong or weak, and no field of another object refers to it now. So overwrite those fields and release those handles first.
+
+An object that's taken back is gone. **The heap can't see your stack, so drop the address yourself.** Using it panics until another object takes its place, as the next one does if it has the same layout and there's no collection between. The used bytes go back to what they were, apart from a gap of less than a page that the object may have left in front of it. The reserved bytes don't change. An offer never collects, and takes about as long as an allocation.
 
 ## Handles
 A `Handle` refers to an object from outside the heap, and stays right across collections. It holds no page, so its target is copied like one that a field reaches. A *strong* handle keeps its target alive, which suits a global. A *weak* one keeps nothing alive, which suits a symbol table, or a file to close. The collection that frees its target clears it to `null`, and lists it.
@@ -109,6 +132,7 @@ test/interpreter.stet is an interpreter's run of 100 million allocations, which 
 | Checking a word, in an object of 2 fields or of 20 million | 4 to 5 ns |
 | Collecting for 250,000 stack words that each hold one page and copy another | 530 ns |
 | Collecting for 3 million handles to scattered objects, of which a third are cleared | 60 ns |
+| Allocating a 4 KB buffer above 250,000 runs of free pages, and giving it back | 350 ns |
 
 ## What's proved, and what's tested
 **By the types:** `collect` can only read the stack, so it never changes a word of it.
@@ -117,6 +141,8 @@ test/interpreter.stet is an interpreter's run of 100 million allocations, which 
 - `find` returns the object that a word lands in, and nothing only if there is none. It never panics.
 - `allocate` makes a blank object and changes no other. A field gives back what was last put in it, and a write changes only that field.
 - Objects never overlap, and no reference or handle dangles.
+- `give_back` says yes exactly when the object is the newest and no handle or other object refers to it. If it says no, nothing has changed.
+- If it says yes, the object is gone, no word lands in it, and its space is marked free. No other object changes or becomes the newest. The reserved bytes are the same, and the used bytes are what they were before the object was made, plus less than a page.
 - An object survives a collection if the stack or a strong handle could reach it, and not otherwise. So a weak handle keeps nothing alive. Nor does a dead object, even on a held page, and no later word can find it.
 - A survivor keeps its layout and its numbers, and each of its references follows its target. So two references to one object still agree, and two objects never become one.
 - A handle gives back the target that it was last given, until a collection or its release. Making, setting or releasing one changes no other handle and no object. A new one has a higher serial number than any before it, and so equals none of them.
@@ -132,12 +158,13 @@ test/interpreter.stet is an interpreter's run of 100 million allocations, which 
 
 **Only tested,** with examples and against a plain model (tests/model.tests):
 - The pages that a collection leaves out of use are used again. tests/growth.tests checks the heap's size under a stack that keeps growing.
+- After an object is taken back, the next of its layout gets its address, and what stays in use is just the gap in front of it.
 - The exact answers of `used_bytes`, `reserved_bytes` and `should_collect`.
 - The methods that give the report's totals, `held_back_bytes` and the printed table.
 - A released handle's memory is used again (heap/handles.tests).
 - Which free pages an object goes to. tests/same.tests makes the same calls on a plain version of the heap that has no short cuts, and expects the same answers, down to each address.
 
-**Timed:** checking a word has no loop. test/constant_time.stet fails if it takes over three times as long in an object of 16 million fields, or among 4 million objects, as in a heap of one tiny object. It compares a collection's time for each stack word too, with an object of 1,000 pages and after 4 million handles were released, and the time to make, set, read and release a handle among a million others.
+**Timed:** checking a word has no loop. test/constant_time.stet fails if it takes over three times as long in an object of 16 million fields, or among 4 million objects, as in a heap of one tiny object. It compares a collection's time for each stack word too, with an object of 1,000 pages and after 4 million handles were released, the time to make, set, read and release a handle among a million others, and the time of an offer among millions of objects, fields or handles.
 
 **Checked on every call:** a method panics if no object starts at an address that it's given, if the object has no such field, or if a handle has been released.
 
