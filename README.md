@@ -126,7 +126,7 @@ test/interpreter.stet is an interpreter's run of 100 million allocations, which 
 
 | Job | Time for each |
 |-|-|
-| Allocating 50 million short-lived pairs, with their collections | 4 ns |
+| Allocating 50 million short-lived pairs, with their collections | 5 ns |
 | Copying a chain of 10 million cells | 9 ns, or 27 ns while the heap grows |
 | Copying a million small objects that refer to each other at random | 86 ns |
 | Checking a word, in an object of 2 fields or of 20 million | 4 to 5 ns |
