@@ -137,7 +137,7 @@ test/interpreter.stet is an interpreter's run of 100 million allocations, which 
 ## What's proved, and what's tested
 **By the types:** `collect` can only read the stack, so it never changes a word of it.
 
-**Proved,** for any heap, handles and stack, on the tuned code with all its short cuts. The claims are in mostlycopy.stet, except for the last, which is in heap/memory.stet.
+**Proved,** for any heap, handles and stack. The claims are in mostlycopy.stet, except for the last, which is in heap/memory.stet.
 - `find` returns the object that a word lands in, and nothing only if there is none. It never panics.
 - `allocate` makes a blank object and changes no other. A field gives back what was last put in it, and a write changes only that field.
 - Objects never overlap, and no reference or handle dangles.
@@ -145,28 +145,32 @@ test/interpreter.stet is an interpreter's run of 100 million allocations, which 
 - If it says yes, the object is gone, no word lands in it, and its space is marked free. No other object changes or becomes the newest. The reserved bytes are the same, and the used bytes are what they were before the object was made, plus less than a page.
 - An object survives a collection if the stack or a strong handle could reach it, and not otherwise. So a weak handle keeps nothing alive. Nor does a dead object, even on a held page, and no later word can find it.
 - A survivor keeps its layout and its numbers, and each of its references follows its target. So two references to one object still agree, and two objects never become one.
-- A handle gives back the target that it was last given, until a collection or its release. Making, setting or releasing one changes no other handle and no object. A new one has a higher serial number than any before it, and so equals none of them.
+- A handle gives back the target that it was last given, until a collection or its release. Making, setting or releasing one changes no other handle and no object. A new handle equals none that the heap made before.
 - After a collection, each handle has its target's new address, or `null` if the target was freed, which a strong one's never is. The report lists exactly the handles whose targets it freed, once each and oldest first.
 - An object that a word lands in never moves, and nor does a live one that's wholly on held pages. Every other live object is copied to pages that had no object.
-- Each copy starts a page or follows another copy. Except after the last one, the rest of a page is left empty only if some copy was too large for it.
-- After a collection, the space in use is at most the total of the held pages, the copies, the rest of one page, and a gap for each copy that's no larger than it or a page. A copy of over 4 KB is allowed two gaps.
+- Copies are packed tightly, though only this much of that is proved. Each copy starts a page or follows another copy, and every gap but the last is smaller than the largest copy. After a collection, the space in use is at most the held pages, plus twice the size of the copies, plus one page.
 - The report has a row for each word that lands in an object, in the stack's order. Its held, wasted and live bytes are exactly those of the pages that the word was the first to hold, and the objects that it was the first to reach and no strong handle reaches.
 - `handle_bytes` is exactly what the strong handles reach. With the rows' live bytes, it adds up to the size of the survivors.
-- The check of an address accepts each object's first byte, and nothing else.
+- The check on an object's address passes each object's first byte, and no other address.
 
-**Where the proofs stop.** They're about calls that return. That a valid call does return, and doesn't panic at one of the guards that remain or loop forever, is only tested. They say nothing of time or of the heap's size.
+**Where the proofs stop.** They're about calls that return. That a valid call does return, and doesn't panic at one of the guards that remain or loop forever, is only tested. They say nothing of time, or of how large `reserved_bytes` grows.
 
 **Only tested,** with examples and against a plain model (tests/model.tests):
-- The pages that a collection leaves out of use are used again. tests/growth.tests checks the heap's size under a stack that keeps growing.
+- Copies leave a gap only where "Space and time" says that they do. With objects of mixed sizes, the proofs alone would let up to half of the copies' space be gaps.
+- The pages that a collection frees are used again. tests/growth.tests checks the heap's size under a stack that keeps growing.
 - After an object is taken back, the next of its layout gets its address, and what stays in use is just the gap in front of it.
 - The exact answers of `used_bytes`, `reserved_bytes` and `should_collect`.
 - The methods that give the report's totals, `held_back_bytes` and the printed table.
 - A released handle's memory is used again (heap/handles.tests).
 - Which free pages an object goes to. tests/same.tests makes the same calls on a plain version of the heap that has no short cuts, and expects the same answers, down to each address.
 
-**Timed:** checking a word has no loop. test/constant_time.stet fails if it takes over three times as long in an object of 16 million fields, or among 4 million objects, as in a heap of one tiny object. It compares a collection's time for each stack word too, with an object of 1,000 pages and after 4 million handles were released, the time to make, set, read and release a handle among a million others, and the time of an offer among millions of objects, fields or handles.
+**Timed,** by test/constant_time.stet, which fails if one of these takes over three times as long as it does in a tiny heap:
+- Checking a word, in an object of 16 million fields or among 4 million objects.
+- A collection's work for each stack word, with an object of 1,000 pages or after 4 million handles were released.
+- Making, setting, reading and releasing a handle, among a million others.
+- An offer, among millions of objects or fields, or a million handles.
 
-**Checked on every call:** a method panics if no object starts at an address that it's given, if the object has no such field, or if a handle has been released.
+**Checked on every call:** a method that takes an object, or a target that isn't `null`, panics if no object starts at that address. It also panics if the object has no such field, or if a handle has been released.
 
 ### Changing the proved code
 A line that begins with `proof`, `prove`, `spec` or `invariant`, or that sets `done`, isn't compiled, and `stet doc FILE --code` prints a file without its proofs. These files in heap/ have nothing else:
