@@ -1,5 +1,51 @@
 # Reviews
 
+## 2027-01-07, at f4dd2fc
+A second review, of what the one below didn't try. I found one more bug, which also costs memory, and this one has no limit. I found no lost or changed object, wrong report, or panic on a valid call.
+
+### Bug: with weak handles to short-lived objects, the heap grows without end
+**Input.** A runtime watches each object by three weak handles, and releases the cleared ones at once, as README.md's example does. Nothing ever survives.
+```stet
+var heap = Heap.new()
+for _ in 0..30_000_000 {
+  object = heap.allocate(Layout { numbers: 1 })
+  for _ in 0..3 { _ = heap.weak_handle(object) }
+  if heap.should_collect() {
+    for handle in heap.collect([]).cleared { heap.release(handle) }
+  }
+}
+Console.print("{heap.reserved_bytes()}")
+```
+**Right answer.** About 1,048,576, however long it runs. README.md's "Space and time" says to expect three or four times the live data and held pages, which are 0, plus the budget and a few objects.
+
+**What it did.** It printed 136,052,736, and the process took 1.6 GB. After 90 million objects, which is 10 seconds, it took 5.4 GB.
+
+One handle for each object can be enough, if anything else is alive. These runs had 100 million objects, beside 1 MB that strong handles kept, so README.md's estimate is at most 5.3 MB:
+
+| Each object | Its weak handles | Heap | Process |
+|-|-|-|-|
+| 16 bytes | 1 | 4.2 MB, and steady | 18 MB |
+| 16 bytes | 2, as for a symbol table and a file to close | 59 MB, and growing | 490 MB |
+| 8 bytes, with no fields | 1 | 42 MB, and 130 MB after a billion objects | 354 MB, and then 1 GB |
+
+`should_collect` does follow its own rule here, which the ticket on handles gave: each handle that's unreleased at a collection counts as a stack word. So that rule and the estimate disagree, and a fix may need the owner. If the runtime collects a second time after it releases the handles, the first input prints 1,048,576.
+
+### For the owner to decide
+- **A collection takes memory that neither README.md nor `reserved_bytes` counts.** It's about 88 bytes for each stack word that lands in an object. With 10 million words (80 MB) that all land in one 16-byte object, the process took 960 MB, while 32 KB were reserved. Copying an array of 10 million cells that have references took about 95 MB beyond the heap.
+- **README.md's estimate leaves out the stack's size.** Under a stack of 10 million plain numbers, with nothing alive, the heap reaches 80 MB. That's the rule for `should_collect`, and it doesn't grow further.
+- **Nearly half of the copies' space really can be gaps,** as README.md's rule for gaps allows, though SPEC.md says "tightly". Make 2,000 objects of 512 bytes with every second one on the stack, and a chain of 1,000 objects of 264 bytes behind a strong handle. Collect twice. The chain's 264,000 bytes then take 512,000, and the report shows 0 wasted.
+
+### What I tried
+All of it was from a separate program that imports the package.
+- Long runs that follow `should_collect`, with weak handles, deep stacks, a vector that doubles, and a buffer that grows and is given back. I measured the process as well as `reserved_bytes`.
+- A search through 32,000 runs of mixed sizes, lifetimes and offers, with strong handles and no stack, for the largest heap. The worst was 1.02 times README.md's estimate, and each survivor kept its last number.
+- The same 600,000 random steps in a plain build, with `--dev`, `--min` and `--no-avx512`, and in a release. They had numbers that look like forwarding addresses, and stack words near 2^64. A digest of the addresses, offers, handles and printed reports was the same in all five.
+- In those runs, a copy of a heap that goes on apart from the original, and 24 heaps in tasks at the same time. The answers were the same.
+- Seven shapes at 1 and 10 million items, in plain and development builds, including a printed report of a million rows. Time grew about in proportion.
+- Least budgets of 0, 1, 7, 8, 9 and 2^56 - 1, and the report of an empty heap.
+
+I didn't run it on ARM, in Wasm or in JavaScript.
+
 ## 2027-01-07, at 8a0a267
 I found one bug, which costs memory. I found no lost or changed object, wrong report, or panic on a valid call.
 
