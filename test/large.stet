@@ -194,6 +194,35 @@ fn many_handles(count: Size) {
   }
 }
 
+// Makes short-lived cells with weak handles, beside `kept` objects of 1 KB, and returns the size of
+// the heap.
+fn watched_cells(count: Size, handles_each: Size, kept: Size) -> Int {
+  var heap = Heap.new()
+  for _ in 0..kept {
+    _ = heap.strong_handle(heap.allocate(Layout { numbers: 127 }))
+  }
+
+  start = Clock.monotonic()
+  for _ in 0..count {
+    cell = heap.allocate(Layout { numbers: 1 })
+    for _ in 0..handles_each { _ = heap.weak_handle(cell) }
+    if heap.should_collect() {
+      for handle in heap.collect([]).cleared { heap.release(handle) }
+    }
+  }
+
+  print_time("short-lived cells with {handles_each} weak handles each", start, count)
+  heap.reserved_bytes()
+}
+
+fn weak_handles_take_no_space() {
+  check(watched_cells(3_000_000, 3, kept: 0) == 1_048_576, "the heap is just its least budget")
+  for handles_each in [0, 2] {
+    reserved = watched_cells(30_000_000, handles_each, kept: 1024)
+    check(reserved == 3_153_920, "weak handles don't change the heap's size")
+  }
+}
+
 // Each buffer passes over a wide hole and many narrow ones, so its pages have to find their way
 // back to the last hole of all. This would take minutes if an offer looked at each hole.
 fn unused_buffers(holes: Size, count: Size) {
@@ -230,5 +259,6 @@ fn main() {
   random_graph(30, 200_000)
   held_chain(3_200_000)
   many_handles(2_000_000)
+  weak_handles_take_no_space()
   unused_buffers(250_000, 1_000_000)
 }

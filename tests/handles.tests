@@ -150,6 +150,28 @@ test "an unreleased handle takes no heap space, but puts off a collection as a s
   expect heap.should_collect()
 }
 
+fn cells_until_due(edit heap: Heap) -> Int {
+  var count = 0
+  while not heap.should_collect() {
+    _ = heap.allocate(Layout { numbers: 1 })
+    count += 1
+  }
+
+  count
+}
+
+test "a handle doesn't put off the collection after the one that clears it, but does later ones" {
+  var heap = Heap.new(min_budget_bytes: 0)
+  cell = heap.allocate(Layout { numbers: 1 })
+  for _ in 0..100 { _ = heap.weak_handle(cell) }
+  for _ in 0..50 { _ = heap.strong_handle(null) }
+
+  heap.collect([])
+  expect cells_until_due(edit heap) == 25
+  heap.collect([])
+  expect cells_until_due(edit heap) == 75
+}
+
 type Misuse =
   | read_released
   | set_released
