@@ -1,7 +1,7 @@
 // Held pages can't move, so they cut the free pages into holes. These check that the heap still
 // stays in proportion to what it keeps.
 
-import ../mostlycopy { Heap, Layout }
+import ../mostlycopy { Heap, Layout, null }
 
 const buffer = Layout { numbers: 10_000 }
 const buffer_bytes = 80_008
@@ -101,4 +101,38 @@ test "small objects on the stack don't scatter among the slivers that growing bu
     [:replace_field(8030), :push_new(0), :make_garbage(0), :replace_field(8530)],
     58,
   )
+}
+
+// An object is `kept` until a later one takes its place, or else it's garbage with weak handles.
+type Made = kept(u8) | watched(u8, u8)
+
+test "weak handles on garbage change neither when a collection is due nor the heap's size" (
+  min_budget_bytes: u8,
+  pattern: List<Made>,
+) {
+  var heap = Heap.new(min_budget_bytes), unwatched = Heap.new(min_budget_bytes)
+  (root, unwatched_root) = (heap.strong_handle(null), unwatched.strong_handle(null))
+  for _ in 0..20 {
+    for made in pattern {
+      match made {
+        :kept(numbers) => {
+          heap.set_target(root, heap.allocate(Layout { numbers }))
+          unwatched.set_target(unwatched_root, unwatched.allocate(Layout { numbers }))
+        }
+        :watched(numbers, handles) => {
+          object = heap.allocate(Layout { numbers: numbers % 8 })
+          for _ in 0..handles % 8 { _ = heap.weak_handle(object) }
+          _ = unwatched.allocate(Layout { numbers: numbers % 8 })
+        }
+      }
+
+      expect heap.should_collect() == unwatched.should_collect()
+      if heap.should_collect() {
+        for handle in heap.collect([]).cleared { heap.release(handle) }
+        unwatched.collect([])
+      }
+
+      expect heap.reserved_bytes() == unwatched.reserved_bytes()
+    }
+  }
 }
