@@ -38,7 +38,7 @@ fn main() {
 | `number(object, i)`, `set_number(object, i, value)` | Read and write a word that the collector never looks at. |
 | `layout(object)` | Says how many references and numbers an object has. |
 | `find(word)` | Returns the object that a word lands in, if any. Every byte of it counts, and the one just past its end doesn't. |
-| `should_collect()` | Is true once you've allocated as much as the last collection kept plus 8 bytes for each of its stack words and unreleased handles, and at least `min_budget_bytes`. |
+| `should_collect()` | Is true once you've allocated as much as the last collection kept plus 8 bytes for each of its stack words and unreleased handles, and at least `min_budget_bytes`. The handles that it cleared itself don't count. |
 | `collect(stack)` | Frees what the stack and the strong handles can't reach, and returns a `Report`. |
 | `used_bytes()`, `reserved_bytes()` | Return the space that's taken, and the size of the whole heap. Neither counts handles. |
 
@@ -99,9 +99,11 @@ closing scratch.txt
 | `strong_handle(target)`, `weak_handle(target)` | Make a handle. A target is `null` or the address of an object's first byte. |
 | `target(handle)` | Returns the target's present address. Read it again after a collection. |
 | `set_target(handle, target)` | Sets another target, even if the handle was cleared. |
-| `release(handle)` | Ends the handle, and every copy of it. Until then, even a cleared one takes memory, and time in each collection. |
+| `release(handle)` | Ends the handle, and every copy of it. |
 
-None of these collects or moves an object, and each takes constant time on average. A handle can be copied, compared with `==` and used as a map's key. No two that one heap has made are equal, and using a released one always panics. Use a handle only with the heap that made it, since another may take it for one of its own.
+**Release each cleared handle before the next collection,** as the example does, unless you give it another target. One that you leave keeps its place in the table of handles, and takes time in every collection. From the next collection on, it also adds 8 bytes to what's allocated before one is due. So if you never release them, the table and the heap both grow without end.
+
+None of these calls collects or moves an object, and each takes constant time on average. A handle can be copied, compared with `==` and used as a map's key. No two that one heap has made are equal, and using a released one always panics. Use a handle only with the heap that made it, since another may take it for one of its own.
 
 ## The report
 `report.words` has a row for each stack word that landed in an object, with its `slot`, `word` and `object`. Space that several words share is charged to the first of them.

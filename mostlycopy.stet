@@ -265,14 +265,17 @@ pub fn Heap.collect(edit self, stack: [u64]) -> ignorable Report {
   proof outcome.keeps_roots(@collector.done, @space)
   proof outcome.keeps_contents(@collector.done, @space)
   proof outcome.has_only_survivors(@collector.done, @space)
-  budget = max(@min_budget_bytes, @used_bytes() + (stack.size + @handles.count()) * word_bytes)
+
+  // If the handles that were just cleared counted, each collection could clear more than the last.
+  root_words = stack.size + @handles.count() - held_back.cleared.size
+  budget = max(@min_budget_bytes, @used_bytes() + root_words * word_bytes)
   @due_at_words = @pages.used_words() + budget.ceil_div(word_bytes)
   held_back
 }
 
 // Whether enough has been allocated to pay for a collection: as much as the last one kept, plus the
-// stack that it read and a word for each handle. A runtime asks this wherever its stack is
-// complete.
+// stack that it read and a word for each handle that it didn't clear. A runtime asks this wherever
+// its stack is complete.
 pub fn Heap.should_collect(self) -> Bool { @pages.used_words() >= @due_at_words }
 
 // Returns the object that a word lands inside, if there is one, in constant time. Any byte of the

@@ -231,8 +231,9 @@ pub fn PlainHeap.collect(edit self, stack: [u64]) -> Report {
     @top = page + 1
   }
 
-  @due_at_bytes =
-    @used_bytes() + max(@min_budget_bytes, @used_bytes() + 8 * (stack.size + @handles.size))
+  cleared = @update_handles(collection)
+  counted = @handles.count((handle, _) => not cleared.has(handle))
+  @due_at_bytes = @used_bytes() + max(@min_budget_bytes, @used_bytes() + 8 * (stack.size + counted))
   words = List.filled_by(roots.size, index => {
     (slot, object, pages) = roots[index]
     DoubtfulWord {
@@ -245,7 +246,7 @@ pub fn PlainHeap.collect(edit self, stack: [u64]) -> Report {
     }
   })
 
-  Report { words, handle_bytes, cleared: @update_handles(collection) }
+  Report { words, handle_bytes, cleared }
 }
 
 // Returns the handles that it cleared.
