@@ -247,6 +247,26 @@ fn unused_buffers(holes: Size, count: Size) {
   check(heap.reserved_bytes() == reserved, "the heap hasn't grown")
 }
 
+// No buffer fits between two held pages, so each leaves the run of pages that the cells are in.
+fn cells_between_unused_buffers() {
+  var heap = Heap.new(), stack = List<u64>(), rounds = 0
+  for count in 1..=65_536 {
+    cell = heap.allocate(Layout { numbers: 1 })
+    if count % 4096 == 0 { stack.push(cell) }
+  }
+
+  heap.collect(stack)
+  start = Clock.monotonic()
+  while not heap.should_collect() {
+    _ = heap.allocate(Layout { numbers: 1 })
+    check(heap.give_back(heap.allocate(Layout { numbers: 8191 })), "each buffer is taken back")
+    rounds += 1
+  }
+
+  print_time("cells made between buffers of 64 KB that are given back", start, rounds)
+  check(rounds == 65_536, "the buffers bring no collection nearer")
+}
+
 fn main() {
   tiny_heaps(100_000)
   short_lived(50_000_000)
@@ -261,4 +281,5 @@ fn main() {
   many_handles(2_000_000)
   weak_handles_take_no_space()
   unused_buffers(250_000, 1_000_000)
+  cells_between_unused_buffers()
 }

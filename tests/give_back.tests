@@ -100,6 +100,20 @@ test "a large object that passed over free pages is taken back, with the rest of
   expect heap.allocate(Layout { numbers: 2000 }) == b
 }
 
+test "a large object that left a gap in front of it is taken back, with the gap" {
+  var heap = Heap.new()
+  _ = heap.allocate(Layout { numbers: 1023 })
+  a = heap.allocate(cell)
+  heap.collect([a])
+  _ = heap.allocate(cell)
+  expect heap.used_bytes() == 528
+
+  b = heap.allocate(Layout { numbers: 2000 })
+  expect heap.give_back(b)
+  expect heap.used_bytes() == 528
+  expect heap.allocate(Layout { numbers: 2000 }) == b
+}
+
 test "an offer is declined until no field of another object refers to the object" {
   var heap = Heap.new()
   owner = heap.allocate(Layout { references: 2 })
