@@ -95,9 +95,9 @@ pub inline fn Heap.allocate(edit self, layout: Layout) -> Address {
     and made.is_blank(layout)
     and @matches_except(old self, result)
 
-  // It's the newest, and to take it back would leave only a gap of less than a page.
+  // It's the newest, and to take it back would leave none of its bytes in use, and no gap.
   claim @newest_object() == result
-  claim (old self).used_bytes() <= @used_bytes_without_newest() < (old self).used_bytes() + 512
+  claim @used_bytes_without_newest() == (old self).used_bytes()
 
   if layout.words() > small_words or @pages.room() < small_words { return @allocate_any(layout) }
   proof free_words_are_vacant(@pages, @space, @pages.next, @pages.next + small_words)
@@ -112,7 +112,7 @@ fn Heap.allocate_any(edit self, layout: Layout) -> Address {
     and not (old @space).is_object(result)
     and @space.adds(old @space, position(result), layout)
   claim @newest_object() == result
-  claim (old self).used_bytes() <= @used_bytes_without_newest() < (old self).used_bytes() + 512
+  claim @used_bytes_without_newest() == (old self).used_bytes()
 
   at = @pages.reserve(edit @space, layout.words())
   proof free_words_are_vacant(old @pages, old @space, at, @pages.last_end())

@@ -1,3 +1,4 @@
+import random
 import sim
 import tasks
 
@@ -159,4 +160,28 @@ test "an object's references to itself don't keep it, and nor do those to an ear
   for index in 0..3 { heap.set_reference(object, index, object) }
   heap.set_reference(object, 0, null)
   expect heap.give_back(object)
+}
+
+// Objects of under a page, of a few pages, and of more than the heap grows by are all common.
+fn draw_layout(edit rng: random.Rng) -> Layout { Layout { numbers: rng.below(2 << rng.below(13)) } }
+
+test "a heap that takes objects back goes on just like one that never made them" (seed: u64) {
+  var rng = random.new(seed), heap = Heap.new(100_000), without = Heap.new(100_000)
+  var stack = List.filled(20, null)
+  for _ in 0..200 {
+    layout = draw_layout(edit rng)
+    object = heap.allocate(layout)
+    if rng.chance(0.5) {
+      expect heap.give_back(object)
+    } else {
+      expect object == without.allocate(layout)
+      if rng.chance(0.3) { stack[rng.below(stack.size)] = object }
+    }
+
+    expect heap.used_bytes() == without.used_bytes()
+    expect heap.should_collect() == without.should_collect()
+    if heap.should_collect() or rng.chance(0.05) {
+      expect heap.collect(stack) == without.collect(stack)
+    }
+  }
 }

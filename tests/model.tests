@@ -244,9 +244,7 @@ fn offer_and_compare(edit model: Model, edit heap: Heap, id: Size) -> ignorable 
   expect is_taken == (model.newest?.id == id and not model.is_referred_to(id))
   expect heap.reserved_bytes() == reserved
   if is_taken and model.newest.take() is some(newest) {
-    // A gap is the rest of a page, and only an object that starts a page can have left one.
     expect heap.used_bytes() == newest.used_before
-      or object.address % 512 == 0 and heap.used_bytes() == newest.used_before.round_up(512)
     model.existing.retain(other => other != id)
   } else {
     expect heap.used_bytes() == used
