@@ -14,7 +14,7 @@
 8. A weak handle keeps nothing alive, and is cleared and listed by just the collection that frees its target.
 9. No two handles that one heap has made are equal, and a released one never works again.
 10. No reference field or handle ever dangles.
-11. An object that's taken back is gone, and its space can be allocated again at once.
+11. An object that's taken back is gone, and its space can be allocated again at once. It leaves no bytes in use, and brings no collection nearer.
 12. An offer that's declined changes nothing.
 
 ## Other rules

@@ -64,7 +64,7 @@ The heap takes an object back if both of these hold. Otherwise nothing changes, 
 - It's the *newest*: the last that was allocated, with no collection since. Taking it back doesn't make the one before it the newest.
 - No handle, strong or weak, and no field of another object refers to it now. So overwrite those fields and release those handles first.
 
-An object that's taken back is gone. **The heap can't see your stack, so drop the address yourself.** Using it panics until another object takes its place, as the next one does if it has the same layout and there's no collection between. The used bytes go back to what they were, apart from a gap of less than a page that the object may have left in front of it. The reserved bytes don't change. An offer never collects, and takes about as long as an allocation.
+An object that's taken back is gone. **The heap can't see your stack, so drop the address yourself.** Using it panics until another object takes its place, as the next one does if it has the same layout and there's no collection between. The used bytes go back to exactly what they were, and later objects go where they would have gone if it had never been made. The reserved bytes don't change. An offer never collects, and takes about as long as an allocation.
 
 ## Handles
 A `Handle` refers to an object from outside the heap, and stays right across collections. It holds no page, so its target is copied like one that a field reaches. A *strong* handle keeps its target alive, which suits a global. A *weak* one keeps nothing alive, which suits a symbol table, or a file to close. The collection that frees its target clears it to `null`, and lists it.
@@ -144,7 +144,7 @@ test/interpreter.stet is an interpreter's run of 100 million allocations, which 
 - `allocate` makes a blank object and changes no other. A field gives back what was last put in it, and a write changes only that field.
 - Objects never overlap, and no reference or handle dangles.
 - `give_back` says yes exactly when the object is the newest and no handle or other object refers to it. If it says no, nothing has changed.
-- If it says yes, the object is gone, no word lands in it, and its space is marked free. No other object changes or becomes the newest. The reserved bytes are the same, and the used bytes are what they were before the object was made, plus less than a page.
+- If it says yes, the object is gone, no word lands in it, and its space is marked free. No other object changes or becomes the newest. The reserved bytes are the same, and the used bytes are exactly what they were before the object was made. A collection is still due at the same number of used bytes.
 - An object survives a collection if the stack or a strong handle could reach it, and not otherwise. So a weak handle keeps nothing alive. Nor does a dead object, even on a held page, and no later word can find it.
 - A survivor keeps its layout and its numbers, and each of its references follows its target. So two references to one object still agree, and two objects never become one.
 - A handle gives back the target that it was last given, until a collection or its release. Making, setting or releasing one changes no other handle and no object. A new handle equals none that the heap made before.
@@ -160,7 +160,7 @@ test/interpreter.stet is an interpreter's run of 100 million allocations, which 
 **Only tested,** with examples and against a plain model (tests/model.tests):
 - Copies leave a gap only where "Space and time" says that they do. With objects of mixed sizes, the proofs alone would let up to half of the copies' space be gaps.
 - The pages that a collection frees are used again. tests/growth.tests checks the heap's size under a stack that keeps growing.
-- After an object is taken back, the next of its layout gets its address, and what stays in use is just the gap in front of it.
+- After an object is taken back, the next of its layout gets its address. Later objects and collections are as in a heap that never made it (tests/give_back.tests).
 - The exact answers of `used_bytes`, `reserved_bytes` and `should_collect`.
 - The methods that give the report's totals, `held_back_bytes` and the printed table.
 - A released handle's memory is used again (heap/handles.tests).

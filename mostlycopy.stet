@@ -59,12 +59,15 @@ pub type Heap {
   // No handle dangles.
   claim @handles.are_sound(@space)
   claim @collector.is_idle()
-  // No object follows the newest in its run, and all that refers to the newest is counted.
-  claim @newest.object == no_object or @newest.is_last(@space, @pages)
+  // The newest object's allocation can be undone, and all that refers to it is counted.
+  claim @newest.object == no_object or @newest.can_undo(@space, @pages)
   claim @newest.object == no_object or @newest.has_right_count(@space, @handles)
   claim every pub method except [allocate, give_back, collect] {
-    @newest_object() == (old self).newest_object() and identical(@pages, old @pages)
+    @newest_object() == (old self).newest_object()
+      and @used_bytes_before_newest() == (old self).used_bytes_before_newest()
+      and identical(@pages, old @pages)
   }
+  claim every pub method except [collect] { @due_at_words == old @due_at_words }
   claim every pub method except [collect, strong_handle, weak_handle, set_target, release] {
     identical(@handles, old @handles)
   }
@@ -95,15 +98,15 @@ pub inline fn Heap.allocate(edit self, layout: Layout) -> Address {
     and made.is_blank(layout)
     and @matches_except(old self, result)
 
-  // It's the newest, and to take it back would leave none of its bytes in use, and no gap.
+  // It's the newest, and to take it back would leave just the bytes in use that were before.
   claim @newest_object() == result
-  claim @used_bytes_without_newest() == (old self).used_bytes()
+  claim @used_bytes_before_newest() == (old self).used_bytes()
 
   if layout.words() > small_words or @pages.room() < small_words { return @allocate_any(layout) }
   proof free_words_are_vacant(@pages, @space, @pages.next, @pages.next + small_words)
   at = @pages.advance(layout.words())
   @space.create_small(at, layout)
-  @newest = Newest { object: address_of(at) }
+  @newest = Newest { object: address_of(at), pages_before: proof_only(old @pages) }
   address_of(at)
 }
 
@@ -112,14 +115,14 @@ fn Heap.allocate_any(edit self, layout: Layout) -> Address {
     and not (old @space).is_object(result)
     and @space.adds(old @space, position(result), layout)
   claim @newest_object() == result
-  claim @used_bytes_without_newest() == (old self).used_bytes()
+  claim @used_bytes_before_newest() == (old self).used_bytes()
 
   at = @pages.reserve(edit @space, layout.words())
-  proof free_words_are_vacant(old @pages, old @space, at, @pages.last_end())
+  proof free_words_are_vacant(old @pages, old @space, at, at + layout.words())
   proof memory.growth_keeps_objects(old @space, @space, at, at + layout.words())
   @space.create(at, layout)
   proof newest.starts_uncounted(old @space, @space, address_of(at), layout)
-  @newest = Newest { object: address_of(at) }
+  @newest = Newest { object: address_of(at), pages_before: proof_only(old @pages) }
   address_of(at)
 }
 
@@ -147,7 +150,7 @@ pub fn Heap.give_back(edit self, object: Address) -> ignorable Bool {
     }
   }
 
-  claim if result { @used_bytes() == was.used_bytes_without_newest() }
+  claim if result { @used_bytes() == was.used_bytes_before_newest() }
   claim @reserved_bytes() == was.reserved_bytes() and @due_at_words == was.due_at_words
 
   at = @space.locate(object)
@@ -437,10 +440,8 @@ pub spec fn Heap.newest_object(self) -> u64? {
   if @newest.object == no_object { none } else { @newest.object }
 }
 
-// The bytes that would be in use if the newest object were taken back.
-pub spec fn Heap.used_bytes_without_newest(self) -> Int {
-  8 * @pages.used_words_before(position(@newest.object))
-}
+// The bytes that were in use just before the newest object was allocated.
+pub spec fn Heap.used_bytes_before_newest(self) -> Int { 8 * @newest.pages_before.used_words() }
 
 // Whether a handle or another object refers to an object.
 pub spec fn Heap.is_referred_to(self, object: u64) -> Bool {

@@ -51,6 +51,8 @@ pub fn Holes.set(edit self, index: Int, run: Run) {
   @longest[node] = run.page_count()
   while node > 1 {
     node /= 2
-    @longest[node] = max(@longest[2 * node], @longest[2 * node + 1])
+    pages = max(@longest[2 * node], @longest[2 * node + 1])
+    if @longest[node] == pages { return }
+    @longest[node] = pages
   }
 }

@@ -18,6 +18,9 @@ pub data Newest {
 
   // How many handles, and fields of other objects, refer to it.
   referrers: Int = 0,
+
+  // The pages as they were just before it was allocated.
+  pages_before: ProofOnly<Pages> = proof_only(Pages.new()),
 }
 
 // Counts a change to a handle, or to a field of another object.
@@ -27,13 +30,20 @@ pub inline fn Newest.retarget(edit self, from: Address, to: Address) {
 
 // The claims are written in these terms.
 
-// The object exists, and is the last in the last run.
-pub spec fn Newest.is_last(self, space: Memory, pool: Pages) -> Bool {
+// The object exists, and the pages can go back to how they were, with its words free and every
+// other object's used.
+pub spec fn Newest.can_undo(self, space: Memory, pool: Pages) -> Bool {
   at = position(@object)
   space.is_object(@object)
-    and pool.is_in_last_run(at)
-    and space.end_of(at) <= pool.last_end()
-    and every later in at + 1..pool.last_end() { not space.starts_at(later) }
+    and pool.can_undo(@pages_before, at)
+    and @pages_before.is_valid()
+    and @pages_before.limit <= space.words.size
+    and (every word in at..space.end_of(at) { @pages_before.is_free(word) })
+    and every other in 0..space.words.size {
+      if other != at and space.starts_at(other) {
+        every word in other..space.end_of(other) { @pages_before.is_used(word) }
+      }
+    }
 }
 
 pub spec fn Newest.has_right_count(self, space: Memory, table: Handles) -> Bool {

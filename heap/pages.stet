@@ -35,7 +35,27 @@ pub type Pages {
 
   // The index of the hole that it came from, unless it's at the top.
   open_hole: Int? = none,
+
+  // This is none if the words that were handed out last fitted in the open run.
+  undo: Undo? = none,
 }
+
+// How the pages were before `reserve` made room for an object.
+type Undo {
+  top: Size,
+  closed_count: Size,
+  closed_words: Size,
+  start: Size,
+  next: Size,
+  limit: Size,
+  open_hole: Int?,
+
+  // The hole that the object went to and its index, unless it went to the top.
+  taken_hole: (Int, Run)? = none,
+}
+
+// What stands in the list of holes for the one that's open.
+const no_run = Run { first: 0, end: 0 }
 
 pub fn Pages.new() -> Pages {
   claim result.is_valid() and result.limit == 0
@@ -59,14 +79,15 @@ pub inline fn Pages.reserve(edit self, edit space: Memory, size: Int) -> Size {
   }
 
   claim if (old self).is_valid() { @used_words() <= (old self).used_words() + with_gaps(size) }
-  claim if (old self).is_valid() and size > 0 { @can_undo(old self, result, result + size) }
+  claim if (old self).is_valid() and size > 0 { @can_undo(old self, result) }
 
   if size <= @room() { return @advance(size) }
 
   needed = size.ceil_div(page_words)
-  @make_room(edit space, needed)
+  undo = @make_room(edit space, needed)
   at = @advance(size)
   if needed > wide_hole_pages and @is_above_wide_hole() { @close() }
+  @undo = undo
   at
 }
 
@@ -75,54 +96,57 @@ pub inline fn Pages.advance(edit self, size: Size) -> Size {
   require size <= @room()
   claim result == old @next and @next == result + size and @limit == old @limit
   claim if (old self).is_valid() { @hands_out(old self, result, result + size) }
+  claim @can_undo(old self, result)
 
   at = @next
   @next += size
+  @undo = none
   at
 }
 
-// Frees the words that were handed out last, which begin at `at`. If as many are asked for next,
-// they'll be the same ones.
+// Frees the words that were handed out last, which begin at `at`. Later objects go just where they
+// would have gone if those had never been asked for.
 pub fn Pages.take_back(edit self, at: Size) {
-  claim @limit == old @limit
-  claim if (old self).is_valid() and (old self).is_in_last_run(at) {
-    @frees(old self, at, (old self).last_end())
+  claim every was: Pages {
+    if (old self).can_undo(was, at) { @is_like(was) }
   }
 
-  if @limit > 0 { @next = at } else { @free_last_run(at) }
+  if @undo is some(undo) { @restore(undo) } else { @next = at }
 }
 
-// Frees a run that `reserve` opened for one large object, and closed at once. Its pages rejoin the
-// hole that they came from, or the top. To open it again would let small objects follow it up.
-fn Pages.free_last_run(edit self, at: Size) {
-  run = @closed.pop() else panic("no run is in use")
-  if run.first * page_words != at { panic("the last object shares its run") }
-  @closed_words -= run.page_count() * page_words
-  if run.end == @top {
-    @top = run.first
-    return
-  }
-
-  // No run is open, so every hole is in its place in the order.
-  index = @holes.runs.partition_point(hole => hole.first < run.end)
-  spare = @holes.runs[index]
-  if spare.first != run.end { panic("no hole follows the last run") }
-  @holes.set(index, Run { first: run.first, end: spare.end })
+fn Pages.restore(edit self, undo: Undo) {
+  if undo.open_hole is some(index) { @holes.set(index, no_run) }
+  if undo.taken_hole is some((index, run)) { @holes.set(index, run) }
+  @closed.truncate(undo.closed_count)
+  (@top, @closed_words, @open_hole) = (undo.top, undo.closed_words, undo.open_hole)
+  (@start, @next, @limit) = (undo.start, undo.next, undo.limit)
+  @undo = none
 }
 
 // Opens the lowest hole that has `needed` pages, or else raises the top.
-fn Pages.make_room(edit self, edit space: Memory, needed: Int) {
+fn Pages.make_room(edit self, edit space: Memory, needed: Int) -> Undo {
   claim space.extends(old space)
   claim if (old self).is_valid() { @follows(old self) }
   claim @next == old @next or @next % 64 == 0
   claim if (old self).is_valid() { @used_words() <= 64 * (old self).used_pages() }
 
+  undo = Undo {
+    top: @top,
+    closed_count: @closed.size,
+    closed_words: @closed_words,
+    start: @start,
+    next: @next,
+    limit: @limit,
+    open_hole: @open_hole,
+  }
+
   if @holes.lowest_fit(needed) is some(index) {
+    hole = @holes.runs[index]
     @close()
-    @open(@holes.runs[index])
+    @open(hole)
     @open_hole = index
-    @holes.set(index, Run { first: 0, end: 0 })
-    return
+    @holes.set(index, no_run)
+    return Undo { ..undo, taken_hole: (index, hole) }
   }
 
   if not @is_open_at_top() {
@@ -133,6 +157,7 @@ fn Pages.make_room(edit self, edit space: Memory, needed: Int) {
   @top += max(needed, growth_pages)
   @limit = @top * page_words
   space.grow_to(@top)
+  undo
 }
 
 fn Pages.is_open_at_top(self) -> Bool { @limit == @top * page_words }
@@ -276,6 +301,7 @@ spec fn are_sound_holes(runs: [Run], top: Int) -> Bool {
 pub spec fn Pages.is_valid(self) -> Bool {
   are_sound_holes(@holes.runs, @top)
     and @closed_words == 64 * total_pages(@closed)
+    and (if @open_hole is some(index) { @holes.runs.get(index) == no_run })
     and @start <= @next <= @limit
     and @start % 64 == 0
     and @limit % 64 == 0
@@ -303,38 +329,36 @@ pub spec fn Pages.hands_out(self, was: Pages, first: Int, end: Int) -> Bool {
   @follows(was) and every at in first..end { was.is_free(at) and @is_used(at) }
 }
 
-// Where the used words end in the open run, or else in the last that was closed.
-pub spec fn Pages.last_end(self) -> Int {
-  if @limit > 0 { @next } else { 64 * (@closed.last()?.end else 0) }
+// The same words are used and free as in `was`, and the same run is open.
+pub spec fn Pages.is_like(self, was: Pages) -> Bool {
+  @holes.runs == was.holes.runs
+    and @closed == was.closed
+    and (@top, @closed_words, @open_hole) == (was.top, was.closed_words, was.open_hole)
+    and (@start, @next, @limit) == (was.start, was.next, was.limit)
 }
 
-// A word is used in that run, which shares no page with another.
-pub spec fn Pages.is_in_last_run(self, at: Int) -> Bool {
-  if @limit > 0 { return @start <= at < @next }
-  @closed.last() is some(run)
-    and 64 * run.first <= at < 64 * run.end
-    and every index in 0..@closed.size - 1 { misses(@closed[index], run.first, run.end) }
+// To take back the words from `at` would leave the pages like `was`.
+pub spec fn Pages.can_undo(self, was: Pages, at: Int) -> Bool {
+  if @undo is some(undo) { return @can_restore(was, undo) }
+  at == was.next and Pages { ..self, next: was.next }.is_like(was)
 }
 
-// The words that would be in use if those of the last run were freed from `at` up.
-pub spec fn Pages.used_words_before(self, at: Int) -> Int { @used_words() - (@last_end() - at) }
-
-// The last run has the words from `first` up to `end`. To free it from there up would free nothing
-// that was used in `was`, and leave at most the rest of one page in use that wasn't.
-pub spec fn Pages.can_undo(self, was: Pages, first: Int, end: Int) -> Bool {
-  @is_in_last_run(first)
-    and end <= @last_end()
-    and (every at in first..@last_end() { was.is_free(at) })
-    and was.used_words() <= @used_words_before(first) < was.used_words() + 64
-}
-
-// The words from `first` up to `end` are free, and any other that was used still is.
-pub spec fn Pages.frees(self, was: Pages, first: Int, end: Int) -> Bool {
-  @is_valid()
-    and @used_words() == was.used_words() - (end - first)
-    and (every at in first..end { @is_free(at) })
-    and every at: Size {
-      if was.is_used(at) and not first <= at < end { @is_used(at) }
+// An Undo has all that has changed since `was`.
+spec fn Pages.can_restore(self, was: Pages, undo: Undo) -> Bool {
+  (undo.top, undo.closed_words, undo.open_hole) == (was.top, was.closed_words, was.open_hole)
+    and (undo.start, undo.next, undo.limit) == (was.start, was.next, was.limit)
+    and undo.closed_count <= @closed.size
+    and @closed[..undo.closed_count] == was.closed
+    and @holes.runs.size == was.holes.runs.size
+    and every index, hole in was.holes.runs {
+      hole
+        == if undo.taken_hole is some((taken, run)) and taken == index {
+          run
+        } else if undo.open_hole == index {
+          no_run
+        } else {
+          @holes.runs[index]
+        }
     }
 }
 

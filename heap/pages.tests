@@ -47,7 +47,7 @@ test "words that are taken back are the next to be handed out, wherever they wer
   reserved = space.words.size
   for _ in 0..3 {
     pages.take_back(at)
-    expect pages.used_words() == if at % 64 == 0 { used.round_up(64) } else { used }
+    expect pages.used_words() == used
     expect pages.reserve(edit space, size) == at and space.words.size == reserved
   }
 }

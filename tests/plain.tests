@@ -43,6 +43,9 @@ pub type PlainHeap {
   start: Size = 0,
   next: Size = 0,
   limit: Size = 0,
+
+  // A copy of `closed`, `holes`, `top` and the open run, from just before the newest was made.
+  before_newest: (Set<Int>, List<(Int, Int)>, Size, Size, Size, Size)? = none,
 }
 
 pub fn PlainHeap.new(min_budget_bytes: Size) -> PlainHeap {
@@ -74,6 +77,7 @@ pub fn PlainHeap.references(self, object: Address) -> edit [Address] { @object(o
 pub fn PlainHeap.numbers(self, object: Address) -> edit [u64] { @object(object).numbers }
 
 pub fn PlainHeap.allocate(edit self, layout: Layout) -> Address {
+  @before_newest = (@closed, @holes, @top, @start, @next, @limit)
   address = @place(Object {
     references: List.filled(layout.references, 0),
     numbers: List.filled(layout.numbers, 0),
@@ -91,24 +95,10 @@ pub fn PlainHeap.give_back(edit self, address: Address) -> Bool {
     return false
   }
 
-  if @start <= at < @next { @next = at } else { @free(pages_of(at, @object(address).size())) }
+  (@closed, @holes, @top, @start, @next, @limit) = @before_newest else panic("none was made")
   @objects.swap_remove(at)
   @newest = none
   true
-}
-
-// Each page joins the free ones just above it.
-fn PlainHeap.free(edit self, pages: [Int]) {
-  for page in reverse pages {
-    @closed.swap_remove(page)
-    if page + 1 == @top {
-      @top = page
-    } else {
-      above = @holes.filter(hole => hole.1 == page + 1).sum(hole => hole.0)
-      @holes.retain(hole => hole.1 != page + 1)
-      @holes.push((above + 1, page))
-    }
-  }
 }
 
 // Only a real heap can make a Handle, so this is given one.
