@@ -1,6 +1,8 @@
 // Checks README.md's estimate of the heap's size, in runs that follow its advice.
 
-import ../mostlycopy { Address, Heap, Layout }
+import random
+
+import ../mostlycopy { Address, Handle, Heap, Layout }
 
 const cell = Layout { numbers: 1 }
 const buffer = Layout { numbers: 8191 }
@@ -10,6 +12,7 @@ type Runtime {
   heap: Heap,
   min_budget_bytes: Size,
   stack: List<u64> = [],
+  handles: List<Handle> = [],
 
   // The estimate's terms. Each is the most that it has been so far.
   kept_bytes: Int = 0,
@@ -39,6 +42,7 @@ fn Runtime.allocate_until_due(edit self, layout: Layout) {
 
 fn Runtime.collect(edit self) {
   report = @heap.collect(@stack)
+  for handle in report.cleared { @heap.release(handle) }
   @kept_bytes = max(@kept_bytes, @heap.used_bytes())
   @holding_words = max(@holding_words, report.words.count(word => word.held_bytes > 0))
   expect @heap.reserved_bytes() <= @estimate()
@@ -79,4 +83,64 @@ test "the estimate covers copies that cut off pages, with nothing on the stack" 
 
   runtime.allocate_until_due(buffer)
   expect runtime.kept_bytes == 8192 and runtime.heap.reserved_bytes() > 2_000_000
+}
+
+// What a runtime does with an object that it has just made.
+type Use = push | keep_by_handle | keep_by_field | watch | give_back | drop
+
+fn Runtime.use(edit self, object: Address, use: Use) {
+  match use {
+    :push => @stack.push(object)
+    :keep_by_handle => @handles.push(@heap.strong_handle(object))
+    :keep_by_field => {
+      // The object joins the front of a list.
+      handle = @handles.last() else return
+      @heap.set_reference(object, 0, @heap.target(handle))
+      @heap.set_target(handle, object)
+    }
+    :watch => for _ in 0..3 { _ = @heap.weak_handle(object) }
+    :give_back => expect @heap.give_back(object)
+    :drop => {}
+  }
+}
+
+// Draws a number from 1 to 2^bits, with each power of two about as likely as any other.
+fn draw_scale(edit rng: random.Rng, bits: Int) -> Int {
+  high = 1 << rng.between(0, bits)
+  rng.between(high.ceil_div(2), high)
+}
+
+// Makes objects of one size, from 16 bytes to 256 KB, until they come to about `bytes`. It keeps a
+// few of them, evenly spaced.
+fn Runtime.run_phase(edit self, edit rng: random.Rng, bytes: Int) {
+  words = 1 + draw_scale(edit rng, 15)
+  total = bytes.ceil_div(8 * words)
+  spacing = max(total / draw_scale(edit rng, 6), draw_scale(edit rng, 8))
+  rare = Use.all[rng.below(3)]
+  common = Use.all[rng.between(3, 5)]
+  for count in 1..=total {
+    object = @allocate(Layout { references: 1, numbers: words - 2 })
+    @use(object, if count % spacing == 0 { rare } else { common })
+  }
+}
+
+fn Runtime.change_roots(edit self, edit rng: random.Rng) {
+  match rng.below(8) {
+    0 => @stack.truncate(rng.between(0, @stack.size))
+    1 => @stack.grow_by(draw_scale(edit rng, 18), 7)
+    2 => for handle in @handles.split_off(rng.between(0, @handles.size)) { @heap.release(handle) }
+    3 => for _ in 0..draw_scale(edit rng, 16) { @handles.push(@heap.strong_handle(0)) }
+    4 => @collect()
+    else => {}
+  }
+}
+
+test "the estimate covers drawn runs that mix very different sizes" (seed: u64) {
+  var rng = random.new(seed)
+  phase_bytes = 16_384 * draw_scale(edit rng, 6)
+  var runtime = Runtime.new(if rng.chance(0.25) { 0 } else { phase_bytes })
+  for _ in 0..8 {
+    runtime.run_phase(edit rng, phase_bytes)
+    runtime.change_roots(edit rng)
+  }
 }
