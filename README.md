@@ -122,7 +122,22 @@ Printing a report lists the costliest word first. If `handle_bytes` isn't 0, a l
 ## Space and time
 A page is 512 bytes. An object takes 8 bytes for its header and 8 for each field, has fewer than 2^31 fields of each kind, and may cross pages. Objects go end to end until one doesn't fit in the rest of its run of free pages. That one goes to the lowest run that has room, and leaves a gap that's smaller than both itself and a page. If it had to pass over 4 KB of free pages in a row, the rest of its last page is left empty too.
 
-A collection needs room for the copies beside the originals, so expect a heap of three or four times its live data and held pages, plus `min_budget_bytes` and a few of its largest objects. Each word that holds a page can also cut off up to 4 KB of free pages, which only smaller objects can use, and which the report doesn't count. The heap keeps its freed pages for reuse, and never shrinks. The table of handles takes about 50 bytes for each of the most that it has had at once.
+**The estimate.** If you collect when it's due or sooner, and release cleared handles before the next collection, then however long you run, plan for a heap of at most:
+
+```text
+3 × (budget + 2 × kept + largest) + words × largest + 32 KB
+```
+
+| Term | The most that this ever is |
+|-|-|
+| kept | `used_bytes()` just after a collection, which is the held pages and the copies of the other live objects |
+| budget | *kept* plus 8 bytes for each stack word and each handle, or `min_budget_bytes` if that's more. Every word of the stack counts, even a plain number. A handle doesn't count in the collection that clears it. |
+| largest | The size of an object, even one that's given back. If you make several between two calls of `should_collect`, it's their total. |
+| words | The number of stack words that hold pages in one collection |
+
+The sum in brackets is what can be in use at once, since a collection needs room for the copies beside the originals. Many runs take no more than that. The rest is for free pages that lie between kept ones, in runs too short for a large object. **A word that holds one page can cut off nearly as much as your largest object,** and the report doesn't count that. Copies can cut off pages too, even with nothing on the stack. The heap keeps its freed pages for reuse, and never shrinks.
+
+The table of handles takes about 50 bytes for each of the most that it has had at once.
 
 test/interpreter.stet is an interpreter's run of 100 million allocations, which writes and reads every field and keeps 100 MB alive. It takes 12 s, of which 2.6 s is its 65 collections, and peaks at 306 MB. The times below are from test/large.stet. All are from one core of a busy x86-64 machine, and about halve when it's quiet.
 
@@ -159,7 +174,8 @@ test/interpreter.stet is an interpreter's run of 100 million allocations, which 
 
 **Only tested,** with examples and against a plain model (tests/model.tests):
 - Copies leave a gap only where "Space and time" says that they do. With objects of mixed sizes, the proofs alone would let up to half of the copies' space be gaps.
-- The pages that a collection frees are used again. tests/growth.tests checks the heap's size under a stack that keeps growing.
+- The heap stays within the estimate. tests/estimate.tests checks it on drawn runs that mix objects of 16 bytes to 256 KB with deep stacks, handles and offers, and on runs that are made to cut off pages.
+- The pages that a collection frees are used again. tests/growth.tests checks the heap's size under a stack that keeps growing, and that weak handles on garbage don't change it.
 - After an object is taken back, the next of its layout gets its address. Later objects and collections are as in a heap that never made it (tests/give_back.tests).
 - The exact answers of `used_bytes`, `reserved_bytes` and `should_collect`.
 - The methods that give the report's totals, `held_back_bytes` and the printed table.

@@ -2,7 +2,7 @@
 
 import random
 
-import ../mostlycopy { Address, Handle, Heap, Layout }
+import ../mostlycopy { Address, Handle, Heap, Layout, null }
 
 const cell = Layout { numbers: 1 }
 const buffer = Layout { numbers: 8191 }
@@ -12,10 +12,13 @@ type Runtime {
   heap: Heap,
   min_budget_bytes: Size,
   stack: List<u64> = [],
+
+  // These are all strong. A weak handle is only put on garbage, so the next collection clears it.
   handles: List<Handle> = [],
 
   // The estimate's terms. Each is the most that it has been so far.
   kept_bytes: Int = 0,
+  roots: Int = 0,
   largest_bytes: Int = 0,
   holding_words: Int = 0,
 }
@@ -25,7 +28,8 @@ fn Runtime.new(min_budget_bytes: Size) -> Runtime {
 }
 
 fn Runtime.estimate(self) -> Int {
-  4 * (@kept_bytes + @largest_bytes) + @min_budget_bytes + 4096 * @holding_words + 32_768
+  budget = max(@min_budget_bytes, @kept_bytes + 8 * @roots)
+  3 * (budget + 2 * @kept_bytes + @largest_bytes) + @holding_words * @largest_bytes + 32_768
 }
 
 fn Runtime.allocate(edit self, layout: Layout) -> ignorable Address {
@@ -44,6 +48,7 @@ fn Runtime.collect(edit self) {
   report = @heap.collect(@stack)
   for handle in report.cleared { @heap.release(handle) }
   @kept_bytes = max(@kept_bytes, @heap.used_bytes())
+  @roots = max(@roots, @stack.size + @handles.size)
   @holding_words = max(@holding_words, report.words.count(word => word.held_bytes > 0))
   expect @heap.reserved_bytes() <= @estimate()
 }
@@ -75,7 +80,7 @@ fn pages(count: Int) -> Layout { Layout { numbers: 64 * count - 1 } }
 test "the estimate covers copies that cut off pages, with nothing on the stack" {
   var runtime = Runtime.new(1 << 20)
   for holes in 0..16 {
-    _ = runtime.heap.strong_handle(runtime.allocate(pages(1)))
+    runtime.use(runtime.allocate(pages(1)), :keep_by_handle)
     runtime.allocate(pages(126 - holes))
     for _ in 0..holes { runtime.allocate(pages(126)) }
     runtime.collect()
@@ -129,7 +134,7 @@ fn Runtime.change_roots(edit self, edit rng: random.Rng) {
     0 => @stack.truncate(rng.between(0, @stack.size))
     1 => @stack.grow_by(draw_scale(edit rng, 18), 7)
     2 => for handle in @handles.split_off(rng.between(0, @handles.size)) { @heap.release(handle) }
-    3 => for _ in 0..draw_scale(edit rng, 16) { @handles.push(@heap.strong_handle(0)) }
+    3 => for _ in 0..draw_scale(edit rng, 16) { @handles.push(@heap.strong_handle(null)) }
     4 => @collect()
     else => {}
   }

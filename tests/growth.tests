@@ -84,7 +84,8 @@ fn expect_heap_in_proportion(level: [Step], growth: Int) {
     }
   }
 
-  // A word may cut off a hole of up to 4 KB, and the heap grows by 32 KB at a time.
+  // Here a word's object is small, and only goes above holes of under 4 KB. The heap grows by 32 KB
+  // at a time.
   expect heap.reserved_bytes() <= 4 * (most_kept + most_made) + 4096 * stack.size + 32_768
 }
 
