@@ -40,7 +40,7 @@ fn main() {
 | `find(word)` | Returns the object that a word lands in, if any. Every byte of it counts, and the one just past its end doesn't. |
 | `should_collect()` | Is true once you've allocated as much as the last collection kept plus 8 bytes for each of its stack words and unreleased handles, and at least `min_budget_bytes`. The handles that it cleared itself don't count. |
 | `collect(stack)` | Frees what the stack and the strong handles can't reach, and returns a `Report`. |
-| `used_bytes()`, `reserved_bytes()` | Return the space that's taken, and the size of the whole heap. Neither counts handles. |
+| `used_bytes()`, `reserved_bytes()` | Return the space that's taken, and the size of the whole heap. Neither counts handles, or what a collection takes outside the heap. |
 
 demo/main.stet is a small stack machine to start from. Build it with `stet build demo/main.stet -o tmp/demo`, and run `tmp/demo`.
 
@@ -137,7 +137,17 @@ A page is 512 bytes. An object takes 8 bytes for its header and 8 for each field
 
 The sum in brackets is what can be in use at once, since a collection needs room for the copies beside the originals. Many runs take no more than that. The rest is for free pages that lie between kept ones, in runs too short for a large object. **A word that holds one page can cut off nearly as much as your largest object,** and the report doesn't count that. Copies can cut off pages too, even with nothing on the stack. The heap keeps its freed pages for reuse, and never shrinks.
 
-The table of handles takes about 50 bytes for each of the most that it has had at once.
+**Outside the heap.** Neither the estimate nor `reserved_bytes` counts the memory below, so add it to your plan. The heap's tables take 13 bytes for each page, and the table of handles takes about 50 bytes for each of the most that it has had at once. A collection takes more. These are measured from the process's peak, with 1 to 10 million of each:
+
+| A collection takes | For each |
+|-|-|
+| About 88 bytes | Stack word that lands in an object, even if they all land in one. So 10 million take 880 MB. A plain number takes nothing. |
+| Up to about 200 bytes in all | Such word that holds a page of its own, with free pages on both sides |
+| About 9.5 bytes | Survivor that has references and is waiting to be scanned, as all the cells of an array do at once. So copying an array of 10 million such cells takes about 95 MB. A chain takes next to nothing. |
+| 8 to 12 bytes | Strong handle that isn't `null` |
+| 16 to 33 bytes | Weak handle that it clears |
+
+The report keeps its rows and its cleared handles until you drop it. The heap keeps its list of free runs, and its room for waiting survivors.
 
 test/interpreter.stet is an interpreter's run of 100 million allocations, which writes and reads every field and keeps 100 MB alive. It takes 12 s, of which 2.6 s is its 65 collections, and peaks at 306 MB. The times below are from test/large.stet. All are from one core of a busy x86-64 machine, and about halve when it's quiet.
 

@@ -395,7 +395,8 @@ pub fn Heap.release(edit self, handle: Handle) {
 // The bytes that are taken, whether they're live or not. Only `collect` and `give_back` free any.
 pub fn Heap.used_bytes(self) -> Int { @pages.used_words() * word_bytes }
 
-// The size of all the heap's pages, in use or free. It never falls.
+// The size of all the heap's pages, in use or free. It never falls. It doesn't count the tables,
+// the handles, or what a collection takes outside the heap.
 pub fn Heap.reserved_bytes(self) -> Int { @space.words.size * word_bytes }
 
 inline fn Heap.check_target(self, target: Address) {
