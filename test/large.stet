@@ -267,6 +267,17 @@ fn cells_between_unused_buffers() {
   check(rounds == 65_536, "the buffers bring no collection nearer")
 }
 
+fn report_of_a_gigabyte() {
+  var heap = Heap.new()
+  object = heap.allocate(Layout { numbers: 130_000_000 })
+  expected = """
+      slot  word                    held      wasted          live     held back
+         0  0x5a0000000000 1,040,000,512         504 1,040,000,008 1,040,000,512
+    1,040,000,008 bytes live (0 copied), 1,040,000,512 held (504 wasted)
+    """
+  check("{heap.collect([object])}" == expected, "the report's columns widen to fit")
+}
+
 fn main() {
   tiny_heaps(100_000)
   short_lived(50_000_000)
@@ -282,4 +293,5 @@ fn main() {
   weak_handles_take_no_space()
   unused_buffers(250_000, 1_000_000)
   cells_between_unused_buffers()
+  report_of_a_gigabyte()
 }

@@ -164,6 +164,16 @@ test "the report counts wasted space when it ranks the words" {
     """
 }
 
+test "the report's first column widens for a slot of a million" {
+  var heap = Heap.new(), stack = List.filled(1_000_000, null)
+  stack.push(heap.allocate(Layout { numbers: 1 }))
+  expect "{heap.collect(stack)}" == """
+       slot  word                  held      wasted        live   held back
+    1000000  0x5a0000000000         512         496          16         512
+    16 bytes live (0 copied), 512 held (496 wasted)
+    """
+}
+
 test "a collection is due after the least budget, or as much as the last one kept and read" {
   var heap = Heap.new(min_budget_bytes: 1024)
   root = block(edit heap, 127)
