@@ -17,6 +17,7 @@
 11. An object that's taken back is gone, and its space can be allocated again at once. It leaves no bytes in use, and brings no collection nearer.
 12. An offer that's declined changes nothing.
 13. If I collect when it's due, and release cleared handles before the next collection, the heap stays within README.md's estimate, however long I run.
+14. Every row of a printed report lines up with its heading.
 
 ## Other rules
 - An object that crosses pages holds all of them, wherever in it the word lands.

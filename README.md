@@ -117,7 +117,7 @@ None of these calls collects or moves an object, and each takes constant time on
 
 The report's own `held_bytes()`, `wasted_bytes()`, `live_bytes()` and `copied_bytes()` are the totals. `report.handle_bytes` is the size of all the objects that strong handles reach. No word is charged for those, but the live and copied totals cover them. `report.cleared` lists the weak handles that this collection cleared, in the order in which they were made.
 
-Printing a report lists the costliest word first. If `handle_bytes` isn't 0, a line such as `8,024 bytes kept by handles` comes just above the totals.
+Printing a report lists the costliest word first. A column widens to fit its widest entry. If `handle_bytes` isn't 0, a line such as `8,024 bytes kept by handles` comes just above the totals.
 
 ## Space and time
 A page is 512 bytes. An object takes 8 bytes for its header and 8 for each field, has fewer than 2^31 fields of each kind, and may cross pages. Objects go end to end until one doesn't fit in the rest of its run of free pages. That one goes to the lowest run that has room, and leaves a gap that's smaller than both itself and a page. If it had to pass over 4 KB of free pages in a row, the rest of its last page is left empty too.
@@ -188,7 +188,7 @@ test/interpreter.stet is an interpreter's run of 100 million allocations, which 
 - The pages that a collection frees are used again. tests/growth.tests checks the heap's size under a stack that keeps growing, and that weak handles on garbage don't change it.
 - After an object is taken back, the next of its layout gets its address. Later objects and collections are as in a heap that never made it (tests/give_back.tests).
 - The exact answers of `used_bytes`, `reserved_bytes` and `should_collect`.
-- The methods that give the report's totals, `held_back_bytes` and the printed table.
+- The methods that give the report's totals, `held_back_bytes` and the printed table, whose columns are checked with drawn entries (heap/report.tests).
 - A released handle's memory is used again (heap/handles.tests).
 - Which free pages an object goes to. tests/same.tests makes the same calls on a plain version of the heap that has no short cuts, and expects the same answers, down to each address.
 

@@ -46,10 +46,11 @@ pub fn Report.copied_bytes(self) -> Int { @live_bytes() - (@held_bytes() - @wast
 // A table with the costliest word first, and then the totals.
 pub Report is Shown {
   fn text(self) -> Text {
-    var out = table_row("slot", "word", ["held", "wasted", "live", "held back"])
+    widths = column_widths(@words)
+    var out = ""
+    add_row(edit out, ["slot", "word", "held", "wasted", "live", "held back"], widths)
     for row in @words.sorted_by(word => -word.held_back_bytes()) {
-      sizes: List<Int> = [row.held_bytes, row.wasted_bytes, row.live_bytes, row.held_back_bytes()]
-      out.add(table_row("{row.slot}", "0x{row.word.hex(12)}", sizes.map(n => n.with_commas())))
+      add_row(edit out, entries(row.slot, row.word, row.sizes()), widths)
     }
 
     if @handle_bytes > 0 {
@@ -62,7 +63,38 @@ pub Report is Shown {
   }
 }
 
-fn table_row(slot: Str, word: Str, sizes: [Text]) -> Text {
-  columns = sizes.map(size => size.pad_start(11)).join(" ")
-  "{slot.pad_start(6)}  {word.pad_end(14)} {columns}\n"
+fn DoubtfulWord.sizes(self) -> [Int; 4] {
+  [@held_bytes, @wasted_bytes, @live_bytes, @held_back_bytes()]
+}
+
+fn entries(slot: Size, word: u64, sizes: [Int; 4]) -> [Text; 6] {
+  [held, wasted, live, held_back] = sizes
+  [
+    "{slot}",
+    "0x{word.hex(12)}",
+    held.with_commas(),
+    wasted.with_commas(),
+    live.with_commas(),
+    held_back.with_commas(),
+  ]
+}
+
+const least_widths = [6, 14, 11, 11, 11, 11]
+
+// A column's widest entry is its largest number, so no other has to be formatted.
+fn column_widths(rows: [DoubtfulWord]) -> List<Int> {
+  var slot: Size = 0, word: u64 = 0, sizes = [0; 4]
+  for row in rows {
+    (slot, word) = (max(slot, row.slot), max(word, row.word))
+    for column, size in row.sizes() { sizes[column] = max(sizes[column], size) }
+  }
+
+  widest = entries(slot, word, sizes)
+  List.filled_by(widest.size, column => max(least_widths[column], widest[column].size))
+}
+
+fn add_row(edit out: Text, row: [Text; 6], widths: [Int]) {
+  out.add("{row[0].pad_start(widths[0])}  {row[1].pad_end(widths[1])}")
+  for column in 2..row.size { out.add(row[column].pad_start(widths[column] + 1)) }
+  out.add("\n")
 }
