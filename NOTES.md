@@ -1,8 +1,5 @@
 # Notes
 
-## Open questions
-- **May the newest object be taken back while something refers to it?** The ticket doesn't say. The offer is declined while a field of another object, even a dead one, or a handle of either kind refers to it. Taking it back would leave a field or a strong handle dangling, against rules 3 and 10, and only a collection may clear a weak handle, by rule 8. A runtime can overwrite the field or release the handle, and offer again.
-
 ## Rules that must always hold
 1. A collection never changes a word of my stack.
 2. If a stack word lands anywhere inside an object, that object and its pages stay where they are.
@@ -23,5 +20,6 @@
 - An object that crosses pages holds all of them, wherever in it the word lands.
 - A word that lands in a gap, a free page or a collected object holds nothing, and has no row in the report.
 - Addresses start at 0x5a00_0000_0000, so that everyday numbers don't land in the heap.
+- An offer is declined while a field of another object refers to the object, even if that other object is dead.
 - An object's references to itself don't stop it from being taken back, and nor do references or handles that no longer refer to it.
 - A handle from another heap needn't be refused: the heap panics, or takes it for one of its own.
