@@ -143,7 +143,7 @@ The sum in brackets is what can be in use at once, since a collection needs room
 |-|-|
 | About 88 bytes | Stack word that lands in an object, even if they all land in one. So 10 million take 880 MB. A plain number takes nothing. |
 | Up to about 200 bytes in all | Such word that holds a page of its own, with free pages on both sides |
-| About 9.5 bytes | Survivor that has references and is waiting to be scanned, as all the cells of an array do at once. So copying an array of 10 million such cells takes about 95 MB. A chain takes next to nothing. |
+| 8 to 10 bytes | Survivor that has references and is waiting to be scanned, as all the cells of an array do at once. So copying an array of 10 million such cells takes about 95 MB beyond the heap. A chain takes next to nothing. |
 | 8 to 12 bytes | Strong handle that isn't `null` |
 | 16 to 33 bytes | Weak handle that it clears |
 
