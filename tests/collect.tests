@@ -164,6 +164,21 @@ test "the report counts wasted space when it ranks the words" {
     """
 }
 
+test "words that cost the same are printed in the stack's order" {
+  var heap = Heap.new()
+  a = heap.allocate(Layout { numbers: 63 })
+  b = heap.allocate(Layout { numbers: 63 })
+  c = heap.allocate(Layout { numbers: 63 })
+  expect "{heap.collect([c, a, b + 511, a])}" == """
+      slot  word                  held      wasted        live   held back
+         0  0x5a0000000400         512           0         512         512
+         1  0x5a0000000000         512           0         512         512
+         2  0x5a00000003ff         512           0         512         512
+         3  0x5a0000000000           0           0           0           0
+    1,536 bytes live (0 copied), 1,536 held (0 wasted)
+    """
+}
+
 test "the report's first column widens for a slot of a million" {
   var heap = Heap.new(), stack = List.filled(1_000_000, null)
   stack.push(heap.allocate(Layout { numbers: 1 }))
@@ -187,6 +202,16 @@ test "a collection is due after the least budget, or as much as the last one kep
   expect not heap.should_collect()
   _ = block(edit heap, 2)
   expect heap.should_collect()
+}
+
+test "a new heap's first collection is due once its least budget is used, even if that's 0" {
+  var heap = Heap.new(min_budget_bytes: 9)
+  _ = heap.allocate(Layout {})
+  expect not heap.should_collect()
+  _ = heap.allocate(Layout {})
+  expect heap.should_collect()
+
+  expect Heap.new(min_budget_bytes: 0).should_collect()
 }
 
 test "a steady turnover of mixed sizes among held pages doesn't keep growing the heap" {

@@ -115,6 +115,38 @@ test "a large object that left a gap in front of it is taken back, with the gap"
   expect heap.allocate(Layout { numbers: 2000 }) == b
 }
 
+test "taking an object back from a later hole reopens the earlier one, and frees the later" {
+  var heap = Heap.new()
+  _ = heap.allocate(Layout { numbers: 127 })
+  a = heap.allocate(Layout { numbers: 63 })
+  _ = heap.allocate(Layout { numbers: 255 })
+  b = heap.allocate(Layout { numbers: 63 })
+  heap.collect([a, b])
+
+  c = heap.allocate(cell)
+  expect c == a - 1024 and heap.used_bytes() == 1040
+  d = heap.allocate(Layout { numbers: 191 })
+  expect d == a + 512 and heap.used_bytes() == 3072
+  expect heap.give_back(d)
+  expect heap.used_bytes() == 1040
+
+  expect heap.allocate(cell) == c + 16
+  expect heap.allocate(Layout { numbers: 255 }) == a + 512
+  expect heap.used_bytes() == 3584
+}
+
+test "an offer to a copy of a heap leaves the original as it was" {
+  var heap = Heap.new()
+  a = heap.allocate(cell)
+  heap.set_number(a, 0, 7)
+
+  var other = copy heap
+  expect other.give_back(a)
+  expect other.used_bytes() == 0
+  expect heap.used_bytes() == 16 and heap.number(a, 0) == 7
+  expect heap.give_back(a)
+}
+
 test "an offer is declined until no field of another object refers to the object" {
   var heap = Heap.new()
   owner = heap.allocate(Layout { references: 2 })
@@ -142,6 +174,20 @@ test "an offer is declined until no handle refers to the object" {
 
   heap.set_target(earlier, null)
   expect heap.give_back(object)
+  expect heap.collect([]).cleared.is_empty()
+}
+
+test "a cleared handle that's given a new target stops an offer, until it's null again" {
+  var heap = Heap.new()
+  handle = heap.weak_handle(heap.allocate(cell))
+  expect heap.collect([]).cleared == [handle]
+
+  b = heap.allocate(cell)
+  heap.set_target(handle, b)
+  expect not heap.give_back(b)
+  heap.set_target(handle, null)
+  expect heap.give_back(b)
+  expect heap.used_bytes() == 0
   expect heap.collect([]).cleared.is_empty()
 }
 

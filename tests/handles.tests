@@ -47,6 +47,22 @@ test "a word isn't charged for what a strong handle reaches, but still holds its
     """
 }
 
+test "a word is charged for its page, but not for the neighbor on it that a handle keeps" {
+  var heap = Heap.new()
+  a = heap.allocate(Layout { numbers: 1 })
+  b = heap.allocate(Layout { numbers: 1 })
+  handle = heap.strong_handle(b)
+
+  report = heap.collect([a])
+  expect heap.target(handle) == b
+  expect "{report}" == """
+    {heading}
+         0  0x5a0000000000         512         480          16         496
+    16 bytes kept by handles
+    32 bytes live (0 copied), 512 held (480 wasted)
+    """
+}
+
 test "a weak handle follows its target for as long as a handle or a word keeps it" {
   var heap = Heap.new()
   owner = owner_of_array(edit heap)
@@ -109,6 +125,19 @@ test "a weak handle is cleared even if its dead target shares a held page" {
 
   again = heap.collect([a, b])
   expect again.words.size == 1 and again.cleared.is_empty() and heap.target(to_b) == null
+}
+
+test "a word just past an object's end doesn't keep it, and its weak handle is cleared" {
+  var heap = Heap.new()
+  empty = heap.allocate(Layout {})
+  cell = heap.allocate(Layout { numbers: 1 })
+  handle = heap.weak_handle(cell)
+  expect heap.find(empty + 7) == empty and heap.find(empty + 8) == cell
+
+  report = heap.collect([cell + 16, empty + 7])
+  expect heap.target(handle) == null and report.cleared == [handle]
+  expect report.words is [row]
+    and (row.slot, row.held_bytes, row.wasted_bytes, row.live_bytes) == (1, 512, 504, 8)
 }
 
 test "cleared handles are listed in the order they were made, and can be set again" {
