@@ -124,7 +124,7 @@ fn forget_objects(edit space: Memory, edit pool: Pages) {
   proved require space.has_sound_tables() and pool.is_valid() and pool.accounts_for(space)
   claim space.words == old space.words and space.crossings == old space.crossings
   claim every at in 0..space.words.size { not space.starts_at(at) }
-  claim pool.is_valid() and pool.limit == 0 and pool.used_words() == 0
+  claim pool.is_valid() and pool.limit() == 0 and pool.used_words() == 0
   claim every at: Size {
     if (old pool).is_used(at) { not pool.is_free_page(at / 64) }
   }
@@ -349,14 +349,14 @@ fn Collector.trace(edit self, edit space: Memory, edit pool: Pages, root: Addres
     invariant @is_collecting(space, pool) and @done.matches_cursor(field, end)
     invariant @done.continues(old @done) and @done.is_saved(position(root))
 
-    proof progress.free_words_are_room(@done, @stored(space), pool, pool.next, pool.limit)
-    from = Cursor { field, end, depth: @depth, next: pool.next }
+    proof progress.free_words_are_room(@done, @stored(space), pool, pool.next(), pool.limit())
+    from = Cursor { field, end, depth: @depth, next: pool.next() }
     cursor = tracer.trace_small_objects(
       edit space.words[..],
       edit space.starts[..],
       @is_held,
       edit @pending,
-      pool.limit,
+      pool.limit(),
       from,
       edit @done,
     )
@@ -426,7 +426,7 @@ inline fn Collector.save(
     @depth += 1
   }
 
-  proof packing.saving_packs(@done.before, @done.places, at, to, old pool.next, pool.next)
+  proof packing.saving_packs(@done.before, @done.places, at, to, (old pool).next(), pool.next())
   proof packing.saving_adds_room(@done.before, @done.places, at, to)
   @done = proof_only(@done.saving(at, to, to + size, was, @stored(space)))
   proof progress.saving_matches_crossings(old @done, @done, at, grown, space, @pending, @depth)
@@ -505,7 +505,7 @@ spec fn Collector.is_collecting(self, space: Memory, pool: Pages) -> Bool {
   @done.matches(space.words, space.starts, @pending, @depth)
     and @done.matches_crossings(space)
     and @done.matches_pool(pool)
-    and is_packed(@done.before, @done.places, pool.next)
+    and is_packed(@done.before, @done.places, pool.next())
     and pool.used_words() <= room_for_copies(@done.before, @done.places)
     and lists_held_pages(@is_held, @done.before, @done.stack)
 }

@@ -51,7 +51,7 @@ pub type Heap {
 
   // A collection is due when this many words are in use.
   due_at_words: Int,
-} where pages.limit <= space.words.size
+} where pages.limit() <= space.words.size
   // Objects don't overlap, the tables find each of them, and no reference dangles.
   claim @space.is_sound()
   // No object's space can be handed out again.
@@ -103,7 +103,7 @@ pub inline fn Heap.allocate(edit self, layout: Layout) -> Address {
   claim @used_bytes_before_newest() == (old self).used_bytes()
 
   if layout.words() > small_words or @pages.room() < small_words { return @allocate_any(layout) }
-  proof free_words_are_vacant(@pages, @space, @pages.next, @pages.next + small_words)
+  proof free_words_are_vacant(@pages, @space, @pages.next(), @pages.next() + small_words)
   at = @pages.advance(layout.words())
   @space.create_small(at, layout)
   @newest = Newest { object: address_of(at), pages_before: proof_only(old @pages) }

@@ -51,7 +51,7 @@ pub proof fn sets_old_pages_aside(
   was: Pages,
   pool: Pages,
 ) {
-  require before.has_sound_tables(), was.accounts_for(before), pool.is_valid(), pool.limit == 0
+  require before.has_sound_tables(), was.accounts_for(before), pool.is_valid(), pool.limit() == 0
   require every at: Size {
     if was.is_used(at) { not pool.is_free_page(at / 64) }
   }

@@ -21,61 +21,78 @@ const wide_hole_pages = 8
 pub type Pages {
   holes: Holes = Holes.new([]),
 
-  // Every page from here up is free.
-  top: Size = 0,
-
-  // The runs in use, apart from the open one, and how many words they have.
+  // The runs in use, apart from the open one.
   closed: List<Run> = [],
-  closed_words: Size = 0,
-
-  // The open run, in words. It's full from `start` to `next`, and has room up to `limit`.
-  start: Size = 0,
-  pub readonly next: Size = 0,
-  pub readonly limit: Size = 0,
-
-  // The index of the hole that it came from, unless it's at the top.
-  open_hole: Int? = none,
+  state: State = State {},
 
   // This is none if the words that were handed out last fitted in the open run.
   undo: Undo? = none,
 }
 
-// How the pages were before `reserve` made room for an object.
-type Undo {
-  top: Size,
-  closed_count: Size,
-  closed_words: Size,
+// All that's known of the pages apart from the two lists of runs. An Undo copies it whole, so a new
+// field that allocation changes belongs here.
+type State {
+  // Every page from here up is free.
+  top: Size = 0,
+
+  // How many words the closed runs have.
+  closed_words: Size = 0,
+  open: OpenRun = no_open_run,
+}
+
+// The run that objects are going into, in words. It's full from `start` to `next`, and has room up
+// to `limit`.
+type OpenRun {
   start: Size,
   next: Size,
   limit: Size,
-  open_hole: Int?,
+
+  // The index of the hole that it came from, unless it's at the top.
+  hole: Int?,
+}
+
+// No run is open in a new heap, or after `close`. An empty run stands for that, and not an
+// optional, so that one test for room covers both a full run and none.
+const no_open_run = OpenRun { start: 0, next: 0, limit: 0, hole: none }
+
+// How the pages were before `reserve` made room for an object. The lists may be long, so it has
+// only what's needed to change them back.
+type Undo {
+  state: State,
+  closed_count: Size,
 
   // The hole that the object went to and its index, unless it went to the top.
-  taken_hole: (Int, Run)? = none,
+  taken_hole: (Int, Run)?,
 }
 
 // What stands in the list of holes for the one that's open.
-const no_run = Run { first: 0, end: 0 }
+const emptied_hole = Run { first: 0, end: 0 }
 
 pub fn Pages.new() -> Pages {
-  claim result.is_valid() and result.limit == 0
+  claim result.is_valid() and result.limit() == 0
 
   Pages {}
 }
 
+// Where the open run's room begins and ends. Both are 0 if no run is open.
+pub fn Pages.next(self) -> Size { @state.open.next }
+
+pub fn Pages.limit(self) -> Size { @state.open.limit }
+
 // The words that have been handed out and not freed, with the gaps between them.
-pub fn Pages.used_words(self) -> Int { @closed_words + @next - @start }
+pub fn Pages.used_words(self) -> Int { @state.closed_words + @next() - @state.open.start }
 
 // The free words that are left in the open run.
-pub fn Pages.room(self) -> Int { @limit - @next }
+pub fn Pages.room(self) -> Int { @limit() - @next() }
 
 // Returns the position of `size` free words, and grows the memory if there are none.
 pub inline fn Pages.reserve(edit self, edit space: Memory, size: Int) -> Size {
   claim space.extends(old space)
   claim if (old self).is_valid() and size > 0 { @hands_out(old self, result, result + size) }
-  claim @next == result + size or @next == 0 and size > 512
+  claim @next() == result + size or @next() == 0 and size > 512
   claim if (old self).is_valid() {
-    result == old @next or result % 64 == 0 and size > old @limit - old @next
+    result == (old self).next()
+      or result % 64 == 0 and size > (old self).limit() - (old self).next()
   }
 
   claim if (old self).is_valid() { @used_words() <= (old self).used_words() + with_gaps(size) }
@@ -94,12 +111,12 @@ pub inline fn Pages.reserve(edit self, edit space: Memory, size: Int) -> Size {
 // Hands out the next `size` words of the open run.
 pub inline fn Pages.advance(edit self, size: Size) -> Size {
   require size <= @room()
-  claim result == old @next and @next == result + size and @limit == old @limit
+  claim result == (old self).next() and @next() == result + size and @limit() == (old self).limit()
   claim if (old self).is_valid() { @hands_out(old self, result, result + size) }
   claim @can_undo(old self, result)
 
-  at = @next
-  @next += size
+  at = @next()
+  @state.open.next += size
   @undo = none
   at
 }
@@ -111,15 +128,14 @@ pub fn Pages.take_back(edit self, at: Size) {
     if (old self).can_undo(was, at) { @is_like(was) }
   }
 
-  if @undo is some(undo) { @restore(undo) } else { @next = at }
+  if @undo is some(undo) { @restore(undo) } else { @state.open.next = at }
 }
 
 fn Pages.restore(edit self, undo: Undo) {
-  if undo.open_hole is some(index) { @holes.set(index, no_run) }
+  if undo.state.open.hole is some(index) { @holes.set(index, emptied_hole) }
   if undo.taken_hole is some((index, run)) { @holes.set(index, run) }
   @closed.truncate(undo.closed_count)
-  (@top, @closed_words, @open_hole) = (undo.top, undo.closed_words, undo.open_hole)
-  (@start, @next, @limit) = (undo.start, undo.next, undo.limit)
+  @state = undo.state
   @undo = none
 }
 
@@ -127,79 +143,69 @@ fn Pages.restore(edit self, undo: Undo) {
 fn Pages.make_room(edit self, edit space: Memory, needed: Int) -> Undo {
   claim space.extends(old space)
   claim if (old self).is_valid() { @follows(old self) }
-  claim @next == old @next or @next % 64 == 0
+  claim @next() == (old self).next() or @next() % 64 == 0
   claim if (old self).is_valid() { @used_words() <= 64 * (old self).used_pages() }
 
-  undo = Undo {
-    top: @top,
-    closed_count: @closed.size,
-    closed_words: @closed_words,
-    start: @start,
-    next: @next,
-    limit: @limit,
-    open_hole: @open_hole,
-  }
-
+  undo = Undo { state: @state, closed_count: @closed.size, taken_hole: none }
   if @holes.lowest_fit(needed) is some(index) {
     hole = @holes.runs[index]
     @close()
-    @open(hole)
-    @open_hole = index
-    @holes.set(index, no_run)
+    @open(hole, index)
+    @holes.set(index, emptied_hole)
     return Undo { ..undo, taken_hole: (index, hole) }
   }
 
   if not @is_open_at_top() {
     @close()
-    @open(Run { first: @top, end: @top })
+    @open(Run { first: @state.top, end: @state.top }, hole: none)
   }
 
-  @top += max(needed, growth_pages)
-  @limit = @top * page_words
-  space.grow_to(@top)
+  @state.top += max(needed, growth_pages)
+  @state.open.limit = @state.top * page_words
+  space.grow_to(@state.top)
   undo
 }
 
-fn Pages.is_open_at_top(self) -> Bool { @limit == @top * page_words }
+fn Pages.is_open_at_top(self) -> Bool { @limit() == @state.top * page_words }
 
 fn Pages.is_above_wide_hole(self) -> Bool {
   @holes.lowest_fit(wide_hole_pages) is some(index)
-    and @holes.runs[index].first < @start / page_words
+    and @holes.runs[index].first < @state.open.start / page_words
 }
 
-fn Pages.open(edit self, run: Run) {
-  @start = run.first * page_words
-  @next = @start
-  @limit = run.end * page_words
+fn Pages.open(edit self, run: Run, hole: Int?) {
+  start = run.first * page_words
+  @state.open = OpenRun { start, next: start, limit: run.end * page_words, hole }
 }
 
 // Closes the open run, and frees the pages of it that no object has touched.
 fn Pages.close(edit self) {
-  claim @start == 0 and @next == 0 and @limit == 0
+  claim @state.open == no_open_run
   claim if (old self).is_valid() {
     @follows(old self) and @used_pages() == (old self).used_pages()
   }
 
-  filled = Run { first: @start / page_words, end: @next.ceil_div(page_words) }
-  spare = Run { first: filled.end, end: @limit / page_words }
+  open = @state.open
+  filled = Run { first: open.start / page_words, end: open.next.ceil_div(page_words) }
+  spare = Run { first: filled.end, end: open.limit / page_words }
   if filled.page_count() > 0 { @mark_used(filled) }
-  if @open_hole.take() is some(index) {
+  if open.hole is some(index) {
     @holes.set(index, spare)
   } else if @is_open_at_top() {
-    @top = spare.first
+    @state.top = spare.first
   }
 
-  (@start, @next, @limit) = (0, 0, 0)
+  @state.open = no_open_run
 }
 
 fn Pages.mark_used(edit self, run: Run) {
   @closed.push(run)
-  @closed_words += run.page_count() * page_words
+  @state.closed_words += run.page_count() * page_words
 }
 
 // Returns the runs that are in use. None of their pages is handed out before `end_collection`.
 pub fn Pages.begin_collection(edit self) -> List<Run> {
-  claim @limit == 0 and @used_words() == 0
+  claim @limit() == 0 and @used_words() == 0
   claim if (old self).is_valid() {
     @is_valid() and every at: Size {
       if (old self).is_used(at) { is_in_runs(result, at / 64) and not @is_free_page(at / 64) }
@@ -207,13 +213,13 @@ pub fn Pages.begin_collection(edit self) -> List<Run> {
   }
 
   @close()
-  @closed_words = 0
+  @state.closed_words = 0
   @closed.take()
 }
 
 // Frees every page, except those that are held and those handed out since `begin_collection`.
 pub fn Pages.end_collection(edit self, held: [Run]) {
-  claim @limit == 0
+  claim @limit() == 0
   claim if (old self).is_valid() {
     @is_valid() and every at: Size {
       if (old self).is_used(at) or is_in_runs(held, at / 64) { @is_used(at) }
@@ -226,7 +232,7 @@ pub fn Pages.end_collection(edit self, held: [Run]) {
   spec copied = @closed
   for index, run in held {
     invariant total_pages(@closed) == total_pages(copied) + total_pages(held[..index])
-    invariant if (old self).is_valid() { @closed_words == 64 * total_pages(@closed) }
+    invariant if (old self).is_valid() { @state.closed_words == 64 * total_pages(@closed) }
     invariant every page: Int {
       if is_in_runs(copied, page) or is_in_runs(held[..index], page) { is_in_runs(@closed, page) }
     }
@@ -240,16 +246,16 @@ pub fn Pages.end_collection(edit self, held: [Run]) {
 
   @closed.sort_by_int(run => run.first)
   var gaps = List<Run>()
-  @top = 0
+  @state.top = 0
   for index, run in @closed {
-    invariant are_sound_holes(gaps, @top)
+    invariant are_sound_holes(gaps, @state.top)
     invariant every earlier in @closed[..index] {
-      earlier.end <= @top and every hole in gaps { misses(hole, earlier.first, earlier.end) }
+      earlier.end <= @state.top and every hole in gaps { misses(hole, earlier.first, earlier.end) }
     }
 
-    gap = Run { first: @top, end: run.first }
+    gap = Run { first: @state.top, end: run.first }
     if gap.page_count() > 0 { gaps.push(gap) }
-    @top = run.end
+    @state.top = run.end
   }
 
   @holes = Holes.new(gaps)
@@ -265,17 +271,21 @@ pub spec fn is_in_runs(runs: [Run], page: Int) -> Bool {
 pub spec fn total_pages(runs: [Run]) -> Int { runs.sum(run => run.end - run.first) }
 
 // The count of pages that have any used word.
-pub spec fn Pages.used_pages(self) -> Int { total_pages(@closed) + (@next - @start + 63) / 64 }
+pub spec fn Pages.used_pages(self) -> Int {
+  total_pages(@closed) + (@next() - @state.open.start + 63) / 64
+}
 
 // Whether a page is free, and isn't in the open run.
 pub spec fn Pages.is_free_page(self, page: Int) -> Bool {
-  page >= @top or is_in_runs(@holes.runs, page)
+  page >= @state.top or is_in_runs(@holes.runs, page)
 }
 
-pub spec fn Pages.is_free(self, at: Int) -> Bool { @next <= at < @limit or @is_free_page(at / 64) }
+pub spec fn Pages.is_free(self, at: Int) -> Bool {
+  @next() <= at < @limit() or @is_free_page(at / 64)
+}
 
 pub spec fn Pages.is_used(self, at: Int) -> Bool {
-  @start <= at < @next or is_in_runs(@closed, at / 64)
+  @state.open.start <= at < @next() or is_in_runs(@closed, at / 64)
 }
 
 // A run has none of the pages from `first` up to `end`.
@@ -285,7 +295,7 @@ spec fn misses(run: Run, first: Int, end: Int) -> Bool {
 
 // The pages from `first` up to `end` are below the top, and in no hole.
 spec fn Pages.is_set_aside(self, first: Int, end: Int) -> Bool {
-  end <= @top and every hole in @holes.runs { misses(hole, first, end) }
+  end <= @state.top and every hole in @holes.runs { misses(hole, first, end) }
 }
 
 // The holes are below the top, and don't overlap.
@@ -299,17 +309,18 @@ spec fn are_sound_holes(runs: [Run], top: Int) -> Bool {
 }
 
 pub spec fn Pages.is_valid(self) -> Bool {
-  are_sound_holes(@holes.runs, @top)
-    and @closed_words == 64 * total_pages(@closed)
-    and (if @open_hole is some(index) { @holes.runs.get(index) == no_run })
-    and @start <= @next <= @limit
-    and @start % 64 == 0
-    and @limit % 64 == 0
-    and @is_set_aside(@start / 64, @limit / 64)
+  open = @state.open
+  are_sound_holes(@holes.runs, @state.top)
+    and @state.closed_words == 64 * total_pages(@closed)
+    and (if open.hole is some(index) { @holes.runs.get(index) == emptied_hole })
+    and open.start <= open.next <= open.limit
+    and open.start % 64 == 0
+    and open.limit % 64 == 0
+    and @is_set_aside(open.start / 64, open.limit / 64)
     and every run in @closed {
       run.first < run.end
         and @is_set_aside(run.first, run.end)
-        and (64 * run.end <= @start or @limit <= 64 * run.first)
+        and (64 * run.end <= open.start or open.limit <= 64 * run.first)
     }
 }
 
@@ -331,22 +342,19 @@ pub spec fn Pages.hands_out(self, was: Pages, first: Int, end: Int) -> Bool {
 
 // The same words are used and free as in `was`, and the same run is open.
 pub spec fn Pages.is_like(self, was: Pages) -> Bool {
-  @holes.runs == was.holes.runs
-    and @closed == was.closed
-    and (@top, @closed_words, @open_hole) == (was.top, was.closed_words, was.open_hole)
-    and (@start, @next, @limit) == (was.start, was.next, was.limit)
+  @holes.runs == was.holes.runs and @closed == was.closed and @state == was.state
 }
 
 // To take back the words from `at` would leave the pages like `was`.
 pub spec fn Pages.can_undo(self, was: Pages, at: Int) -> Bool {
   if @undo is some(undo) { return @can_restore(was, undo) }
-  at == was.next and Pages { ..self, next: was.next }.is_like(was)
+  rewound = State { ..@state, open: OpenRun { ..@state.open, next: at } }
+  Pages { ..self, state: rewound }.is_like(was)
 }
 
 // An Undo has all that has changed since `was`.
 spec fn Pages.can_restore(self, was: Pages, undo: Undo) -> Bool {
-  (undo.top, undo.closed_words, undo.open_hole) == (was.top, was.closed_words, was.open_hole)
-    and (undo.start, undo.next, undo.limit) == (was.start, was.next, was.limit)
+  undo.state == was.state
     and undo.closed_count <= @closed.size
     and @closed[..undo.closed_count] == was.closed
     and @holes.runs.size == was.holes.runs.size
@@ -354,8 +362,8 @@ spec fn Pages.can_restore(self, was: Pages, undo: Undo) -> Bool {
       hole
         == if undo.taken_hole is some((taken, run)) and taken == index {
           run
-        } else if undo.open_hole == index {
-          no_run
+        } else if undo.state.open.hole == index {
+          emptied_hole
         } else {
           @holes.runs[index]
         }

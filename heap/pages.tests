@@ -96,6 +96,6 @@ test "no word is handed out twice, or while its page is held" (rounds: List<Roun
     pages.end_collection(held)
     taken = space.words.chunks(64).filter(page => page.has(1)).size
     expect pages.used_words() == taken * 64
-    expect taken + pages.holes.runs.sum(hole => Int(hole.page_count())) == pages.top
+    expect taken + pages.holes.runs.sum(hole => Int(hole.page_count())) == pages.state.top
   }
 }
