@@ -98,26 +98,37 @@ pub inline fn Pages.reserve(edit self, edit space: Memory, size: Int) -> Size {
   claim if (old self).is_valid() { @used_words() <= (old self).used_words() + with_gaps(size) }
   claim if (old self).is_valid() and size > 0 { @can_undo(old self, result) }
 
-  if size <= @room() { return @advance(size) }
+  if size <= @room() { @advance(size) } else { @reserve_in_new_room(edit space, size) }
+}
 
+// The slow path of `reserve`, for an object that doesn't fit in the open run.
+fn Pages.reserve_in_new_room(edit self, edit space: Memory, size: Int) -> Size {
   needed = size.ceil_div(page_words)
-  undo = @make_room(edit space, needed)
-  at = @advance(size)
+  (state, closed_count) = (@state, @closed.size)
+  taken_hole = @make_room(edit space, needed)
+  @undo = Undo { state, closed_count, taken_hole }
+
+  at = @take_words(size)
   if needed > wide_hole_pages and @is_above_wide_hole() { @close() }
-  @undo = undo
   at
 }
 
-// Hands out the next `size` words of the open run.
+// Hands out the next `size` words of the open run. To take those back needs no Undo.
 pub inline fn Pages.advance(edit self, size: Size) -> Size {
   require size <= @room()
   claim result == (old self).next() and @next() == result + size and @limit() == (old self).limit()
   claim if (old self).is_valid() { @hands_out(old self, result, result + size) }
   claim @can_undo(old self, result)
 
+  @undo = none
+  @take_words(size)
+}
+
+inline fn Pages.take_words(edit self, size: Size) -> Size {
+  require size <= @room()
+
   at = @next()
   @state.open.next += size
-  @undo = none
   at
 }
 
@@ -139,20 +150,20 @@ fn Pages.restore(edit self, undo: Undo) {
   @undo = none
 }
 
-// Opens the lowest hole that has `needed` pages, or else raises the top.
-fn Pages.make_room(edit self, edit space: Memory, needed: Int) -> Undo {
+// Opens the lowest hole that has `needed` pages, and returns its index and what it was. If there's
+// no such hole, it raises the top.
+fn Pages.make_room(edit self, edit space: Memory, needed: Int) -> (Int, Run)? {
   claim space.extends(old space)
   claim if (old self).is_valid() { @follows(old self) }
   claim @next() == (old self).next() or @next() % 64 == 0
   claim if (old self).is_valid() { @used_words() <= 64 * (old self).used_pages() }
 
-  undo = Undo { state: @state, closed_count: @closed.size, taken_hole: none }
   if @holes.lowest_fit(needed) is some(index) {
     hole = @holes.runs[index]
     @close()
     @open(hole, index)
     @holes.set(index, emptied_hole)
-    return Undo { ..undo, taken_hole: (index, hole) }
+    return (index, hole)
   }
 
   if not @is_open_at_top() {
@@ -163,7 +174,7 @@ fn Pages.make_room(edit self, edit space: Memory, needed: Int) -> Undo {
   @state.top += max(needed, growth_pages)
   @state.open.limit = @state.top * page_words
   space.grow_to(@state.top)
-  undo
+  none
 }
 
 fn Pages.is_open_at_top(self) -> Bool { @limit() == @state.top * page_words }
@@ -185,11 +196,10 @@ fn Pages.close(edit self) {
     @follows(old self) and @used_pages() == (old self).used_pages()
   }
 
-  open = @state.open
-  filled = Run { first: open.start / page_words, end: open.next.ceil_div(page_words) }
-  spare = Run { first: filled.end, end: open.limit / page_words }
+  filled = Run { first: @state.open.start / page_words, end: @next().ceil_div(page_words) }
+  spare = Run { first: filled.end, end: @limit() / page_words }
   if filled.page_count() > 0 { @mark_used(filled) }
-  if open.hole is some(index) {
+  if @state.open.hole is some(index) {
     @holes.set(index, spare)
   } else if @is_open_at_top() {
     @state.top = spare.first
