@@ -39,9 +39,12 @@ pub spec fn is_packed(before: Memory, places: [Int], next: Int) -> Bool {
   }
 }
 
+// Only an object of this many words may leave the rest of its last page empty, with no run open.
+pub spec fn is_over_eight_pages(size: Int) -> Bool { size > 8 * 64 }
+
 // An object's size, with the gap that it may leave before it, and after it if it's over 8 pages.
 pub spec fn with_gaps(size: Int) -> Int {
-  size + min(size, 64) + if size > 512 { 64 } else { 0 }
+  size + min(size, 64) + if is_over_eight_pages(size) { 64 } else { 0 }
 }
 
 // The most words that the copies may take. In `is_packed`, one large copy excuses any number of
@@ -83,7 +86,7 @@ pub proof fn saving_packs(
   require if place == at {
     new_next == next
   } else {
-    (new_next == place + size or new_next == 0 and size > 512)
+    (new_next == place + size or new_next == 0 and is_over_eight_pages(size))
       and (place == next or place % 64 == 0 and (next % 64 == 0 or size > 64 - next % 64))
   }
 

@@ -9,13 +9,14 @@
 
 import ./holes { Holes, Run }
 import ./memory { Memory, page_words }
-import ./packing { with_gaps }
+import ./packing { is_over_eight_pages, with_gaps }
 
 // The top of the heap rises by at least this many pages, so that few objects take the slow path.
 const growth_pages = 64
 
 // No run is left open above a hole of this many pages. That can cost a gap after a larger object,
-// and this is enough pages for the gap to be small beside it.
+// and this is enough pages for the gap to be small beside it. The claims on packing state the same
+// limit for themselves, in `is_over_eight_pages`.
 const wide_hole_pages = 8
 
 pub type Pages {
@@ -89,7 +90,7 @@ pub fn Pages.room(self) -> Int { @limit() - @next() }
 pub inline fn Pages.reserve(edit self, edit space: Memory, size: Int) -> Size {
   claim space.extends(old space)
   claim if (old self).is_valid() and size > 0 { @hands_out(old self, result, result + size) }
-  claim @next() == result + size or @next() == 0 and size > 512
+  claim @next() == result + size or @next() == 0 and is_over_eight_pages(size)
   claim if (old self).is_valid() {
     result == (old self).next()
       or result % 64 == 0 and size > (old self).limit() - (old self).next()
