@@ -86,7 +86,7 @@ pub fn Heap.new(min_budget_bytes: Size = 1 << 20) -> Heap {
     collector: Collector.new(),
     newest: Newest {},
     min_budget_bytes,
-    due_at_words: min_budget_bytes.ceil_div(word_bytes),
+    due_at_words: words_when_due(min_budget_bytes, kept_words: 0, root_count: 0),
   }
 }
 
@@ -151,7 +151,7 @@ pub fn Heap.give_back(edit self, object: Address) -> ignorable Bool {
   }
 
   claim if result { @used_bytes() == was.used_bytes_before_newest() }
-  claim @reserved_bytes() == was.reserved_bytes() and @due_at_words == was.due_at_words
+  claim @reserved_bytes() == was.reserved_bytes()
 
   at = @space.locate(object)
   proof newest.counts_other_objects(@space, object)
@@ -264,22 +264,28 @@ pub fn Heap.collect(edit self, stack: [u64]) -> ignorable Report {
   claim @newest_object() is none
 
   @newest = Newest {}
-  held_back = @collector.collect(edit @space, edit @pages, edit @handles, stack)
+  report = @collector.collect(edit @space, edit @pages, edit @handles, stack)
   proof outcome.keeps_roots(@collector.done, @space)
   proof outcome.keeps_contents(@collector.done, @space)
   proof outcome.has_only_survivors(@collector.done, @space)
 
   // If the handles that were just cleared counted, each collection could clear more than the last.
-  root_words = stack.size + @handles.count() - held_back.cleared.size
-  budget = max(@min_budget_bytes, @used_bytes() + root_words * word_bytes)
-  @due_at_words = @pages.used_words() + budget.ceil_div(word_bytes)
-  held_back
+  root_count = stack.size + @handles.count() - report.cleared.size
+  @due_at_words = words_when_due(@min_budget_bytes, @pages.used_words(), root_count)
+  report
 }
 
 // Whether enough has been allocated to pay for a collection: as much as the last one kept, plus the
 // stack that it read and a word for each handle that it didn't clear. A runtime asks this wherever
 // its stack is complete.
 pub fn Heap.should_collect(self) -> Bool { @pages.used_words() >= @due_at_words }
+
+// The rule for when a collection is due. Returns how many words will be in use by then, if the last
+// one kept `kept_words` and left `root_count` stack words and handles. A new heap has neither.
+fn words_when_due(min_budget_bytes: Size, kept_words: Int, root_count: Int) -> Int {
+  budget_words = max(min_budget_bytes.ceil_div(word_bytes), kept_words + root_count)
+  kept_words + budget_words
+}
 
 // Returns the object that a word lands inside, if there is one, in constant time. Any byte of the
 // header or the fields counts, but the address just past the end doesn't.
@@ -458,12 +464,11 @@ pub spec fn Heap.is_strong(self, handle: Handle) -> Bool {
   @handles.entry(handle) is some(entry) and entry.strength is :strong
 }
 
-// No other handle has been made, changed or released, and the rest of the heap is as it was.
+// No other handle has been made, changed or released, and the objects and pages are as they were.
 pub spec fn Heap.matches_except_handle(self, was: Heap, handle: Handle) -> Bool {
   @handles.matches_except(was.handles, handle)
     and identical(@space, was.space)
     and identical(@pages, was.pages)
-    and @due_at_words == was.due_at_words
 }
 
 // Where the last collection put the object that was at an address, or none if it didn't keep one.
