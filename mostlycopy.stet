@@ -5,7 +5,7 @@ pub module
 
 import ./collector { Collector }
 import ./heap/charges { are_right_rows }
-import ./heap/handles { Handles }
+import ./heap/handles { Handles, Strength }
 import ./heap/header
 import ./heap/memory { Memory, address_of, position, small_words, word_bytes }
 import ./heap/newest { Newest, no_object }
@@ -102,28 +102,40 @@ pub inline fn Heap.allocate(edit self, layout: Layout) -> Address {
   claim @newest_object() == result
   claim @used_bytes_before_newest() == (old self).used_bytes()
 
-  if layout.words() > small_words or @pages.room() < small_words { return @allocate_any(layout) }
-  proof free_words_are_vacant(@pages, @space, @pages.next(), @pages.next() + small_words)
-  at = @pages.advance(layout.words())
-  @space.create_small(at, layout)
+  // The fast path clears `small_words` words for any object, so it needs room for that many.
+  at = if layout.words() <= small_words and @pages.room() >= small_words {
+    proof free_words_are_vacant(@pages, @space, @pages.next(), @pages.next() + small_words)
+    next = @pages.advance(layout.words())
+    @space.create_small(next, layout)
+    next
+  } else {
+    create_by_slow_path(edit @space, edit @pages, layout)
+  }
+
+  proof memory.adding_keeps_objects(old @space, @space, at, layout)
+  proof newest.starts_uncounted(old @space, @space, address_of(at), layout)
   @newest = Newest { object: address_of(at), pages_before: proof_only(old @pages) }
   address_of(at)
 }
 
-fn Heap.allocate_any(edit self, layout: Layout) -> Address {
-  claim @space.is_object(result)
-    and not (old @space).is_object(result)
-    and @space.adds(old @space, position(result), layout)
-  claim @newest_object() == result
-  claim @used_bytes_before_newest() == (old self).used_bytes()
+// Makes an object of any size, in other pages if need be, and returns its position. It's apart from
+// `allocate` so that only the fast path is inlined in the runtime.
+fn create_by_slow_path(edit space: Memory, edit pool: Pages, layout: Layout) -> Size {
+  proved require space.is_sound() and pool.is_valid() and pool.accounts_for(space)
+  claim pool.limit() <= space.words.size
+  claim space.is_sound() and space.adds(old space, result, layout)
+  claim not (old space).starts_at(result) and space.words.size >= old space.words.size
+  claim pool.hands_out(old pool, result, result + layout.words())
+  claim pool.can_undo(old pool, result)
 
-  at = @pages.reserve(edit @space, layout.words())
-  proof free_words_are_vacant(old @pages, old @space, at, at + layout.words())
-  proof memory.growth_keeps_objects(old @space, @space, at, at + layout.words())
-  @space.create(at, layout)
-  proof newest.starts_uncounted(old @space, @space, address_of(at), layout)
-  @newest = Newest { object: address_of(at), pages_before: proof_only(old @pages) }
-  address_of(at)
+  at = pool.reserve(edit space, layout.words())
+  proof free_words_are_vacant(old pool, old space, at, at + layout.words())
+  proof memory.growth_keeps_objects(old space, space, at, at + layout.words())
+  space.create(at, layout)
+
+  // This is Heap's `where`, which would otherwise be tested wherever `allocate` is inlined.
+  if pool.limit() > space.words.size { panic("the open run goes past the end of the heap") }
+  at
 }
 
 // Offers an object that the runtime has no use for, and returns whether the heap took it back. It
@@ -355,9 +367,7 @@ pub fn Heap.strong_handle(edit self, target: Address) -> Handle {
   claim @target_of(result) == target and @is_strong(result)
   claim @handles.has_just_made(old @handles, result) and @matches_except_handle(old self, result)
 
-  @check_target(target)
-  @newest.retarget(null, target)
-  @handles.add(:strong, target)
+  @make_handle(:strong, target)
 }
 
 // Makes a handle that keeps nothing alive. The collection that frees its target clears it to null,
@@ -366,9 +376,13 @@ pub fn Heap.weak_handle(edit self, target: Address) -> Handle {
   claim @target_of(result) == target and not @is_strong(result)
   claim @handles.has_just_made(old @handles, result) and @matches_except_handle(old self, result)
 
+  @make_handle(:weak, target)
+}
+
+inline fn Heap.make_handle(edit self, strength: Strength, target: Address) -> Handle {
   @check_target(target)
   @newest.retarget(null, target)
-  @handles.add(:weak, target)
+  @handles.add(strength, target)
 }
 
 // The present address of a handle's target, or null.

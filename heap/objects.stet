@@ -146,6 +146,13 @@ pub proof fn growth_keeps_objects(was: Memory, now: Memory, first: Int, end: Int
   }
 }
 
+pub proof fn adding_keeps_objects(was: Memory, now: Memory, at: Int, layout: Layout) {
+  require was.has_sound_tables(), now.has_sound_tables(), now.adds(was, at, layout)
+  claim every other: u64 {
+    other == address(at) or now.object_at(other) == was.object_at(other)
+  }
+}
+
 // Counting goes on past a gap that ends at `at`, and then past an object's words up to `end`.
 proof fn counts_object(space: Memory, first: Int, gap: Int, at: Int, end: Int) {
   require first <= gap <= at <= end
