@@ -60,7 +60,7 @@ pub type Heap {
   claim @handles.are_sound(@space)
   claim @collector.is_idle()
   // The newest object's allocation can be undone, and all that refers to it is counted.
-  claim @newest.object == no_object or @newest.can_undo(@space, @pages)
+  claim @newest.object == no_object or @newest.has_right_pages_before(@space, @pages)
   claim @newest.object == no_object or @newest.has_right_count(@space, @handles)
   claim every pub method except [allocate, give_back, collect] {
     @newest_object() == (old self).newest_object()

@@ -32,7 +32,7 @@ pub inline fn Newest.retarget(edit self, from: Address, to: Address) {
 
 // The object exists, and the pages can go back to how they were, with its words free and every
 // other object's used.
-pub spec fn Newest.can_undo(self, space: Memory, pool: Pages) -> Bool {
+pub spec fn Newest.has_right_pages_before(self, space: Memory, pool: Pages) -> Bool {
   at = position(@object)
   space.is_object(@object)
     and pool.can_undo(@pages_before, at)
@@ -51,7 +51,7 @@ pub spec fn Newest.has_right_count(self, space: Memory, table: Handles) -> Bool 
 }
 
 // Whether a position is a reference field of another object, and refers to this one.
-pub spec fn refers_to(space: Memory, field: Int, object: u64) -> Bool {
+pub spec fn is_referring_field(space: Memory, field: Int, object: u64) -> Bool {
   space.word(field) == object and any at in 0..space.words.size {
     space.starts_at(at) and at != position(object) and at < field <= at + space.references_of(at)
   }
@@ -59,20 +59,22 @@ pub spec fn refers_to(space: Memory, field: Int, object: u64) -> Bool {
 
 pub spec fn count_fields(space: Memory, object: u64) -> Int {
   claim result >= 0
-  claim (result == 0) == every field in 0..space.words.size { not refers_to(space, field, object) }
+  claim (result == 0)
+    == every field in 0..space.words.size { not is_referring_field(space, field, object) }
 
-  range_list(0, space.words.size).count(field => refers_to(space, field, object))
+  range_list(0, space.words.size).count(field => is_referring_field(space, field, object))
 }
 
 // A write to one field changes the count by what that field adds to it.
 pub proof fn counts_write(was: Memory, now: Memory, written: Int, object: u64) {
   require was.words.size == now.words.size, 0 <= written < now.words.size
   require every field in 0..now.words.size {
-    field == written or refers_to(now, field, object) == refers_to(was, field, object)
+    field == written
+      or is_referring_field(now, field, object) == is_referring_field(was, field, object)
   }
 
-  claim count_fields(now, object) - Int(refers_to(now, written, object))
-    == count_fields(was, object) - Int(refers_to(was, written, object))
+  claim count_fields(now, object) - Int(is_referring_field(now, written, object))
+    == count_fields(was, object) - Int(is_referring_field(was, written, object))
 
   counts_write_below(was, now, written, object, now.words.size)
 }
@@ -80,13 +82,14 @@ pub proof fn counts_write(was: Memory, now: Memory, written: Int, object: u64) {
 proof fn counts_write_below(was: Memory, now: Memory, written: Int, object: u64, end: Int) {
   require 0 <= written, 0 <= end
   require every field in 0..end {
-    field == written or refers_to(now, field, object) == refers_to(was, field, object)
+    field == written
+      or is_referring_field(now, field, object) == is_referring_field(was, field, object)
   }
 
-  claim range_list(0, end).count(field => refers_to(now, field, object))
-      - Int(written < end and refers_to(now, written, object))
-    == range_list(0, end).count(field => refers_to(was, field, object))
-      - Int(written < end and refers_to(was, written, object))
+  claim range_list(0, end).count(field => is_referring_field(now, field, object))
+      - Int(written < end and is_referring_field(now, written, object))
+    == range_list(0, end).count(field => is_referring_field(was, field, object))
+      - Int(written < end and is_referring_field(was, written, object))
   decreases end
 
   if end > 0 { counts_write_below(was, now, written, object, end - 1) }

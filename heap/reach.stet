@@ -1,53 +1,55 @@
-// What a stack means for a heap: which objects it can reach, and which pages it holds. This is the
-// spec in the prover's terms, and none of it is compiled.
+// Which objects of a heap can be reached, and which of its pages are held. This is the spec in the
+// prover's terms, and none of it is compiled.
 //
-// A strong handle reaches what a word with its target's address would. So to ask what survives,
-// put those targets before the stack, and to ask what's held, leave them out.
+// A strong handle reaches what a stack word with its target's address would, but holds no page. So
+// there are two kinds of list here:
+// - `sources` decides what survives. It has the strong handles' targets, and then stack words.
+// - `stack` decides what's held. It must have only stack words.
 
 import ./memory { Memory, address }
 
-// Whether a stack word lands inside the object at `at`.
-pub spec fn is_root(space: Memory, stack: [u64], at: Int) -> Bool {
-  any word in stack { space.covers(at, word) }
+// A root is an object that a word lands inside. `words` may be either kind of list.
+pub spec fn is_root(space: Memory, words: [u64], at: Int) -> Bool {
+  any word in words { space.covers(at, word) }
 }
 
 // Whether the object at `from` has a reference to the one at `to`.
-pub spec fn refers_to(space: Memory, from: Int, to: Int) -> Bool {
+pub spec fn has_reference_to(space: Memory, from: Int, to: Int) -> Bool {
   space.starts_at(from) and any field in from + 1..from + 1 + space.references_of(from) {
     space.word(field) == address(to)
   }
 }
 
 // Whether `steps` references lead from a root to the object at `at`.
-pub spec fn is_reachable_in(space: Memory, stack: [u64], at: Int, steps: Int) -> Bool {
+pub spec fn is_reachable_in(space: Memory, sources: [u64], at: Int, steps: Int) -> Bool {
   decreases max(steps, 0)
 
-  if steps <= 0 { return is_root(space, stack, at) }
+  if steps <= 0 { return is_root(space, sources, at) }
   space.starts_at(at) and any from in 0..space.words.size {
-    refers_to(space, from, at) and is_reachable_in(space, stack, from, steps - 1)
+    has_reference_to(space, from, at) and is_reachable_in(space, sources, from, steps - 1)
   }
 }
 
 // A count with no limit, which a plain Int in an `any` would have.
 pub spec data Steps { count: Int }
 
-pub spec fn is_reachable(space: Memory, stack: [u64], at: Int) -> Bool {
+pub spec fn is_reachable(space: Memory, sources: [u64], at: Int) -> Bool {
   opaque
 
   any steps: Steps {
-    steps.count >= 0 and is_reachable_in(space, stack, at, steps.count)
+    steps.count >= 0 and is_reachable_in(space, sources, at, steps.count)
   }
 }
 
-// The total size of the objects that a stack can reach.
-pub spec fn reachable_words(space: Memory, stack: [u64]) -> Int {
+// The total size of the objects that the sources can reach.
+pub spec fn reachable_words(space: Memory, sources: [u64]) -> Int {
   opaque
 
   range_list(0, space.words.size)
-    .sum(at => if is_reachable(space, stack, at) { space.end_of(at) - at } else { 0 })
+    .sum(at => if is_reachable(space, sources, at) { space.end_of(at) - at } else { 0 })
 }
 
-// Whether a page has any part of a root.
+// Whether a page has any part of an object that a stack word lands in.
 pub spec fn is_held_page(space: Memory, stack: [u64], page: Int) -> Bool {
   opaque
 
@@ -96,30 +98,30 @@ pub proof fn word_holds_its_pages(space: Memory, stack: [u64], slot: Int, found:
   }
 }
 
-proof fn is_reachable_by(space: Memory, stack: [u64], at: Int, steps: Steps) {
-  require steps.count >= 0, is_reachable_in(space, stack, at, steps.count)
-  claim is_reachable(space, stack, at)
+proof fn is_reachable_by(space: Memory, sources: [u64], at: Int, steps: Steps) {
+  require steps.count >= 0, is_reachable_in(space, sources, at, steps.count)
+  claim is_reachable(space, sources, at)
 }
 
-pub proof fn root_is_reachable(space: Memory, stack: [u64], at: Int) {
-  require is_root(space, stack, at)
-  claim is_reachable(space, stack, at)
+pub proof fn root_is_reachable(space: Memory, sources: [u64], at: Int) {
+  require is_root(space, sources, at)
+  claim is_reachable(space, sources, at)
 }
 
-pub proof fn target_is_reachable(space: Memory, stack: [u64], from: Int, to: Int) {
-  require is_reachable(space, stack, from), refers_to(space, from, to), space.starts_at(to)
-  claim is_reachable(space, stack, to)
+pub proof fn target_is_reachable(space: Memory, sources: [u64], from: Int, to: Int) {
+  require is_reachable(space, sources, from), has_reference_to(space, from, to), space.starts_at(to)
+  claim is_reachable(space, sources, to)
 
   prove every steps: Steps {
-    if steps.count >= 0 and is_reachable_in(space, stack, from, steps.count) {
-      is_reachable(space, stack, to)
+    if steps.count >= 0 and is_reachable_in(space, sources, from, steps.count) {
+      is_reachable(space, sources, to)
     }
   } by {
-    is_reachable_by(space, stack, to, Steps { count: steps.count + 1 })
+    is_reachable_by(space, sources, to, Steps { count: steps.count + 1 })
   }
 }
 
-// A stack that has all of another's roots reaches all that the other does.
+// A list of sources that has all of another's roots reaches all that the other does.
 pub proof fn reaches_no_less(space: Memory, few: [u64], more: [u64]) {
   require every at in 0..space.words.size {
     if is_root(space, few, at) { is_root(space, more, at) }
