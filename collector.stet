@@ -10,14 +10,17 @@
 // 4. Point each handle at its target's new address, or clear it if the trace didn't reach its
 //    target.
 // 5. Free the old pages that aren't held.
+//
+// A root is an object that the trace starts from: a strong handle's target, or one that a stack
+// word lands in. Only the second kind is a StackRoot, which holds pages and has a row in the
+// report.
 
 import ./heap/charges { are_right_rows, charged_words, is_charged_page, is_doubtful, is_right_row }
 import ./heap/handles { Entry, Handle, Handles }
 import ./heap/header
 import ./heap/holes { Run }
 import ./heap/memory {
-  Address, Memory, address, address_of, has_start, null, page_words, position, position_of,
-  word_bytes,
+  Address, Memory, address_of, null, page_words, position, position_of, word_bytes,
 }
 import ./heap/outcome { has_saved_roots, is_outcome, new_address }
 import ./heap/packing { is_packed, room_for_copies }
@@ -29,7 +32,12 @@ import ./heap/reach {
 import ./heap/report { DoubtfulWord, Report }
 import ./tracer { Cursor }
 
+// The tracer can't grow `pending`, and hands back to `save` when it's full. Adding this many
+// entries at a time makes that rare, and costs a tiny heap little.
 const pending_growth = 64
+
+// Roots are scattered over the heap, so each would be a wait for memory. The loops over them
+// prefetch this many ahead, so that the waits overlap.
 const lookahead_roots = 16
 
 // Scratch space, which is kept so that a small collection needn't pay for a large heap.
@@ -42,8 +50,8 @@ pub type Collector {
   pending: List<Size> = [],
   depth: Size = 0,
 
-  // The size of the objects that the current root was the first to reach. The strong handles count
-  // as one root.
+  // The size of the objects that have been saved for the current entry of the report, which is
+  // either all the strong handles together or one stack word.
   saved_words: Size = 0,
 
   // What the current collection has done, or else what the last one did.
@@ -51,7 +59,7 @@ pub type Collector {
 }
 
 // An object that a stack word landed in, and those of its pages that no earlier word held.
-type Root { slot: Size, at: Size, run: Run, live_words: Size = 0 }
+type StackRoot { slot: Size, at: Size, run: Run, live_words: Size = 0 }
 
 pub fn Collector.new() -> Collector {
   claim result.is_idle()
@@ -98,7 +106,7 @@ internal fn Collector.collect(
 
   // The handles come first, so that no word is charged for what they reach.
   handle_words = @trace_handles(edit space, edit pool, strong)
-  @trace_roots(edit space, edit pool, edit roots)
+  @trace_stack(edit space, edit pool, edit roots)
   proof outcome.leaves_new_addresses(@done, space, @pending)
   cleared = handles.follow_targets(space)
 
@@ -170,8 +178,8 @@ fn Collector.trace_handles(
   @saved_words
 }
 
-// Traces from each root in turn, and notes how much it was the first to reach.
-fn Collector.trace_roots(edit self, edit space: Memory, edit pool: Pages, edit roots: [Root]) {
+// Traces from each stack root in turn, and notes how much it was the first to reach.
+fn Collector.trace_stack(edit self, edit space: Memory, edit pool: Pages, edit roots: [StackRoot]) {
   spec before = old @done.before
   spec strong = old @done.strong
   spec stack = old @done.stack
@@ -228,14 +236,13 @@ fn Collector.release_pages(edit self, held: [Run]) {
   }
 }
 
-// Roots are scattered over the heap, so each would otherwise be a wait for memory.
-fn prefetch_root(space: Memory, roots: [Root], index: Int) {
+fn prefetch_root(space: Memory, roots: [StackRoot], index: Int) {
   if roots.get(index) is some(root) { space.prefetch(root.at) }
 }
 
 // This has to wait until every root is traced, since a later one may keep a neighbor alive.
 fn report_rows(
-  roots: [Root],
+  roots: [StackRoot],
   space: Memory,
   stack: [u64],
   before: ProofOnly<Memory>,
@@ -256,7 +263,7 @@ fn report_rows(
   })
 }
 
-fn Root.charges(
+fn StackRoot.charges(
   self,
   space: Memory,
   stack: [u64],
@@ -289,16 +296,17 @@ fn Root.charges(
   }
 }
 
-fn Collector.hold_pages(edit self, space: Memory, stack: [u64]) -> List<Root> {
+fn Collector.hold_pages(edit self, space: Memory, stack: [u64]) -> List<StackRoot> {
   proved require space.has_sound_tables() and @is_idle()
-  claim lists_held_pages(@is_held, space, stack) and lists_roots(result, space, stack)
+  claim lists_held_pages(@is_held, space, stack) and lists_stack_roots(result, space, stack)
   claim lists_words(result, space, stack, stack.size)
 
   @is_held.grow_to(space.starts.size, false)
-  var roots = List<Root>()
+  var roots = List<StackRoot>()
   for slot, word in stack {
     invariant lists_held_pages(@is_held, space, stack[..slot])
-    invariant lists_roots(roots, space, stack[..slot]) and lists_words(roots, space, stack, slot)
+    invariant lists_stack_roots(roots, space, stack[..slot])
+      and lists_words(roots, space, stack, slot)
 
     if stack.get(slot + lookahead_roots) is some(later) { space.prefetch(position_of(later)) }
     found = space.find(word)
@@ -307,7 +315,7 @@ fn Collector.hold_pages(edit self, space: Memory, stack: [u64]) -> List<Root> {
     proof reach.inner_page_holds_all(space, stack[..slot], at)
     run = @unheld_pages(at, space.size_of(at))
     @is_held[run.first..run.end].fill(true)
-    roots.push(Root { slot, at, run })
+    roots.push(StackRoot { slot, at, run })
   }
 
   roots
@@ -440,7 +448,7 @@ pub spec fn Collector.is_idle(self) -> Bool {
 }
 
 // The list has each object that a word lands in and no other, and its runs are the held pages.
-spec fn lists_roots(roots: [Root], space: Memory, stack: [u64]) -> Bool {
+spec fn lists_stack_roots(roots: [StackRoot], space: Memory, stack: [u64]) -> Bool {
   (every root in roots { is_root(space, stack, root.at) })
     and (every at in 0..space.words.size {
       if is_root(space, stack, at) {
@@ -454,7 +462,7 @@ spec fn lists_roots(roots: [Root], space: Memory, stack: [u64]) -> Bool {
 }
 
 // A root's word lands in its object, and its run is the pages that the word was the first to hold.
-spec fn Root.is_right(self, space: Memory, stack: [u64]) -> Bool {
+spec fn StackRoot.is_right(self, space: Memory, stack: [u64]) -> Bool {
   stack.get(@slot) is some(word)
     and space.covers(@at, word)
     and @run.end <= space.starts.size
@@ -464,7 +472,7 @@ spec fn Root.is_right(self, space: Memory, stack: [u64]) -> Bool {
 }
 
 // The list has a root for each doubtful word among the first `count`, in order.
-spec fn lists_words(roots: [Root], space: Memory, stack: [u64], count: Int) -> Bool {
+spec fn lists_words(roots: [StackRoot], space: Memory, stack: [u64], count: Int) -> Bool {
   (every root in roots { root.slot < count and root.is_right(space, stack) })
     and (every later in 0..roots.size {
       every index in 0..later { roots[index].slot < roots[later].slot }
@@ -478,22 +486,22 @@ spec fn lists_words(roots: [Root], space: Memory, stack: [u64], count: Int) -> B
 
 // The first `count` roots have their `live_words`, and nothing else about them has changed.
 spec fn are_charged(
-  roots: [Root],
-  was: [Root],
+  roots: [StackRoot],
+  was: [StackRoot],
   count: Int,
   before: Memory,
   strong: [u64],
   stack: [u64],
 ) -> Bool {
   roots.size == was.size and every index, root in roots {
-    root == Root { ..was[index], live_words: root.live_words }
+    root == StackRoot { ..was[index], live_words: root.live_words }
       and if index < count {
         root.live_words == charged_words(before, strong, stack, root.slot)
       }
   }
 }
 
-// The size of the objects that earlier roots saved.
+// The size of the objects that were saved for earlier entries of the report.
 spec fn Collector.earlier_words(self) -> Int { @done.saved_words() - @saved_words }
 
 spec fn Collector.stored(self, space: Memory) -> Stored {
