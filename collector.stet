@@ -70,13 +70,13 @@ pub fn Collector.new() -> Collector {
 internal fn Collector.collect(
   edit self,
   edit space: Memory,
-  edit pool: Pages,
+  edit pages: Pages,
   edit handles: Handles,
   stack: [u64],
 ) -> Report {
-  proved require space.is_sound() and pool.is_valid() and pool.accounts_for(space) and @is_idle()
+  proved require space.is_sound() and pages.is_valid() and pages.accounts_for(space) and @is_idle()
   proved require handles.are_sound(space)
-  claim space.is_sound() and pool.is_valid() and pool.accounts_for(space) and @is_idle()
+  claim space.is_sound() and pages.is_valid() and pages.accounts_for(space) and @is_idle()
   claim identical(@done.before, old space) and @done.stack == stack and is_outcome(@done, space)
   claim @done.strong == (old handles).strong()
   claim every handle: Handle {
@@ -92,7 +92,7 @@ internal fn Collector.collect(
   claim result.handle_bytes + result.words.sum(row => row.live_bytes) == 8 * @done.saved_words()
   claim any last: Size { is_packed(@done.before, @done.places, last) }
   claim are_right_rows(result.words, old space, space, @done.strong, stack)
-  claim 8 * pool.used_words()
+  claim 8 * pages.used_words()
     < result.words.sum(row => row.held_bytes)
       + 8 * room_for_copies(@done.before, @done.places)
       + 512
@@ -101,12 +101,12 @@ internal fn Collector.collect(
   strong = handles.strong_targets()
   @done = proof_only(Progress.new(space, strong, stack))
 
-  forget_objects(edit space, edit pool)
-  proof outcome.sets_old_pages_aside(old space, strong, stack, old pool, pool)
+  forget_objects(edit space, edit pages)
+  proof outcome.sets_old_pages_aside(old space, strong, stack, old pages, pages)
 
   // The handles come first, so that no word is charged for what they reach.
-  handle_words = @trace_handles(edit space, edit pool, strong)
-  @trace_stack(edit space, edit pool, edit roots)
+  handle_words = @trace_handles(edit space, edit pages, strong)
+  @trace_stack(edit space, edit pages, edit roots)
   proof outcome.leaves_new_addresses(@done, space, @pending)
   cleared = handles.follow_targets(space)
 
@@ -116,9 +116,9 @@ internal fn Collector.collect(
   }
 
   @release_pages(held)
-  spec filled = pool
-  pool.end_collection(held)
-  proof outcome.frees_no_survivor(@done, space, filled, pool)
+  spec filled = pages
+  pages.end_collection(held)
+  proof outcome.frees_no_survivor(@done, space, filled, pages)
 
   Report {
     words: report_rows(roots, space, stack, proof_only(old space), proof_only(strong)),
@@ -128,16 +128,16 @@ internal fn Collector.collect(
 }
 
 // Clears every start bit, and sets aside the pages that are in use.
-fn forget_objects(edit space: Memory, edit pool: Pages) {
-  proved require space.has_sound_tables() and pool.is_valid() and pool.accounts_for(space)
+fn forget_objects(edit space: Memory, edit pages: Pages) {
+  proved require space.has_sound_tables() and pages.is_valid() and pages.accounts_for(space)
   claim space.words == old space.words and space.crossings == old space.crossings
   claim every at in 0..space.words.size { not space.starts_at(at) }
-  claim pool.is_valid() and pool.limit() == 0 and pool.used_words() == 0
+  claim pages.is_valid() and pages.limit() == 0 and pages.used_words() == 0
   claim every at: Size {
-    if (old pool).is_used(at) { not pool.is_free_page(at / 64) }
+    if (old pages).is_used(at) { not pages.is_free_page(at / 64) }
   }
 
-  runs = pool.begin_collection()
+  runs = pages.begin_collection()
   for index, run in runs {
     invariant every at in 0..space.words.size {
       if space.starts_at(at) {
@@ -153,25 +153,25 @@ fn forget_objects(edit space: Memory, edit pool: Pages) {
 fn Collector.trace_handles(
   edit self,
   edit space: Memory,
-  edit pool: Pages,
+  edit pages: Pages,
   strong: [Address],
 ) -> Size {
-  proved require @is_collecting(space, pool) and @is_between_roots()
+  proved require @is_collecting(space, pages) and @is_between_roots()
   proved require @done.traced == strong and @done.saved_words() == 0
   proved require every target in strong { @done.before.is_object(target) }
-  claim @is_collecting(space, pool) and @is_between_roots()
+  claim @is_collecting(space, pages) and @is_between_roots()
   claim @done.continues(old @done) and has_saved_roots(@done)
   claim result == @done.saved_words() == reachable_words(@done.before, strong)
 
   @saved_words = 0
   for index, target in strong {
-    invariant @is_collecting(space, pool) and @is_between_roots()
+    invariant @is_collecting(space, pages) and @is_between_roots()
     invariant @done.continues(old @done) and @earlier_words() == 0
     invariant every earlier in strong[..index] { @done.is_saved(position(earlier)) }
 
     proof reach.root_is_reachable(@done.before, @done.traced, position(target))
     if strong.get(index + lookahead_roots) is some(later) { space.prefetch(position_of(later)) }
-    @trace(edit space, edit pool, target)
+    @trace(edit space, edit pages, target)
   }
 
   proof outcome.has_saved_all(@done, @stored(space))
@@ -179,22 +179,27 @@ fn Collector.trace_handles(
 }
 
 // Traces from each stack root in turn, and notes how much it was the first to reach.
-fn Collector.trace_stack(edit self, edit space: Memory, edit pool: Pages, edit roots: [StackRoot]) {
+fn Collector.trace_stack(
+  edit self,
+  edit space: Memory,
+  edit pages: Pages,
+  edit roots: [StackRoot],
+) {
   spec before = old @done.before
   spec strong = old @done.strong
   spec stack = old @done.stack
 
-  proved require @is_collecting(space, pool) and @is_between_roots()
+  proved require @is_collecting(space, pages) and @is_between_roots()
   proved require @done.traced == strong and has_saved_roots(@done)
   proved require lists_words(roots, before, stack, stack.size)
-  claim @is_collecting(space, pool) and @is_between_roots()
+  claim @is_collecting(space, pages) and @is_between_roots()
   claim identical(@done.before, before) and @done.strong == strong and @done.stack == stack
   claim is_outcome(@done, space) and space.is_sound()
   claim are_charged(roots, old roots, roots.size, before, strong, stack)
   claim @done.saved_words() == (old @done).saved_words() + roots.sum(root => root.live_words)
 
   for index in 0..roots.size {
-    invariant @is_collecting(space, pool) and @is_between_roots() and has_saved_roots(@done)
+    invariant @is_collecting(space, pages) and @is_between_roots() and has_saved_roots(@done)
     invariant identical(@done.before, old @done.before) and @done.stack == old @done.stack
     invariant @done.traced
       == @done.strong + @done.stack[..if index == 0 { 0 } else { roots[index - 1].slot + 1 }]
@@ -210,7 +215,7 @@ fn Collector.trace_stack(edit self, edit space: Memory, edit pool: Pages, edit r
     proof reach.root_is_reachable(@done.before, @done.traced, roots[index].at)
     prefetch_root(space, roots, index + lookahead_roots)
     @saved_words = 0
-    @trace(edit space, edit pool, address_of(roots[index].at))
+    @trace(edit space, edit pages, address_of(roots[index].at))
     prove has_saved_roots(@done)
     proof outcome.has_saved_all(@done, @stored(space))
     roots[index].live_words = @saved_words
@@ -345,39 +350,39 @@ inline fn Collector.unheld_pages(self, at: Size, size: Int) -> Run {
 }
 
 // Saves all that can be reached from a root. It doesn't recurse, so a chain can be of any length.
-fn Collector.trace(edit self, edit space: Memory, edit pool: Pages, root: Address) {
-  proved require @is_collecting(space, pool) and @is_between_roots() and @can_save(root)
-  claim @is_collecting(space, pool) and @is_between_roots()
+fn Collector.trace(edit self, edit space: Memory, edit pages: Pages, root: Address) {
+  proved require @is_collecting(space, pages) and @is_between_roots() and @can_save(root)
+  claim @is_collecting(space, pages) and @is_between_roots()
   claim @done.continues(old @done) and @done.is_saved(position(root))
   claim @earlier_words() == (old self).earlier_words()
 
-  _ = @save(edit space, edit pool, root)
+  _ = @save(edit space, edit pages, root)
   var field: Size = 0, end: Size = 0
   loop {
-    invariant @is_collecting(space, pool) and @done.matches_cursor(field, end)
+    invariant @is_collecting(space, pages) and @done.matches_cursor(field, end)
     invariant @done.continues(old @done) and @done.is_saved(position(root))
 
-    proof progress.free_words_are_room(@done, @stored(space), pool, pool.next(), pool.limit())
-    from = Cursor { field, end, depth: @depth, next: pool.next() }
+    proof progress.free_words_are_room(@done, @stored(space), pages, pages.next(), pages.limit())
+    from = Cursor { field, end, depth: @depth, next: pages.next() }
     cursor = tracer.trace_small_objects(
       edit space.words[..],
       edit space.starts[..],
       @is_held,
       edit @pending,
-      pool.limit(),
+      pages.limit(),
       from,
       edit @done,
     )
 
     @depth = cursor.depth
     @saved_words += cursor.next - from.next + cursor.stayed_words
-    _ = pool.advance(cursor.next - from.next)
+    _ = pages.advance(cursor.next - from.next)
     if cursor.field >= cursor.end { return }
 
     proof progress.reads_field(
       @done, space.words, space.starts, @pending, @depth, cursor.field, cursor.end,
     )
-    saved = @save(edit space, edit pool, space.words[cursor.field])
+    saved = @save(edit space, edit pages, space.words[cursor.field])
     spec was = @stored(space)
     space.words[cursor.field] = saved
     @done = proof_only(@done.updating(cursor.field, cursor.end, was, space.words))
@@ -390,11 +395,13 @@ fn Collector.trace(edit self, edit space: Memory, edit pool: Pages, root: Addres
 inline fn Collector.save(
   edit self,
   edit space: Memory,
-  edit pool: Pages,
+  edit pages: Pages,
   object: Address,
 ) -> Address {
-  proved require @is_collecting(space, pool) and @can_save(object)
-  claim @is_collecting(space, pool) and @done.continues(old @done) and @done.keeps_cursor(old @done)
+  proved require @is_collecting(space, pages) and @can_save(object)
+  claim @is_collecting(space, pages)
+    and @done.continues(old @done)
+    and @done.keeps_cursor(old @done)
   claim @done.is_saved(position(object)) and result == @done.forwarded(object)
   claim @earlier_words() == (old self).earlier_words()
   claim @done.needs_scan(@done.current) == (old @done).needs_scan(@done.current)
@@ -414,8 +421,8 @@ inline fn Collector.save(
   proof reach.inner_page_holds_all(@done.before, @done.stack, at)
   if @unheld_pages(at, size).page_count() > 0 {
     prove not stays(@done.before, @done.stack, at)
-    to = pool.reserve(edit space, size)
-    proof progress.free_words_are_room(@done, was, old pool, to, to + size)
+    to = pages.reserve(edit space, size)
+    proof progress.free_words_are_room(@done, was, old pages, to, to + size)
     proof progress.survives_growth(@done, old space, space, @pending, @depth)
     spec grown = space
     spec was = @stored(space)
@@ -434,7 +441,7 @@ inline fn Collector.save(
     @depth += 1
   }
 
-  proof packing.saving_packs(@done.before, @done.places, at, to, (old pool).next(), pool.next())
+  proof packing.saving_packs(@done.before, @done.places, at, to, (old pages).next(), pages.next())
   proof packing.saving_adds_room(@done.before, @done.places, at, to)
   @done = proof_only(@done.saving(at, to, to + size, was, @stored(space)))
   proof progress.saving_matches_crossings(old @done, @done, at, grown, space, @pending, @depth)
@@ -509,12 +516,12 @@ spec fn Collector.stored(self, space: Memory) -> Stored {
 }
 
 // What holds all through phase 3.
-spec fn Collector.is_collecting(self, space: Memory, pool: Pages) -> Bool {
+spec fn Collector.is_collecting(self, space: Memory, pages: Pages) -> Bool {
   @done.matches(space.words, space.starts, @pending, @depth)
     and @done.matches_crossings(space)
-    and @done.matches_pool(pool)
-    and is_packed(@done.before, @done.places, pool.next())
-    and pool.used_words() <= room_for_copies(@done.before, @done.places)
+    and @done.matches_pages(pages)
+    and is_packed(@done.before, @done.places, pages.next())
+    and pages.used_words() <= room_for_copies(@done.before, @done.places)
     and lists_held_pages(@is_held, @done.before, @done.stack)
 }
 

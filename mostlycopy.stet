@@ -120,21 +120,21 @@ pub inline fn Heap.allocate(edit self, layout: Layout) -> Address {
 
 // Makes an object of any size, in other pages if need be, and returns its position. It's apart from
 // `allocate` so that only the fast path is inlined in the runtime.
-fn create_by_slow_path(edit space: Memory, edit pool: Pages, layout: Layout) -> Size {
-  proved require space.is_sound() and pool.is_valid() and pool.accounts_for(space)
-  claim pool.limit() <= space.words.size
+fn create_by_slow_path(edit space: Memory, edit pages: Pages, layout: Layout) -> Size {
+  proved require space.is_sound() and pages.is_valid() and pages.accounts_for(space)
+  claim pages.limit() <= space.words.size
   claim space.is_sound() and space.adds(old space, result, layout)
   claim not (old space).starts_at(result) and space.words.size >= old space.words.size
-  claim pool.hands_out(old pool, result, result + layout.words())
-  claim pool.can_undo(old pool, result)
+  claim pages.hands_out(old pages, result, result + layout.words())
+  claim pages.can_undo(old pages, result)
 
-  at = pool.reserve(edit space, layout.words())
-  proof free_words_are_vacant(old pool, old space, at, at + layout.words())
+  at = pages.reserve(edit space, layout.words())
+  proof free_words_are_vacant(old pages, old space, at, at + layout.words())
   proof memory.growth_keeps_objects(old space, space, at, at + layout.words())
   space.create(at, layout)
 
   // This is Heap's `where`, which would otherwise be tested wherever `allocate` is inlined.
-  if pool.limit() > space.words.size { panic("the open run goes past the end of the heap") }
+  if pages.limit() > space.words.size { panic("the open run goes past the end of the heap") }
   at
 }
 

@@ -32,10 +32,10 @@ pub inline fn Newest.retarget(edit self, from: Address, to: Address) {
 
 // The object exists, and the pages can go back to how they were, with its words free and every
 // other object's used.
-pub spec fn Newest.has_right_pages_before(self, space: Memory, pool: Pages) -> Bool {
+pub spec fn Newest.has_right_pages_before(self, space: Memory, pages: Pages) -> Bool {
   at = position(@object)
   space.is_object(@object)
-    and pool.can_undo(@pages_before, at)
+    and pages.can_undo(@pages_before, at)
     and @pages_before.is_valid()
     and @pages_before.limit() <= space.words.size
     and (every word in at..space.end_of(at) { @pages_before.is_free(word) })

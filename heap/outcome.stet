@@ -49,20 +49,20 @@ pub proof fn sets_old_pages_aside(
   strong: [u64],
   stack: [u64],
   was: Pages,
-  pool: Pages,
+  pages: Pages,
 ) {
-  require before.has_sound_tables(), was.accounts_for(before), pool.is_valid(), pool.limit() == 0
+  require before.has_sound_tables(), was.accounts_for(before), pages.is_valid(), pages.limit() == 0
   require every at: Size {
-    if was.is_used(at) { not pool.is_free_page(at / 64) }
+    if was.is_used(at) { not pages.is_free_page(at / 64) }
   }
 
   require before.words.size <= 1 << 56
-  claim Progress.new(before, strong, stack).matches_pool(pool)
+  claim Progress.new(before, strong, stack).matches_pages(pages)
 
   prove every at in 0..before.words.size {
     if before.starts_at(at) {
       every page in at / 64..(before.end_of(at) + 63) / 64 {
-        was.is_used(max(at, 64 * page)) and not pool.is_free_page(page)
+        was.is_used(max(at, 64 * page)) and not pages.is_free_page(page)
       }
     }
   }
@@ -157,13 +157,13 @@ proof fn survivors_are_sound(done: Progress, space: Memory) {
 }
 
 // Phase 5 keeps the held pages and the copies' pages, and so every survivor's.
-pub proof fn frees_no_survivor(done: Progress, space: Memory, was: Pages, pool: Pages) {
-  require is_outcome(done, space), done.matches_pool(was), space.has_sound_tables()
+pub proof fn frees_no_survivor(done: Progress, space: Memory, was: Pages, pages: Pages) {
+  require is_outcome(done, space), done.matches_pages(was), space.has_sound_tables()
   require every at: Size {
-    if was.is_used(at) or is_held_page(done.before, done.stack, at / 64) { pool.is_used(at) }
+    if was.is_used(at) or is_held_page(done.before, done.stack, at / 64) { pages.is_used(at) }
   }
 
-  claim pool.accounts_for(space)
+  claim pages.accounts_for(space)
 }
 
 // The rest of this file says what that means for a runtime, which has addresses and not positions.

@@ -390,18 +390,18 @@ pub spec fn Pages.accounts_for(self, space: Memory) -> Bool {
   }
 }
 
-pub proof fn used_is_not_free(pool: Pages) {
-  require pool.is_valid()
+pub proof fn used_is_not_free(pages: Pages) {
+  require pages.is_valid()
   claim every at: Size {
-    if pool.is_used(at) { not pool.is_free(at) }
+    if pages.is_used(at) { not pages.is_free(at) }
   }
 }
 
-pub proof fn free_words_are_vacant(pool: Pages, space: Memory, first: Int, end: Int) {
-  claim if pool.is_valid()
-      and pool.accounts_for(space)
+pub proof fn free_words_are_vacant(pages: Pages, space: Memory, first: Int, end: Int) {
+  claim if pages.is_valid()
+      and pages.accounts_for(space)
       and 0 <= first < end
-      and (every at in first..end { pool.is_free(at) }) {
+      and (every at in first..end { pages.is_free(at) }) {
     space.is_vacant(first, end)
   }
 }

@@ -6,7 +6,7 @@
 
 import ./header
 import ./memory { Memory, address, has_start, null, position, records_crossings, records_start }
-import ./pages { Pages }
+import ./pages { Pages, used_is_not_free }
 import ./reach { is_reachable, stays }
 
 // An object is always named by the position that it had before the collection.
@@ -218,13 +218,13 @@ pub spec fn Progress.matches_crossings(self, space: Memory) -> Bool {
 }
 
 // No page of the old heap can be handed out, and each copy's words have been.
-pub spec fn Progress.matches_pool(self, pool: Pages) -> Bool {
-  pool.is_valid() and every at in 0..@places.size {
+pub spec fn Progress.matches_pages(self, pages: Pages) -> Bool {
+  pages.is_valid() and every at in 0..@places.size {
     place = @place_of(at)
     if @before.starts_at(at) {
-      (every word in at / 64 * 64..(@before.end_of(at) + 63) / 64 * 64 { not pool.is_free(word) })
+      (every word in at / 64 * 64..(@before.end_of(at) + 63) / 64 * 64 { not pages.is_free(word) })
         and if @is_saved(at) and place != at {
-          every word in place..place + @size_of(at) { word < 1 << 56 and pool.is_used(word) }
+          every word in place..place + @size_of(at) { word < 1 << 56 and pages.is_used(word) }
         }
     }
   }
@@ -533,14 +533,20 @@ pub spec fn Progress.tracing(self, count: Int, stored: Stored) -> Progress {
   Progress { ..self, traced: @strong + @stack[..count] }
 }
 
-// Words that the pool may hand out are room for a copy.
-pub proof fn free_words_are_room(now: Progress, stored: Stored, pool: Pages, first: Int, end: Int) {
+// Words that may be handed out are room for a copy.
+pub proof fn free_words_are_room(
+  now: Progress,
+  stored: Stored,
+  pages: Pages,
+  first: Int,
+  end: Int,
+) {
   require now.matches(stored.words, stored.starts, stored.pending, stored.depth),
-    now.matches_pool(pool)
-  require first >= 0, every word in first..end { pool.is_free(word) }
+    now.matches_pages(pages)
+  require first >= 0, every word in first..end { pages.is_free(word) }
   claim now.has_room(first, end)
 
-  pages.used_is_not_free(pool)
+  used_is_not_free(pages)
 }
 
 // The heap may grow during a collection.
