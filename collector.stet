@@ -69,15 +69,18 @@ pub fn Collector.new() -> Collector {
 
 internal fn Collector.collect(
   edit self,
-  edit space: Memory,
+  edit memory: Memory,
   edit pages: Pages,
   edit handles: Handles,
   stack: [u64],
 ) -> Report {
-  proved require space.is_sound() and pages.is_valid() and pages.accounts_for(space) and @is_idle()
-  proved require handles.are_sound(space)
-  claim space.is_sound() and pages.is_valid() and pages.accounts_for(space) and @is_idle()
-  claim identical(@done.before, old space) and @done.stack == stack and is_outcome(@done, space)
+  proved require memory.is_sound()
+    and pages.is_valid()
+    and pages.accounts_for(memory)
+    and @is_idle()
+  proved require handles.are_sound(memory)
+  claim memory.is_sound() and pages.is_valid() and pages.accounts_for(memory) and @is_idle()
+  claim identical(@done.before, old memory) and @done.stack == stack and is_outcome(@done, memory)
   claim @done.strong == (old handles).strong()
   claim every handle: Handle {
     if (old handles).entry(handle) is some(was) {
@@ -88,50 +91,50 @@ internal fn Collector.collect(
   }
 
   claim handles.lists_cleared(old handles, result.cleared) and handles.made == old handles.made
-  claim result.handle_bytes == 8 * reachable_words(old space, @done.strong)
+  claim result.handle_bytes == 8 * reachable_words(old memory, @done.strong)
   claim result.handle_bytes + result.words.sum(row => row.live_bytes) == 8 * @done.saved_words()
   claim any last: Size { is_packed(@done.before, @done.places, last) }
-  claim are_right_rows(result.words, old space, space, @done.strong, stack)
+  claim are_right_rows(result.words, old memory, memory, @done.strong, stack)
   claim 8 * pages.used_words()
     < result.words.sum(row => row.held_bytes)
       + 8 * room_for_copies(@done.before, @done.places)
       + 512
 
-  var roots = @hold_pages(space, stack)
+  var roots = @hold_pages(memory, stack)
   strong = handles.strong_targets()
-  @done = proof_only(Progress.new(space, strong, stack))
+  @done = proof_only(Progress.new(memory, strong, stack))
 
-  forget_objects(edit space, edit pages)
-  proof outcome.sets_old_pages_aside(old space, strong, stack, old pages, pages)
+  forget_objects(edit memory, edit pages)
+  proof outcome.sets_old_pages_aside(old memory, strong, stack, old pages, pages)
 
   // The handles come first, so that no word is charged for what they reach.
-  handle_words = @trace_handles(edit space, edit pages, strong)
-  @trace_stack(edit space, edit pages, edit roots)
-  proof outcome.leaves_new_addresses(@done, space, @pending)
-  cleared = handles.follow_targets(space)
+  handle_words = @trace_handles(edit memory, edit pages, strong)
+  @trace_stack(edit memory, edit pages, edit roots)
+  proof outcome.leaves_new_addresses(@done, memory, @pending)
+  cleared = handles.follow_targets(memory)
 
   held = roots.map(root => root.run)
   prove every page: Int {
-    is_held_page(old space, stack, page) == is_in_runs(held, page)
+    is_held_page(old memory, stack, page) == is_in_runs(held, page)
   }
 
   @release_pages(held)
   spec filled = pages
   pages.end_collection(held)
-  proof outcome.frees_no_survivor(@done, space, filled, pages)
+  proof outcome.frees_no_survivor(@done, memory, filled, pages)
 
   Report {
-    words: report_rows(roots, space, stack, proof_only(old space), proof_only(strong)),
+    words: report_rows(roots, memory, stack, proof_only(old memory), proof_only(strong)),
     handle_bytes: handle_words * word_bytes,
     cleared,
   }
 }
 
 // Clears every start bit, and sets aside the pages that are in use.
-fn forget_objects(edit space: Memory, edit pages: Pages) {
-  proved require space.has_sound_tables() and pages.is_valid() and pages.accounts_for(space)
-  claim space.words == old space.words and space.crossings == old space.crossings
-  claim every at in 0..space.words.size { not space.starts_at(at) }
+fn forget_objects(edit memory: Memory, edit pages: Pages) {
+  proved require memory.has_sound_tables() and pages.is_valid() and pages.accounts_for(memory)
+  claim memory.words == old memory.words and memory.crossings == old memory.crossings
+  claim every at in 0..memory.words.size { not memory.starts_at(at) }
   claim pages.is_valid() and pages.limit() == 0 and pages.used_words() == 0
   claim every at: Size {
     if (old pages).is_used(at) { not pages.is_free_page(at / 64) }
@@ -139,49 +142,49 @@ fn forget_objects(edit space: Memory, edit pages: Pages) {
 
   runs = pages.begin_collection()
   for index, run in runs {
-    invariant every at in 0..space.words.size {
-      if space.starts_at(at) {
-        (old space).starts_at(at) and not is_in_runs(runs[..index], at / 64)
+    invariant every at in 0..memory.words.size {
+      if memory.starts_at(at) {
+        (old memory).starts_at(at) and not is_in_runs(runs[..index], at / 64)
       }
     }
 
-    space.starts[run.first..run.end].fill(0)
+    memory.starts[run.first..run.end].fill(0)
   }
 }
 
 // Traces from the strong handles' targets, and returns the size of all that they reach.
 fn Collector.trace_handles(
   edit self,
-  edit space: Memory,
+  edit memory: Memory,
   edit pages: Pages,
   strong: [Address],
 ) -> Size {
-  proved require @is_collecting(space, pages) and @is_between_roots()
+  proved require @is_collecting(memory, pages) and @is_between_roots()
   proved require @done.traced == strong and @done.saved_words() == 0
   proved require every target in strong { @done.before.is_object(target) }
-  claim @is_collecting(space, pages) and @is_between_roots()
+  claim @is_collecting(memory, pages) and @is_between_roots()
   claim @done.continues(old @done) and has_saved_roots(@done)
   claim result == @done.saved_words() == reachable_words(@done.before, strong)
 
   @saved_words = 0
   for index, target in strong {
-    invariant @is_collecting(space, pages) and @is_between_roots()
+    invariant @is_collecting(memory, pages) and @is_between_roots()
     invariant @done.continues(old @done) and @earlier_words() == 0
     invariant every earlier in strong[..index] { @done.is_saved(position(earlier)) }
 
     proof reach.root_is_reachable(@done.before, @done.traced, position(target))
-    if strong.get(index + lookahead_roots) is some(later) { space.prefetch(position_of(later)) }
-    @trace(edit space, edit pages, target)
+    if strong.get(index + lookahead_roots) is some(later) { memory.prefetch(position_of(later)) }
+    @trace(edit memory, edit pages, target)
   }
 
-  proof outcome.has_saved_all(@done, @stored(space))
+  proof outcome.has_saved_all(@done, @stored(memory))
   @saved_words
 }
 
 // Traces from each stack root in turn, and notes how much it was the first to reach.
 fn Collector.trace_stack(
   edit self,
-  edit space: Memory,
+  edit memory: Memory,
   edit pages: Pages,
   edit roots: [StackRoot],
 ) {
@@ -189,17 +192,17 @@ fn Collector.trace_stack(
   spec strong = old @done.strong
   spec stack = old @done.stack
 
-  proved require @is_collecting(space, pages) and @is_between_roots()
+  proved require @is_collecting(memory, pages) and @is_between_roots()
   proved require @done.traced == strong and has_saved_roots(@done)
   proved require lists_words(roots, before, stack, stack.size)
-  claim @is_collecting(space, pages) and @is_between_roots()
+  claim @is_collecting(memory, pages) and @is_between_roots()
   claim identical(@done.before, before) and @done.strong == strong and @done.stack == stack
-  claim is_outcome(@done, space) and space.is_sound()
+  claim is_outcome(@done, memory) and memory.is_sound()
   claim are_charged(roots, old roots, roots.size, before, strong, stack)
   claim @done.saved_words() == (old @done).saved_words() + roots.sum(root => root.live_words)
 
   for index in 0..roots.size {
-    invariant @is_collecting(space, pages) and @is_between_roots() and has_saved_roots(@done)
+    invariant @is_collecting(memory, pages) and @is_between_roots() and has_saved_roots(@done)
     invariant identical(@done.before, old @done.before) and @done.stack == old @done.stack
     invariant @done.traced
       == @done.strong + @done.stack[..if index == 0 { 0 } else { roots[index - 1].slot + 1 }]
@@ -208,21 +211,21 @@ fn Collector.trace_stack(
       == (old @done).saved_words() + roots[..index].sum(root => root.live_words)
 
     // The words since the last root land in nothing, so they add nothing to what's been saved.
-    @done = proof_only(@done.tracing(roots[index].slot, @stored(space)))
-    proof outcome.has_saved_all(@done, @stored(space))
+    @done = proof_only(@done.tracing(roots[index].slot, @stored(memory)))
+    proof outcome.has_saved_all(@done, @stored(memory))
 
-    @done = proof_only(@done.tracing(roots[index].slot + 1, @stored(space)))
+    @done = proof_only(@done.tracing(roots[index].slot + 1, @stored(memory)))
     proof reach.root_is_reachable(@done.before, @done.traced, roots[index].at)
-    prefetch_root(space, roots, index + lookahead_roots)
+    prefetch_root(memory, roots, index + lookahead_roots)
     @saved_words = 0
-    @trace(edit space, edit pages, address_of(roots[index].at))
+    @trace(edit memory, edit pages, address_of(roots[index].at))
     prove has_saved_roots(@done)
-    proof outcome.has_saved_all(@done, @stored(space))
+    proof outcome.has_saved_all(@done, @stored(memory))
     roots[index].live_words = @saved_words
   }
 
-  @done = proof_only(@done.tracing(@done.stack.size, @stored(space)))
-  proof outcome.ends_well(@done, space, @pending)
+  @done = proof_only(@done.tracing(@done.stack.size, @stored(memory)))
+  proof outcome.ends_well(@done, memory, @pending)
 }
 
 fn Collector.release_pages(edit self, held: [Run]) {
@@ -241,43 +244,43 @@ fn Collector.release_pages(edit self, held: [Run]) {
   }
 }
 
-fn prefetch_root(space: Memory, roots: [StackRoot], index: Int) {
-  if roots.get(index) is some(root) { space.prefetch(root.at) }
+fn prefetch_root(memory: Memory, roots: [StackRoot], index: Int) {
+  if roots.get(index) is some(root) { memory.prefetch(root.at) }
 }
 
 // This has to wait until every root is traced, since a later one may keep a neighbor alive.
 fn report_rows(
   roots: [StackRoot],
-  space: Memory,
+  memory: Memory,
   stack: [u64],
   before: ProofOnly<Memory>,
   strong: ProofOnly<List<u64>>,
 ) -> List<DoubtfulWord> {
-  proved require space.has_sound_tables() and lists_words(roots, before, stack, stack.size)
+  proved require memory.has_sound_tables() and lists_words(roots, before, stack, stack.size)
   proved require every root in roots {
     root.live_words == charged_words(before, strong, stack, root.slot)
   }
 
-  claim are_right_rows(result, before, space, strong, stack)
+  claim are_right_rows(result, before, memory, strong, stack)
   claim result.sum(row => row.live_bytes) == 8 * roots.sum(root => root.live_words)
   claim result.sum(row => row.held_bytes) == 512 * total_pages(roots.map(root => root.run))
 
   List.filled_by(roots.size, index => {
-    prefetch_root(space, roots, index + lookahead_roots)
-    roots[index].charges(space, stack, before, strong)
+    prefetch_root(memory, roots, index + lookahead_roots)
+    roots[index].charges(memory, stack, before, strong)
   })
 }
 
 fn StackRoot.charges(
   self,
-  space: Memory,
+  memory: Memory,
   stack: [u64],
   before: ProofOnly<Memory>,
   strong: ProofOnly<List<u64>>,
 ) -> DoubtfulWord {
-  proved require space.has_sound_tables() and @is_right(before, stack)
+  proved require memory.has_sound_tables() and @is_right(before, stack)
   proved require @live_words == charged_words(before, strong, stack, @slot)
-  claim is_right_row(result, before, space, strong, stack) and result.slot == @slot
+  claim is_right_row(result, before, memory, strong, stack) and result.slot == @slot
   claim result.held_bytes == 512 * @run.page_count()
 
   proof charges.charged_pages_are_run(
@@ -286,9 +289,9 @@ fn StackRoot.charges(
   var wasted_words = 0
   for page in @run.first..@run.end {
     invariant wasted_words == range_list(@run.first, page)
-      .sum(each => 64 - space.count_occupied(64 * each, 64 * each + 64))
+      .sum(each => 64 - memory.count_occupied(64 * each, 64 * each + 64))
 
-    wasted_words += page_words - space.occupied_words(page)
+    wasted_words += page_words - memory.occupied_words(page)
   }
 
   DoubtfulWord {
@@ -301,24 +304,24 @@ fn StackRoot.charges(
   }
 }
 
-fn Collector.hold_pages(edit self, space: Memory, stack: [u64]) -> List<StackRoot> {
-  proved require space.has_sound_tables() and @is_idle()
-  claim lists_held_pages(@is_held, space, stack) and lists_stack_roots(result, space, stack)
-  claim lists_words(result, space, stack, stack.size)
+fn Collector.hold_pages(edit self, memory: Memory, stack: [u64]) -> List<StackRoot> {
+  proved require memory.has_sound_tables() and @is_idle()
+  claim lists_held_pages(@is_held, memory, stack) and lists_stack_roots(result, memory, stack)
+  claim lists_words(result, memory, stack, stack.size)
 
-  @is_held.grow_to(space.starts.size, false)
+  @is_held.grow_to(memory.starts.size, false)
   var roots = List<StackRoot>()
   for slot, word in stack {
-    invariant lists_held_pages(@is_held, space, stack[..slot])
-    invariant lists_stack_roots(roots, space, stack[..slot])
-      and lists_words(roots, space, stack, slot)
+    invariant lists_held_pages(@is_held, memory, stack[..slot])
+    invariant lists_stack_roots(roots, memory, stack[..slot])
+      and lists_words(roots, memory, stack, slot)
 
-    if stack.get(slot + lookahead_roots) is some(later) { space.prefetch(position_of(later)) }
-    found = space.find(word)
-    proof reach.word_holds_its_pages(space, stack, slot, found)
+    if stack.get(slot + lookahead_roots) is some(later) { memory.prefetch(position_of(later)) }
+    found = memory.find(word)
+    proof reach.word_holds_its_pages(memory, stack, slot, found)
     at = found else continue
-    proof reach.inner_page_holds_all(space, stack[..slot], at)
-    run = @unheld_pages(at, space.size_of(at))
+    proof reach.inner_page_holds_all(memory, stack[..slot], at)
+    run = @unheld_pages(at, memory.size_of(at))
     @is_held[run.first..run.end].fill(true)
     roots.push(StackRoot { slot, at, run })
   }
@@ -350,23 +353,23 @@ inline fn Collector.unheld_pages(self, at: Size, size: Int) -> Run {
 }
 
 // Saves all that can be reached from a root. It doesn't recurse, so a chain can be of any length.
-fn Collector.trace(edit self, edit space: Memory, edit pages: Pages, root: Address) {
-  proved require @is_collecting(space, pages) and @is_between_roots() and @can_save(root)
-  claim @is_collecting(space, pages) and @is_between_roots()
+fn Collector.trace(edit self, edit memory: Memory, edit pages: Pages, root: Address) {
+  proved require @is_collecting(memory, pages) and @is_between_roots() and @can_save(root)
+  claim @is_collecting(memory, pages) and @is_between_roots()
   claim @done.continues(old @done) and @done.is_saved(position(root))
   claim @earlier_words() == (old self).earlier_words()
 
-  _ = @save(edit space, edit pages, root)
+  _ = @save(edit memory, edit pages, root)
   var field: Size = 0, end: Size = 0
   loop {
-    invariant @is_collecting(space, pages) and @done.matches_cursor(field, end)
+    invariant @is_collecting(memory, pages) and @done.matches_cursor(field, end)
     invariant @done.continues(old @done) and @done.is_saved(position(root))
 
-    proof progress.free_words_are_room(@done, @stored(space), pages, pages.next(), pages.limit())
+    proof progress.free_words_are_room(@done, @stored(memory), pages, pages.next(), pages.limit())
     from = Cursor { field, end, depth: @depth, next: pages.next() }
     cursor = tracer.trace_small_objects(
-      edit space.words[..],
-      edit space.starts[..],
+      edit memory.words[..],
+      edit memory.starts[..],
       @is_held,
       edit @pending,
       pages.limit(),
@@ -380,12 +383,12 @@ fn Collector.trace(edit self, edit space: Memory, edit pages: Pages, root: Addre
     if cursor.field >= cursor.end { return }
 
     proof progress.reads_field(
-      @done, space.words, space.starts, @pending, @depth, cursor.field, cursor.end,
+      @done, memory.words, memory.starts, @pending, @depth, cursor.field, cursor.end,
     )
-    saved = @save(edit space, edit pages, space.words[cursor.field])
-    spec was = @stored(space)
-    space.words[cursor.field] = saved
-    @done = proof_only(@done.updating(cursor.field, cursor.end, was, space.words))
+    saved = @save(edit memory, edit pages, memory.words[cursor.field])
+    spec was = @stored(memory)
+    memory.words[cursor.field] = saved
+    @done = proof_only(@done.updating(cursor.field, cursor.end, was, memory.words))
     (field, end) = (cursor.field + 1, cursor.end)
   }
 }
@@ -394,12 +397,12 @@ fn Collector.trace(edit self, edit space: Memory, edit pages: Pages, root: Addre
 // takes any object, and the tracer's short cuts have to agree with it.
 inline fn Collector.save(
   edit self,
-  edit space: Memory,
+  edit memory: Memory,
   edit pages: Pages,
   object: Address,
 ) -> Address {
-  proved require @is_collecting(space, pages) and @can_save(object)
-  claim @is_collecting(space, pages)
+  proved require @is_collecting(memory, pages) and @can_save(object)
+  claim @is_collecting(memory, pages)
     and @done.continues(old @done)
     and @done.keeps_cursor(old @done)
   claim @done.is_saved(position(object)) and result == @done.forwarded(object)
@@ -407,33 +410,33 @@ inline fn Collector.save(
   claim @done.needs_scan(@done.current) == (old @done).needs_scan(@done.current)
 
   at = position_of(object)
-  proof progress.reads_object(@done, space.words, space.starts, @pending, @depth, at)
+  proof progress.reads_object(@done, memory.words, memory.starts, @pending, @depth, at)
   proof reach.held_pages_are_inside(@done.before, @done.stack)
-  first_word = space.words[at]
+  first_word = memory.words[at]
   if header.is_forwarding(first_word) { return header.forwarded_address(first_word) }
 
   size = header.object_words(first_word)
   var to = at
-  spec var grown = space
-  spec var was = @stored(space)
+  spec var grown = memory
+  spec var was = @stored(memory)
 
   // This is why `unheld_pages` needn't look at every page.
   proof reach.inner_page_holds_all(@done.before, @done.stack, at)
   if @unheld_pages(at, size).page_count() > 0 {
     prove not stays(@done.before, @done.stack, at)
-    to = pages.reserve(edit space, size)
+    to = pages.reserve(edit memory, size)
     proof progress.free_words_are_room(@done, was, old pages, to, to + size)
-    proof progress.survives_growth(@done, old space, space, @pending, @depth)
-    spec grown = space
-    spec was = @stored(space)
-    @is_held.grow_to(space.starts.size, false)
-    space.words.copy_items(at, to, size)
-    space.words[at] = header.forwarding_to(address_of(to))
-  } else if space.has_object(at) {
+    proof progress.survives_growth(@done, old memory, memory, @pending, @depth)
+    spec grown = memory
+    spec was = @stored(memory)
+    @is_held.grow_to(memory.starts.size, false)
+    memory.words.copy_items(at, to, size)
+    memory.words[at] = header.forwarding_to(address_of(to))
+  } else if memory.has_object(at) {
     return object
   }
 
-  space.register(to, size)
+  memory.register(to, size)
   @saved_words += size
   if @depth == @pending.size { @pending.grow_by(pending_growth, 0) }
   if header.reference_count(first_word) > 0 {
@@ -443,8 +446,8 @@ inline fn Collector.save(
 
   proof packing.saving_packs(@done.before, @done.places, at, to, (old pages).next(), pages.next())
   proof packing.saving_adds_room(@done.before, @done.places, at, to)
-  @done = proof_only(@done.saving(at, to, to + size, was, @stored(space)))
-  proof progress.saving_matches_crossings(old @done, @done, at, grown, space, @pending, @depth)
+  @done = proof_only(@done.saving(at, to, to + size, was, @stored(memory)))
+  proof progress.saving_matches_crossings(old @done, @done, at, grown, memory, @pending, @depth)
   address_of(to)
 }
 
@@ -455,37 +458,37 @@ pub spec fn Collector.is_idle(self) -> Bool {
 }
 
 // The list has each object that a word lands in and no other, and its runs are the held pages.
-spec fn lists_stack_roots(roots: [StackRoot], space: Memory, stack: [u64]) -> Bool {
-  (every root in roots { is_root(space, stack, root.at) })
-    and (every at in 0..space.words.size {
-      if is_root(space, stack, at) {
+spec fn lists_stack_roots(roots: [StackRoot], memory: Memory, stack: [u64]) -> Bool {
+  (every root in roots { is_root(memory, stack, root.at) })
+    and (every at in 0..memory.words.size {
+      if is_root(memory, stack, at) {
         any root in roots { root.at == at }
       }
     })
     and every page: Int {
-      is_held_page(space, stack, page)
+      is_held_page(memory, stack, page)
         == any root in roots { root.run.first <= page < root.run.end }
     }
 }
 
 // A root's word lands in its object, and its run is the pages that the word was the first to hold.
-spec fn StackRoot.is_right(self, space: Memory, stack: [u64]) -> Bool {
+spec fn StackRoot.is_right(self, memory: Memory, stack: [u64]) -> Bool {
   stack.get(@slot) is some(word)
-    and space.covers(@at, word)
-    and @run.end <= space.starts.size
+    and memory.covers(@at, word)
+    and @run.end <= memory.starts.size
     and every page: Int {
-      is_charged_page(space, stack, @slot, page) == (@run.first <= page < @run.end)
+      is_charged_page(memory, stack, @slot, page) == (@run.first <= page < @run.end)
     }
 }
 
 // The list has a root for each doubtful word among the first `count`, in order.
-spec fn lists_words(roots: [StackRoot], space: Memory, stack: [u64], count: Int) -> Bool {
-  (every root in roots { root.slot < count and root.is_right(space, stack) })
+spec fn lists_words(roots: [StackRoot], memory: Memory, stack: [u64], count: Int) -> Bool {
+  (every root in roots { root.slot < count and root.is_right(memory, stack) })
     and (every later in 0..roots.size {
       every index in 0..later { roots[index].slot < roots[later].slot }
     })
     and every slot, word in stack {
-      if slot < count and is_doubtful(space, word) {
+      if slot < count and is_doubtful(memory, word) {
         any root in roots { root.slot == slot }
       }
     }
@@ -511,14 +514,14 @@ spec fn are_charged(
 // The size of the objects that were saved for earlier entries of the report.
 spec fn Collector.earlier_words(self) -> Int { @done.saved_words() - @saved_words }
 
-spec fn Collector.stored(self, space: Memory) -> Stored {
-  Stored { words: space.words, starts: space.starts, pending: @pending, depth: @depth }
+spec fn Collector.stored(self, memory: Memory) -> Stored {
+  Stored { words: memory.words, starts: memory.starts, pending: @pending, depth: @depth }
 }
 
 // What holds all through phase 3.
-spec fn Collector.is_collecting(self, space: Memory, pages: Pages) -> Bool {
-  @done.matches(space.words, space.starts, @pending, @depth)
-    and @done.matches_crossings(space)
+spec fn Collector.is_collecting(self, memory: Memory, pages: Pages) -> Bool {
+  @done.matches(memory.words, memory.starts, @pending, @depth)
+    and @done.matches_crossings(memory)
     and @done.matches_pages(pages)
     and is_packed(@done.before, @done.places, pages.next())
     and pages.used_words() <= room_for_copies(@done.before, @done.places)

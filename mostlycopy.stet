@@ -7,7 +7,9 @@ import ./collector { Collector }
 import ./heap/charges { are_right_rows }
 import ./heap/handles { Handles, Strength }
 import ./heap/header
-import ./heap/memory { Memory, address_of, position, small_words, word_bytes }
+import ./heap/memory {
+  Memory, adding_keeps_objects, address_of, growth_keeps_objects, position, small_words, word_bytes,
+}
 import ./heap/newest { Newest, no_object }
 import ./heap/outcome
 import ./heap/packing { is_packed, room_for_copies }
@@ -42,7 +44,7 @@ pub const page_bytes = memory.page_words * word_bytes
 // panics unless that's null or an object's first byte, and one that takes a `handle` panics if
 // that has been released.
 pub type Heap {
-  space: Memory,
+  memory: Memory,
   pages: Pages,
   handles: Handles,
   collector: Collector,
@@ -51,17 +53,17 @@ pub type Heap {
 
   // A collection is due when this many words are in use.
   due_at_words: Int,
-} where pages.limit() <= space.words.size
+} where pages.limit() <= memory.words.size
   // Objects don't overlap, the tables find each of them, and no reference dangles.
-  claim @space.is_sound()
+  claim @memory.is_sound()
   // No object's space can be handed out again.
-  claim @pages.is_valid() and @pages.accounts_for(@space)
+  claim @pages.is_valid() and @pages.accounts_for(@memory)
   // No handle dangles.
-  claim @handles.are_sound(@space)
+  claim @handles.are_sound(@memory)
   claim @collector.is_idle()
   // The newest object's allocation can be undone, and all that refers to it is counted.
-  claim @newest.object == no_object or @newest.has_right_pages_before(@space, @pages)
-  claim @newest.object == no_object or @newest.has_right_count(@space, @handles)
+  claim @newest.object == no_object or @newest.has_right_pages_before(@memory, @pages)
+  claim @newest.object == no_object or @newest.has_right_count(@memory, @handles)
   claim every pub method except [allocate, give_back, collect] {
     @newest_object() == (old self).newest_object()
       and @used_bytes_before_newest() == (old self).used_bytes_before_newest()
@@ -80,7 +82,7 @@ pub fn Heap.new(min_budget_bytes: Size = 1 << 20) -> Heap {
   claim result.newest_object() is none
 
   Heap {
-    space: Memory {},
+    memory: Memory {},
     pages: Pages.new(),
     handles: Handles.new(),
     collector: Collector.new(),
@@ -104,37 +106,37 @@ pub inline fn Heap.allocate(edit self, layout: Layout) -> Address {
 
   // The fast path clears `small_words` words for any object, so it needs room for that many.
   at = if layout.words() <= small_words and @pages.room() >= small_words {
-    proof free_words_are_vacant(@pages, @space, @pages.next(), @pages.next() + small_words)
+    proof free_words_are_vacant(@pages, @memory, @pages.next(), @pages.next() + small_words)
     next = @pages.advance(layout.words())
-    @space.create_small(next, layout)
+    @memory.create_small(next, layout)
     next
   } else {
-    create_by_slow_path(edit @space, edit @pages, layout)
+    create_by_slow_path(edit @memory, edit @pages, layout)
   }
 
-  proof memory.adding_keeps_objects(old @space, @space, at, layout)
-  proof newest.starts_uncounted(old @space, @space, address_of(at), layout)
+  proof adding_keeps_objects(old @memory, @memory, at, layout)
+  proof newest.starts_uncounted(old @memory, @memory, address_of(at), layout)
   @newest = Newest { object: address_of(at), pages_before: proof_only(old @pages) }
   address_of(at)
 }
 
 // Makes an object of any size, in other pages if need be, and returns its position. It's apart from
 // `allocate` so that only the fast path is inlined in the runtime.
-fn create_by_slow_path(edit space: Memory, edit pages: Pages, layout: Layout) -> Size {
-  proved require space.is_sound() and pages.is_valid() and pages.accounts_for(space)
-  claim pages.limit() <= space.words.size
-  claim space.is_sound() and space.adds(old space, result, layout)
-  claim not (old space).starts_at(result) and space.words.size >= old space.words.size
+fn create_by_slow_path(edit memory: Memory, edit pages: Pages, layout: Layout) -> Size {
+  proved require memory.is_sound() and pages.is_valid() and pages.accounts_for(memory)
+  claim pages.limit() <= memory.words.size
+  claim memory.is_sound() and memory.adds(old memory, result, layout)
+  claim not (old memory).starts_at(result) and memory.words.size >= old memory.words.size
   claim pages.hands_out(old pages, result, result + layout.words())
   claim pages.can_undo(old pages, result)
 
-  at = pages.reserve(edit space, layout.words())
-  proof free_words_are_vacant(old pages, old space, at, at + layout.words())
-  proof memory.growth_keeps_objects(old space, space, at, at + layout.words())
-  space.create(at, layout)
+  at = pages.reserve(edit memory, layout.words())
+  proof free_words_are_vacant(old pages, old memory, at, at + layout.words())
+  proof growth_keeps_objects(old memory, memory, at, at + layout.words())
+  memory.create(at, layout)
 
   // This is Heap's `where`, which would otherwise be tested wherever `allocate` is inlined.
-  if pages.limit() > space.words.size { panic("the open run goes past the end of the heap") }
+  if pages.limit() > memory.words.size { panic("the open run goes past the end of the heap") }
   at
 }
 
@@ -165,10 +167,10 @@ pub fn Heap.give_back(edit self, object: Address) -> ignorable Bool {
   claim if result { @used_bytes() == was.used_bytes_before_newest() }
   claim @reserved_bytes() == was.reserved_bytes()
 
-  at = @space.locate(object)
-  proof newest.counts_other_objects(@space, object)
+  at = @memory.locate(object)
+  proof newest.counts_other_objects(@memory, object)
   if object != @newest.object or @newest.referrers != 0 { return false }
-  @space.remove(at)
+  @memory.remove(at)
   @pages.take_back(at)
   @newest = Newest {}
   true
@@ -229,19 +231,19 @@ pub fn Heap.collect(edit self, stack: [u64]) -> ignorable Report {
 
   // The copies lie end to end. Only a page's end can be left over, and only if a copy was too large
   // for it.
-  claim any last: Size { is_packed(was.space, @collector.done.places, last) }
+  claim any last: Size { is_packed(was.memory, @collector.done.places, last) }
 
   // Nothing stays in use but the held pages, the copies with their own gaps, and a page's end.
   claim @used_bytes()
     < result.words.sum(row => row.held_bytes)
-      + 8 * room_for_copies(was.space, @collector.done.places)
+      + 8 * room_for_copies(was.memory, @collector.done.places)
       + 512
 
   // The report has a row for each word that lands in an object, with what that word holds back.
-  claim are_right_rows(result.words, was.space, @space, was.handles.strong(), stack)
+  claim are_right_rows(result.words, was.memory, @memory, was.handles.strong(), stack)
 
   // The strong handles are charged for all that they reach, and the words for the other survivors.
-  claim result.handle_bytes == 8 * reach.reachable_words(was.space, was.handles.strong())
+  claim result.handle_bytes == 8 * reach.reachable_words(was.memory, was.handles.strong())
   claim result.handle_bytes + result.words.sum(row => row.live_bytes)
     == 8 * @collector.done.saved_words()
 
@@ -276,10 +278,10 @@ pub fn Heap.collect(edit self, stack: [u64]) -> ignorable Report {
   claim @newest_object() is none
 
   @newest = Newest {}
-  report = @collector.collect(edit @space, edit @pages, edit @handles, stack)
-  proof outcome.keeps_roots(@collector.done, @space)
-  proof outcome.keeps_contents(@collector.done, @space)
-  proof outcome.has_only_survivors(@collector.done, @space)
+  report = @collector.collect(edit @memory, edit @pages, edit @handles, stack)
+  proof outcome.keeps_roots(@collector.done, @memory)
+  proof outcome.keeps_contents(@collector.done, @memory)
+  proof outcome.has_only_survivors(@collector.done, @memory)
 
   // If the handles that were just cleared counted, each collection could clear more than the last.
   root_count = stack.size + @handles.count() - report.cleared.size
@@ -305,7 +307,7 @@ pub fn Heap.find(self, word: u64) -> Address? {
   claim every object: u64 { (result == object) == @lands_in(word, object) }
   claim never panics
 
-  address_of(try @space.find(word))
+  address_of(try @memory.find(word))
 }
 
 pub fn Heap.layout(self, object: Address) -> Layout {
@@ -313,14 +315,14 @@ pub fn Heap.layout(self, object: Address) -> Layout {
     and result.references == found.references.size
     and result.numbers == found.numbers.size
 
-  @space.layout(@space.locate(object))
+  @memory.layout(@memory.locate(object))
 }
 
 pub fn Heap.reference(self, object: Address, index: Int) -> Address {
   claim @object_at(object) is some(found) and found.references.get(index) == result
   claim result == null or @object_at(result) is not none
 
-  @space.words[@reference_position(object, index)]
+  @memory.words[@reference_position(object, index)]
 }
 
 // `target` has to be null, or the address of an object's first byte.
@@ -336,18 +338,18 @@ pub fn Heap.set_reference(edit self, object: Address, index: Int, target: Addres
 
   // Reading the field can be a wait for memory, so that's only done if the count may change.
   if (target == @newest.object or @newest.referrers != 0) and object != @newest.object {
-    @newest.retarget(@space.words[field], target)
+    @newest.retarget(@memory.words[field], target)
   }
 
-  @space.words[field] = target
-  proof newest.counts_write(old @space, @space, field, @newest.object)
+  @memory.words[field] = target
+  proof newest.counts_write(old @memory, @memory, field, @newest.object)
 }
 
 // An object's numbers are counted from 0, apart from its references.
 pub fn Heap.number(self, object: Address, index: Int) -> u64 {
   claim @object_at(object) is some(found) and found.numbers.get(index) == result
 
-  @space.words[@number_position(object, index)]
+  @memory.words[@number_position(object, index)]
 }
 
 pub fn Heap.set_number(edit self, object: Address, index: Int, value: u64) {
@@ -357,8 +359,8 @@ pub fn Heap.set_number(edit self, object: Address, index: Int, value: u64) {
     and @matches_except(old self, object)
 
   field = @number_position(object, index)
-  @space.words[field] = value
-  proof newest.counts_write(old @space, @space, field, @newest.object)
+  @memory.words[field] = value
+  proof newest.counts_write(old @memory, @memory, field, @newest.object)
 }
 
 // Makes a handle that keeps its target alive, with all that it reaches. It holds no page, so the
@@ -417,22 +419,22 @@ pub fn Heap.used_bytes(self) -> Int { @pages.used_words() * word_bytes }
 
 // The size of all the heap's pages, in use or free. It never falls. It doesn't count the tables,
 // the handles, or what a collection takes outside the heap.
-pub fn Heap.reserved_bytes(self) -> Int { @space.words.size * word_bytes }
+pub fn Heap.reserved_bytes(self) -> Int { @memory.words.size * word_bytes }
 
 inline fn Heap.check_target(self, target: Address) {
-  if target != null { _ = @space.locate(target) }
+  if target != null { _ = @memory.locate(target) }
 }
 
 inline fn Heap.reference_position(self, object: Address, index: Int) -> Size {
-  at = @space.locate(object)
-  references = header.reference_count(@space.words[at])
+  at = @memory.locate(object)
+  references = header.reference_count(@memory.words[at])
   if not 0 <= index < references { panic("the object has no such reference") }
   at + 1 + index
 }
 
 inline fn Heap.number_position(self, object: Address, index: Int) -> Size {
-  at = @space.locate(object)
-  first_word = @space.words[at]
+  at = @memory.locate(object)
+  first_word = @memory.words[at]
   if not 0 <= index < header.number_count(first_word) { panic("the object has no such number") }
   at + 1 + header.reference_count(first_word) + index
 }
@@ -443,7 +445,7 @@ inline fn Heap.number_position(self, object: Address, index: Int) -> Size {
 pub type Object = memory.Object
 
 // The object whose first byte is at an address, if there is one.
-pub spec fn Heap.object_at(self, object: u64) -> Object? { @space.object_at(object) }
+pub spec fn Heap.object_at(self, object: u64) -> Object? { @memory.object_at(object) }
 
 // Whether a word is the address of one of an object's bytes.
 pub spec fn Heap.lands_in(self, word: u64, object: u64) -> Bool {
@@ -481,7 +483,7 @@ pub spec fn Heap.is_strong(self, handle: Handle) -> Bool {
 // No other handle has been made, changed or released, and the objects and pages are as they were.
 pub spec fn Heap.matches_except_handle(self, was: Heap, handle: Handle) -> Bool {
   @handles.matches_except(was.handles, handle)
-    and identical(@space, was.space)
+    and identical(@memory, was.memory)
     and identical(@pages, was.pages)
 }
 
@@ -498,17 +500,17 @@ pub spec fn Heap.is_moved(self, after: Object, before: Object) -> Bool {
 // Whether a stack word lands in an object or a strong handle refers to it, or references lead to it
 // from such an object.
 pub spec fn Heap.can_reach(self, stack: [u64], object: u64) -> Bool {
-  @space.is_object(object)
-    and reach.is_reachable(@space, @handles.strong() + stack, position(object))
+  @memory.is_object(object)
+    and reach.is_reachable(@memory, @handles.strong() + stack, position(object))
 }
 
 // Whether each of an object's pages has some part of an object that a stack word lands in.
 pub spec fn Heap.is_on_held_pages(self, stack: [u64], object: u64) -> Bool {
-  reach.stays(@space, stack, position(object))
+  reach.stays(@memory, stack, position(object))
 }
 
 // Whether a copy of an object at `moved` would share no page with any of this heap's objects.
 pub spec fn Heap.is_on_fresh_pages(self, object: u64, moved: u64) -> Bool {
-  size = @space.end_of(position(object)) - position(object)
-  progress.is_fresh(@space, position(moved), position(moved) + size)
+  size = @memory.end_of(position(object)) - position(object)
+  progress.is_fresh(@memory, position(moved), position(moved) + size)
 }

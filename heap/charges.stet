@@ -27,8 +27,8 @@ pub spec fn charged_words(before: Memory, strong: [u64], stack: [u64], slot: Int
 }
 
 // Whether a word lands in any object.
-pub spec fn is_doubtful(space: Memory, word: u64) -> Bool {
-  any at in 0..space.words.size { space.covers(at, word) }
+pub spec fn is_doubtful(memory: Memory, word: u64) -> Bool {
+  any at in 0..memory.words.size { memory.covers(at, word) }
 }
 
 pub spec fn is_right_row(

@@ -110,10 +110,10 @@ pub fn Handles.strong_targets(self) -> List<Address> {
 
 // Once a collection has traced everything, this points each handle at its target's new address, or
 // clears it if its target is dead. Returns those that it cleared, in the order they were made.
-pub fn Handles.follow_targets(edit self, space: Memory) -> List<Handle> {
+pub fn Handles.follow_targets(edit self, memory: Memory) -> List<Handle> {
   claim every handle: Handle {
     if (old self).entry(handle) is some(was) {
-      @entry(handle) == Entry { ..was, target: address_after_trace(space, was.target) }
+      @entry(handle) == Entry { ..was, target: address_after_trace(memory, was.target) }
     } else {
       @entry(handle) is none
     }
@@ -123,11 +123,11 @@ pub fn Handles.follow_targets(edit self, space: Memory) -> List<Handle> {
 
   var cleared = List<Handle>()
   for index, edit entry in @entries {
-    invariant has_followed(@entries, old @entries, index, space)
+    invariant has_followed(@entries, old @entries, index, memory)
     invariant lists_cleared_entries(cleared, @entries, old @entries, index)
 
     if entry.target == null { continue }
-    entry.target = surviving_address(space, entry.target)
+    entry.target = surviving_address(memory, entry.target)
     if entry.target == null { cleared.push(entry.handle) }
   }
 
@@ -136,13 +136,13 @@ pub fn Handles.follow_targets(edit self, space: Memory) -> List<Handle> {
 }
 
 // Returns where the trace left an object, or null if it didn't reach it.
-fn surviving_address(space: Memory, object: Address) -> Address {
-  claim object == null or result == address_after_trace(space, object)
+fn surviving_address(memory: Memory, object: Address) -> Address {
+  claim object == null or result == address_after_trace(memory, object)
 
   at = position_of(object)
-  first_word = space.words[at]
+  first_word = memory.words[at]
   if header.is_forwarding(first_word) { return header.forwarded_address(first_word) }
-  if space.has_object(at) { object } else { null }
+  if memory.has_object(at) { object } else { null }
 }
 
 // The claims are written in these terms.
@@ -180,9 +180,9 @@ pub spec fn Handles.has_retargeted(self, was: Handles, from: u64, to: u64) -> Bo
 }
 
 // Each handle is null or refers to an object.
-pub spec fn Handles.are_sound(self, space: Memory) -> Bool {
+pub spec fn Handles.are_sound(self, memory: Memory) -> Bool {
   every handle: Handle {
-    if @entry(handle) is some(entry) { entry.target == null or space.is_object(entry.target) }
+    if @entry(handle) is some(entry) { entry.target == null or memory.is_object(entry.target) }
   }
 }
 
@@ -222,17 +222,17 @@ pub spec fn are_oldest_first(list: [Handle]) -> Bool {
 }
 
 // What an old object's first word and start bit say has become of it.
-pub spec fn address_after_trace(space: Memory, object: u64) -> u64 {
+pub spec fn address_after_trace(memory: Memory, object: u64) -> u64 {
   if object == null { return null }
-  first_word = space.word(position(object))
+  first_word = memory.word(position(object))
   if header.is_forwarding(first_word) { return header.forwarded_address(first_word) }
-  if space.starts_at(position(object)) { object } else { null }
+  if memory.starts_at(position(object)) { object } else { null }
 }
 
 // The first `count` entries have followed their targets, and nothing else has changed.
-spec fn has_followed(entries: [Entry], was: [Entry], count: Int, space: Memory) -> Bool {
+spec fn has_followed(entries: [Entry], was: [Entry], count: Int, memory: Memory) -> Bool {
   entries.size == was.size and every index, before in was {
-    target = if index < count { address_after_trace(space, before.target) } else { before.target }
+    target = if index < count { address_after_trace(memory, before.target) } else { before.target }
     entries[index] == Entry { ..before, target }
   }
 }

@@ -32,37 +32,37 @@ pub inline fn Newest.retarget(edit self, from: Address, to: Address) {
 
 // The object exists, and the pages can go back to how they were, with its words free and every
 // other object's used.
-pub spec fn Newest.has_right_pages_before(self, space: Memory, pages: Pages) -> Bool {
+pub spec fn Newest.has_right_pages_before(self, memory: Memory, pages: Pages) -> Bool {
   at = position(@object)
-  space.is_object(@object)
+  memory.is_object(@object)
     and pages.can_undo(@pages_before, at)
     and @pages_before.is_valid()
-    and @pages_before.limit() <= space.words.size
-    and (every word in at..space.end_of(at) { @pages_before.is_free(word) })
-    and every other in 0..space.words.size {
-      if other != at and space.starts_at(other) {
-        every word in other..space.end_of(other) { @pages_before.is_used(word) }
+    and @pages_before.limit() <= memory.words.size
+    and (every word in at..memory.end_of(at) { @pages_before.is_free(word) })
+    and every other in 0..memory.words.size {
+      if other != at and memory.starts_at(other) {
+        every word in other..memory.end_of(other) { @pages_before.is_used(word) }
       }
     }
 }
 
-pub spec fn Newest.has_right_count(self, space: Memory, table: Handles) -> Bool {
-  @referrers == count_fields(space, @object) + table.count_to(@object)
+pub spec fn Newest.has_right_count(self, memory: Memory, table: Handles) -> Bool {
+  @referrers == count_fields(memory, @object) + table.count_to(@object)
 }
 
 // Whether a position is a reference field of another object, and refers to this one.
-pub spec fn is_referring_field(space: Memory, field: Int, object: u64) -> Bool {
-  space.word(field) == object and any at in 0..space.words.size {
-    space.starts_at(at) and at != position(object) and at < field <= at + space.references_of(at)
+pub spec fn is_referring_field(memory: Memory, field: Int, object: u64) -> Bool {
+  memory.word(field) == object and any at in 0..memory.words.size {
+    memory.starts_at(at) and at != position(object) and at < field <= at + memory.references_of(at)
   }
 }
 
-pub spec fn count_fields(space: Memory, object: u64) -> Int {
+pub spec fn count_fields(memory: Memory, object: u64) -> Int {
   claim result >= 0
   claim (result == 0)
-    == every field in 0..space.words.size { not is_referring_field(space, field, object) }
+    == every field in 0..memory.words.size { not is_referring_field(memory, field, object) }
 
-  range_list(0, space.words.size).count(field => is_referring_field(space, field, object))
+  range_list(0, memory.words.size).count(field => is_referring_field(memory, field, object))
 }
 
 // A write to one field changes the count by what that field adds to it.
@@ -103,17 +103,17 @@ pub proof fn starts_uncounted(was: Memory, now: Memory, object: u64, layout: Lay
 }
 
 // A field is counted just if it's among another object's references.
-pub proof fn counts_other_objects(space: Memory, object: u64) {
-  require space.is_sound(), space.is_object(object)
-  claim (count_fields(space, object) != 0) == any other: u64 {
-    other != object and space.object_at(other) is some(found) and found.references.has(object)
+pub proof fn counts_other_objects(memory: Memory, object: u64) {
+  require memory.is_sound(), memory.is_object(object)
+  claim (count_fields(memory, object) != 0) == any other: u64 {
+    other != object and memory.object_at(other) is some(found) and found.references.has(object)
   }
 
-  prove every at in 0..space.words.size {
-    every field in at + 1..at + 1 + space.references_of(at) {
-      if space.starts_at(at) {
-        space.object_at(address_of(at)) is some(found)
-          and found.references.get(field - at - 1) == space.word(field)
+  prove every at in 0..memory.words.size {
+    every field in at + 1..at + 1 + memory.references_of(at) {
+      if memory.starts_at(at) {
+        memory.object_at(address_of(at)) is some(found)
+          and found.references.get(field - at - 1) == memory.word(field)
       }
     }
   }

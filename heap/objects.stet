@@ -154,9 +154,9 @@ pub proof fn adding_keeps_objects(was: Memory, now: Memory, at: Int, layout: Lay
 }
 
 // Counting goes on past a gap that ends at `at`, and then past an object's words up to `end`.
-proof fn counts_object(space: Memory, first: Int, gap: Int, at: Int, end: Int) {
+proof fn counts_object(memory: Memory, first: Int, gap: Int, at: Int, end: Int) {
   require first <= gap <= at <= end
-  require every word in gap..at { not space.is_occupied(word) }
-  require every word in at..end { space.is_occupied(word) }
-  claim space.count_occupied(first, end) == space.count_occupied(first, gap) + end - at
+  require every word in gap..at { not memory.is_occupied(word) }
+  require every word in at..end { memory.is_occupied(word) }
+  claim memory.count_occupied(first, end) == memory.count_occupied(first, gap) + end - at
 }

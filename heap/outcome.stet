@@ -8,32 +8,32 @@ import ./progress { Progress, Stored, is_fresh }
 import ./reach { is_held_page, is_reachable, is_reachable_in, is_root, reachable_words, stays }
 
 // The heap has each object that was reachable, once, and nothing else.
-pub spec fn is_outcome(done: Progress, space: Memory) -> Bool {
+pub spec fn is_outcome(done: Progress, memory: Memory) -> Bool {
   done.places.size == done.before.words.size
     and (every at in 0..done.places.size {
       done.is_saved(at) == is_reachable(done.before, done.strong + done.stack, at)
-        and if done.is_saved(at) { has_survived(done, space, at) }
+        and if done.is_saved(at) { has_survived(done, memory, at) }
     })
-    and every place in 0..space.words.size {
-      if space.starts_at(place) {
+    and every place in 0..memory.words.size {
+      if memory.starts_at(place) {
         any at in 0..done.places.size { done.place_of(at) == place }
       }
     }
 }
 
 // An object is where it belongs, with the same numbers, and references to its targets' new places.
-pub spec fn has_survived(done: Progress, space: Memory, at: Int) -> Bool {
+pub spec fn has_survived(done: Progress, memory: Memory, at: Int) -> Bool {
   place = done.place_of(at)
   done.before.starts_at(at)
-    and space.starts_at(place)
-    and space.word(place) == done.before.word(at)
+    and memory.starts_at(place)
+    and memory.word(place) == done.before.word(at)
     and (every field in at + 1..done.fields_end(at) {
       target = done.before.word(field)
       (target == null or done.is_saved(position(target)))
-        and space.word(place + field - at) == done.forwarded(target)
+        and memory.word(place + field - at) == done.forwarded(target)
     })
     and (every field in done.fields_end(at)..done.before.end_of(at) {
-      space.word(place + field - at) == done.before.word(field)
+      memory.word(place + field - at) == done.before.word(field)
     })
     and (every other in 0..done.places.size { other == at or done.place_of(other) != place })
     and if stays(done.before, done.stack, at) {
@@ -132,38 +132,38 @@ pub proof fn has_saved_all(done: Progress, stored: Stored) {
 }
 
 // It ends when the strong handles and the whole stack have been traced.
-pub proof fn ends_well(done: Progress, space: Memory, pending: [Size]) {
-  require done.matches(space.words, space.starts, pending, 0), not done.needs_scan(done.current)
-  require done.matches_crossings(space),
+pub proof fn ends_well(done: Progress, memory: Memory, pending: [Size]) {
+  require done.matches(memory.words, memory.starts, pending, 0), not done.needs_scan(done.current)
+  require done.matches_crossings(memory),
     has_saved_roots(done),
     done.traced == done.strong + done.stack
-  claim is_outcome(done, space) and space.is_sound()
+  claim is_outcome(done, memory) and memory.is_sound()
 
-  has_saved_all(done, Stored { words: space.words, starts: space.starts, pending, depth: 0 })
+  has_saved_all(done, Stored { words: memory.words, starts: memory.starts, pending, depth: 0 })
   prove every at in 0..done.places.size {
-    if done.is_saved(at) { has_survived(done, space, at) }
+    if done.is_saved(at) { has_survived(done, memory, at) }
   }
 
-  survivors_are_sound(done, space)
+  survivors_are_sound(done, memory)
 }
 
-proof fn survivors_are_sound(done: Progress, space: Memory) {
-  require is_outcome(done, space), done.is_consistent(), done.matches_crossings(space)
+proof fn survivors_are_sound(done: Progress, memory: Memory) {
+  require is_outcome(done, memory), done.is_consistent(), done.matches_crossings(memory)
   require every at in 0..done.places.size {
-    if done.is_saved(at) { done.place_of(at) + done.size_of(at) <= space.words.size }
+    if done.is_saved(at) { done.place_of(at) + done.size_of(at) <= memory.words.size }
   }
 
-  claim space.has_sound_tables(), space.has_sound_references()
+  claim memory.has_sound_tables(), memory.has_sound_references()
 }
 
 // Phase 5 keeps the held pages and the copies' pages, and so every survivor's.
-pub proof fn frees_no_survivor(done: Progress, space: Memory, was: Pages, pages: Pages) {
-  require is_outcome(done, space), done.matches_pages(was), space.has_sound_tables()
+pub proof fn frees_no_survivor(done: Progress, memory: Memory, was: Pages, pages: Pages) {
+  require is_outcome(done, memory), done.matches_pages(was), memory.has_sound_tables()
   require every at: Size {
     if was.is_used(at) or is_held_page(done.before, done.stack, at / 64) { pages.is_used(at) }
   }
 
-  claim pages.accounts_for(space)
+  claim pages.accounts_for(memory)
 }
 
 // The rest of this file says what that means for a runtime, which has addresses and not positions.
@@ -186,17 +186,17 @@ pub spec fn is_moved(done: Progress, after: Object, before: Object) -> Bool {
 }
 
 // What phase 4 reads at each old object is its new address, or null if it has none.
-pub proof fn leaves_new_addresses(done: Progress, space: Memory, pending: [Size]) {
-  require done.matches(space.words, space.starts, pending, 0)
+pub proof fn leaves_new_addresses(done: Progress, memory: Memory, pending: [Size]) {
+  require done.matches(memory.words, memory.starts, pending, 0)
   claim every object: u64 {
     if done.before.is_object(object) {
-      address_after_trace(space, object) == (new_address(done, object) else null)
+      address_after_trace(memory, object) == (new_address(done, object) else null)
     }
   }
 }
 
-pub proof fn keeps_roots(done: Progress, space: Memory) {
-  require is_outcome(done, space), done.before.is_sound()
+pub proof fn keeps_roots(done: Progress, memory: Memory) {
+  require is_outcome(done, memory), done.before.is_sound()
   claim every at in 0..done.places.size {
     if is_root(done.before, done.stack, at) { done.place_of(at) == at }
   }
@@ -206,41 +206,41 @@ pub proof fn keeps_roots(done: Progress, space: Memory) {
   }
 }
 
-pub proof fn keeps_contents(done: Progress, space: Memory) {
-  require is_outcome(done, space),
+pub proof fn keeps_contents(done: Progress, memory: Memory) {
+  require is_outcome(done, memory),
     done.before.is_sound(),
-    space.is_sound(),
-    space.words.size <= 1 << 56
+    memory.is_sound(),
+    memory.words.size <= 1 << 56
   claim every object: u64 {
     if new_address(done, object) is some(moved) {
       done.before.object_at(object) is some(before)
-        and space.object_at(moved) is some(after)
+        and memory.object_at(moved) is some(after)
         and is_moved(done, after, before)
     }
   } by {
-    keeps_contents_of(done, space, object)
+    keeps_contents_of(done, memory, object)
   }
 }
 
-proof fn keeps_contents_of(done: Progress, space: Memory, object: u64) {
-  require is_outcome(done, space),
+proof fn keeps_contents_of(done: Progress, memory: Memory, object: u64) {
+  require is_outcome(done, memory),
     done.before.is_sound(),
-    space.is_sound(),
-    space.words.size <= 1 << 56
+    memory.is_sound(),
+    memory.words.size <= 1 << 56
   claim if new_address(done, object) is some(moved) {
     done.before.object_at(object) is some(before)
-      and space.object_at(moved) is some(after)
+      and memory.object_at(moved) is some(after)
       and is_moved(done, after, before)
   }
 
   at = position(object)
-  if new_address(done, object) is not none { prove has_survived(done, space, at) }
+  if new_address(done, object) is not none { prove has_survived(done, memory, at) }
 }
 
-pub proof fn has_only_survivors(done: Progress, space: Memory) {
-  require is_outcome(done, space), done.before.words.size <= 1 << 56
+pub proof fn has_only_survivors(done: Progress, memory: Memory) {
+  require is_outcome(done, memory), done.before.words.size <= 1 << 56
   claim every moved: u64 {
-    if space.is_object(moved) {
+    if memory.is_object(moved) {
       any object: u64 { new_address(done, object) == moved }
     }
   }

@@ -87,8 +87,8 @@ pub fn Pages.used_words(self) -> Int { @state.closed_words + @next() - @state.op
 pub fn Pages.room(self) -> Int { @limit() - @next() }
 
 // Returns the position of `size` free words, and grows the memory if there are none.
-pub inline fn Pages.reserve(edit self, edit space: Memory, size: Int) -> Size {
-  claim space.extends(old space)
+pub inline fn Pages.reserve(edit self, edit memory: Memory, size: Int) -> Size {
+  claim memory.extends(old memory)
   claim if (old self).is_valid() and size > 0 { @hands_out(old self, result, result + size) }
   claim @next() == result + size or @next() == 0 and is_over_eight_pages(size)
   claim if (old self).is_valid() {
@@ -99,14 +99,14 @@ pub inline fn Pages.reserve(edit self, edit space: Memory, size: Int) -> Size {
   claim if (old self).is_valid() { @used_words() <= (old self).used_words() + with_gaps(size) }
   claim if (old self).is_valid() and size > 0 { @can_undo(old self, result) }
 
-  if size <= @room() { @advance(size) } else { @reserve_in_new_room(edit space, size) }
+  if size <= @room() { @advance(size) } else { @reserve_in_new_room(edit memory, size) }
 }
 
 // The slow path of `reserve`, for an object that doesn't fit in the open run.
-fn Pages.reserve_in_new_room(edit self, edit space: Memory, size: Int) -> Size {
+fn Pages.reserve_in_new_room(edit self, edit memory: Memory, size: Int) -> Size {
   needed = size.ceil_div(page_words)
   (state, closed_count) = (@state, @closed.size)
-  taken_hole = @make_room(edit space, needed)
+  taken_hole = @make_room(edit memory, needed)
   @undo = Undo { state, closed_count, taken_hole }
 
   at = @take_words(size)
@@ -153,8 +153,8 @@ fn Pages.restore(edit self, undo: Undo) {
 
 // Opens the lowest hole that has `needed` pages, and returns its index and what it was. If there's
 // no such hole, it raises the top.
-fn Pages.make_room(edit self, edit space: Memory, needed: Int) -> (Int, Run)? {
-  claim space.extends(old space)
+fn Pages.make_room(edit self, edit memory: Memory, needed: Int) -> (Int, Run)? {
+  claim memory.extends(old memory)
   claim if (old self).is_valid() { @follows(old self) }
   claim @next() == (old self).next() or @next() % 64 == 0
   claim if (old self).is_valid() { @used_words() <= 64 * (old self).used_pages() }
@@ -174,7 +174,7 @@ fn Pages.make_room(edit self, edit space: Memory, needed: Int) -> (Int, Run)? {
 
   @state.top += max(needed, growth_pages)
   @state.open.limit = @state.top * page_words
-  space.grow_to(@state.top)
+  memory.grow_to(@state.top)
   none
 }
 
@@ -382,10 +382,10 @@ spec fn Pages.can_restore(self, was: Pages, undo: Undo) -> Bool {
 }
 
 // Every word of every object is used.
-pub spec fn Pages.accounts_for(self, space: Memory) -> Bool {
-  every at in 0..space.words.size {
-    if space.starts_at(at) {
-      every word in at..space.end_of(at) { @is_used(word) }
+pub spec fn Pages.accounts_for(self, memory: Memory) -> Bool {
+  every at in 0..memory.words.size {
+    if memory.starts_at(at) {
+      every word in at..memory.end_of(at) { @is_used(word) }
     }
   }
 }
@@ -397,11 +397,11 @@ pub proof fn used_is_not_free(pages: Pages) {
   }
 }
 
-pub proof fn free_words_are_vacant(pages: Pages, space: Memory, first: Int, end: Int) {
+pub proof fn free_words_are_vacant(pages: Pages, memory: Memory, first: Int, end: Int) {
   claim if pages.is_valid()
-      and pages.accounts_for(space)
+      and pages.accounts_for(memory)
       and 0 <= first < end
       and (every at in first..end { pages.is_free(at) }) {
-    space.is_vacant(first, end)
+    memory.is_vacant(first, end)
   }
 }

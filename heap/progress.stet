@@ -204,14 +204,14 @@ pub spec fn Progress.matches(
 }
 
 // The table of crossings is right for every saved object.
-pub spec fn Progress.matches_crossings(self, space: Memory) -> Bool {
-  space.crossings.size == space.starts.size
-    and (every page, distance in space.crossings { distance <= 64 * page })
+pub spec fn Progress.matches_crossings(self, memory: Memory) -> Bool {
+  memory.crossings.size == memory.starts.size
+    and (every page, distance in memory.crossings { distance <= 64 * page })
     and every at in 0..@places.size {
       place = @place_of(at)
       if @is_saved(at) {
         every page in place / 64 + 2..(place + @size_of(at) + 63) / 64 {
-          space.crossings.get(page) is some(distance) and distance == 64 * page - place
+          memory.crossings.get(page) is some(distance) and distance == 64 * page - place
         }
       }
     }
@@ -553,14 +553,14 @@ pub proof fn free_words_are_room(
 pub proof fn survives_growth(
   now: Progress,
   was: Memory,
-  space: Memory,
+  memory: Memory,
   pending: [Size],
   depth: Int,
 ) {
   require now.matches(was.words, was.starts, pending, depth),
     now.matches_crossings(was),
-    space.extends(was)
-  claim now.matches(space.words, space.starts, pending, depth) and now.matches_crossings(space)
+    memory.extends(was)
+  claim now.matches(memory.words, memory.starts, pending, depth) and now.matches_crossings(memory)
 }
 
 // One object's crossings can't overwrite another's, since the two don't overlap.
@@ -568,23 +568,24 @@ pub proof fn saving_matches_crossings(
   was: Progress,
   now: Progress,
   at: Int,
-  old_space: Memory,
-  space: Memory,
+  old_memory: Memory,
+  memory: Memory,
   pending: [Size],
   depth: Int,
 ) {
-  require now.matches(space.words, space.starts, pending, depth), was.matches_crossings(old_space)
+  require now.matches(memory.words, memory.starts, pending, depth),
+    was.matches_crossings(old_memory)
   require identical(now.before, was.before),
     0 <= at < was.places.size,
     not was.is_saved(at),
     now.is_saved(at)
   require now.places == was.places.with_item_at(at, now.place_of(at))
-  require space.starts.size == old_space.starts.size
+  require memory.starts.size == old_memory.starts.size
   require records_crossings(
-    space.crossings,
-    old_space.crossings,
+    memory.crossings,
+    old_memory.crossings,
     now.place_of(at),
     now.place_of(at) + now.size_of(at),
   )
-  claim now.matches_crossings(space)
+  claim now.matches_crossings(memory)
 }
