@@ -8,7 +8,10 @@
 import mostlycopy { Heap, Layout, null }
 
 const rounds = 100
-const words_per_round = 10_000
+
+// An operation is checking one word, one handle's whole life, or making and offering one object.
+const operations_per_round = 10_000
+
 const huge_fields = 16_000_000
 const many_objects = 4_000_000
 const many_handles = 1_000_000
@@ -60,7 +63,7 @@ fn with_references(count: Size) -> Case {
 }
 
 fn Case.words(self) -> List<u64> {
-  List.filled_by(words_per_round, index => @word + u64(index % 16))
+  List.filled_by(operations_per_round, index => @word + u64(index % 16))
 }
 
 fn Case.time_find(self) -> Duration {
@@ -82,7 +85,7 @@ fn Case.time_collect(edit self) -> Duration {
 
 fn Case.time_handles(edit self) -> Duration {
   start = Clock.monotonic()
-  for _ in 0..words_per_round {
+  for _ in 0..operations_per_round {
     handle = @heap.weak_handle(null)
     @heap.set_target(handle, @word)
     if @heap.target(handle) != @word { panic("expected the handle to read its target") }
@@ -95,7 +98,7 @@ fn Case.time_handles(edit self) -> Duration {
 fn Case.time_offers(edit self) -> Duration {
   owner = @heap.allocate(Layout { references: 1 })
   start = Clock.monotonic()
-  for _ in 0..words_per_round {
+  for _ in 0..operations_per_round {
     object = @heap.allocate(Layout { numbers: 2 })
     @heap.set_reference(owner, 0, object)
     if @heap.give_back(object) { panic("expected the offer to be declined") }
@@ -106,18 +109,25 @@ fn Case.time_offers(edit self) -> Duration {
   Clock.monotonic() - start
 }
 
-// Prints the time for each word, and returns whether they're all close to the first case's.
-fn are_level(job: Str, cases: [Case], times: [Duration]) -> Bool {
-  for index, time in times {
-    nanoseconds = time.float_seconds() * 1e9 / F64(words_per_round)
+// Prints each case's best time for one operation, and panics unless all are close to the first's.
+fn expect_constant_time(job: Str, take cases: List<Case>, time_round: fn(edit Case) -> Duration) {
+  var best = List.filled(cases.size, 1h)
+  for _ in 0..rounds {
+    for index, edit case in cases { best[index] = min(best[index], time_round(edit case)) }
+  }
+
+  for index, time in best {
+    nanoseconds = time.float_seconds() * 1e9 / F64(operations_per_round)
     Console.print("{job}, {cases[index].name}: {nanoseconds.to_fixed(1)} ns")
   }
 
-  times.all(time => time.float_seconds() <= slowest_ratio * times[0].float_seconds())
+  if best.any(time => time.float_seconds() > slowest_ratio * best[0].float_seconds()) {
+    panic("expected constant time for: {job}")
+  }
 }
 
-fn find_is_level() -> Bool {
-  cases: List<Case> = [
+fn cases_for_find() -> List<Case> {
+  [
     in_object(2, 0),
     in_object(huge_fields, 0),
     in_object(huge_fields, 64),
@@ -128,66 +138,42 @@ fn find_is_level() -> Bool {
     among_objects(many_objects, many_objects / 2),
     among_objects(many_objects, many_objects - 1),
   ]
-
-  var best = List.filled(cases.size, 1h)
-  for _ in 0..rounds {
-    for index, case in cases { best[index] = min(best[index], case.time_find()) }
-  }
-
-  are_level("find", cases, best)
 }
 
-// This object has 1,000 pages, so paying for them once is small beside a round's words.
-fn collect_is_level() -> Bool {
-  var cases: List<Case> = [
+// The large object has 1,000 pages, so paying for them once is small beside a round's words.
+fn cases_for_collect() -> List<Case> {
+  [
     in_object(2, 0),
     in_object(64_000, 0),
     in_object(64_000, 63_999),
     with_handles(1, 4 * many_handles),
   ]
-  var best = List.filled(cases.size, 1h)
-  for _ in 0..rounds {
-    for index, edit case in cases { best[index] = min(best[index], case.time_collect()) }
-  }
-
-  are_level("collect", cases, best)
 }
 
-fn handles_are_level() -> Bool {
-  var cases: List<Case> = [
-    with_handles(1, 0),
-    with_handles(many_handles, 0),
-    with_handles(1, many_handles),
-  ]
-  var best = List.filled(cases.size, 1h)
-  for _ in 0..rounds {
-    for index, edit case in cases { best[index] = min(best[index], case.time_handles()) }
-  }
-
-  are_level("make, set, read and release", cases, best)
+fn cases_for_handles() -> List<Case> {
+  [with_handles(1, 0), with_handles(many_handles, 0), with_handles(1, many_handles)]
 }
 
-fn offers_are_level() -> Bool {
-  var cases: List<Case> = [
+fn cases_for_offers() -> List<Case> {
+  [
     with_references(1),
     with_references(huge_fields),
     among_objects(many_objects, 0),
     with_handles(many_handles, 0),
   ]
-  var best = List.filled(cases.size, 1h)
-  for _ in 0..rounds {
-    for index, edit case in cases { best[index] = min(best[index], case.time_offers()) }
-  }
-
-  are_level("allocate and offer twice", cases, best)
 }
 
 fn main() {
-  if not find_is_level() { panic("expected find to take constant time") }
-  if not collect_is_level() {
-    panic("expected collect to take constant time for each word")
-  }
-
-  if not handles_are_level() { panic("expected a handle to take constant time") }
-  if not offers_are_level() { panic("expected an offer to take constant time") }
+  expect_constant_time("find", cases_for_find(), (edit case) => case.time_find())
+  expect_constant_time("collect", cases_for_collect(), (edit case) => case.time_collect())
+  expect_constant_time(
+    "make, set, read and release",
+    cases_for_handles(),
+    (edit case) => case.time_handles(),
+  )
+  expect_constant_time(
+    "allocate and offer twice",
+    cases_for_offers(),
+    (edit case) => case.time_offers(),
+  )
 }
