@@ -4,9 +4,7 @@ import random
 
 import mostlycopy { Address, Heap, Layout, null }
 
-fn check(is_right: Bool, what: Str) {
-  if not is_right { panic("expected that {what}") }
-}
+import ./support { Machine, check }
 
 fn print_time(job: Str, start: MonotonicTime, count: Int) {
   elapsed = Clock.monotonic() - start
@@ -49,22 +47,6 @@ fn short_lived(count: Size) {
   check(heap.reserved_bytes() < 2 << 20, "garbage doesn't pile up")
 }
 
-// Pushes a full binary tree.
-// allow(deep-input): the deepest tree here has 20 levels.
-fn push_tree(edit heap: Heap, edit stack: List<u64>, depth: Size) {
-  decreases depth
-
-  children = if depth == 0 { 0 } else { 2 }
-  for _ in 0..children { push_tree(edit heap, edit stack, depth - 1) }
-  if heap.should_collect() { heap.collect(stack) }
-  node = heap.allocate(Layout { references: 2 })
-  for side in 0..children {
-    heap.set_reference(node, side, stack.pop() else panic("no child"))
-  }
-
-  stack.push(node)
-}
-
 // allow(may-not-terminate): push_tree makes no cycles, and its trees are shallow.
 fn node_count(heap: Heap, tree: Address) -> Int {
   if tree == null { return 0 }
@@ -72,15 +54,16 @@ fn node_count(heap: Heap, tree: Address) -> Int {
 }
 
 fn binary_trees(rounds: Size) {
-  var heap = Heap.new(), stack = List<u64>(), nodes = 0
+  var machine = Machine { heap: Heap.new() }, nodes = 0
   start = Clock.monotonic()
-  push_tree(edit heap, edit stack, 19)
+  machine.push_tree(19, numbers: 0)
   for _ in 0..rounds {
-    push_tree(edit heap, edit stack, 15)
-    nodes += node_count(heap, stack.remove(1))
+    machine.push_tree(15, numbers: 0)
+    tree = machine.stack.remove(1)
+    nodes += node_count(machine.heap, tree)
   }
 
-  nodes += node_count(heap, stack[0])
+  nodes += node_count(machine.heap, machine.stack[0])
   print_time("tree nodes built, walked and collected", start, nodes)
   check(nodes == (1 << 20) - 1 + rounds * ((1 << 16) - 1), "no node is lost")
 }
