@@ -135,7 +135,7 @@ fn forget_objects(edit memory: Memory, edit pages: Pages) {
   proved require memory.has_sound_tables() and pages.is_valid() and pages.accounts_for(memory)
   claim memory.words == old memory.words and memory.crossings == old memory.crossings
   claim every at in 0..memory.words.size { not memory.starts_at(at) }
-  claim pages.is_valid() and pages.limit() == 0 and pages.used_words() == 0
+  claim pages.is_valid() and pages.state.open.limit == 0 and pages.used_words() == 0
   claim every at: Size {
     if (old pages).is_used(at) { not pages.is_free_page(at / 64) }
   }
@@ -365,14 +365,15 @@ fn Collector.trace(edit self, edit memory: Memory, edit pages: Pages, root: Addr
     invariant @is_collecting(memory, pages) and @done.matches_cursor(field, end)
     invariant @done.continues(old @done) and @done.is_saved(position(root))
 
-    proof progress.free_words_are_room(@done, @stored(memory), pages, pages.next(), pages.limit())
-    from = Cursor { field, end, depth: @depth, next: pages.next() }
+    (next, limit) = (pages.state.open.next, pages.state.open.limit)
+    proof progress.free_words_are_room(@done, @stored(memory), pages, next, limit)
+    from = Cursor { field, end, depth: @depth, next }
     cursor = tracer.trace_small_objects(
       edit memory.words[..],
       edit memory.starts[..],
       @is_held,
       edit @pending,
-      pages.limit(),
+      limit,
       from,
       edit @done,
     )
@@ -444,7 +445,14 @@ inline fn Collector.save(
     @depth += 1
   }
 
-  proof packing.saving_packs(@done.before, @done.places, at, to, (old pages).next(), pages.next())
+  proof packing.saving_packs(
+    @done.before,
+    @done.places,
+    at,
+    to,
+    old pages.state.open.next,
+    pages.state.open.next,
+  )
   proof packing.saving_adds_room(@done.before, @done.places, at, to)
   @done = proof_only(@done.saving(at, to, to + size, was, @stored(memory)))
   proof progress.saving_matches_crossings(old @done, @done, at, grown, memory, @pending, @depth)
@@ -523,7 +531,7 @@ spec fn Collector.is_collecting(self, memory: Memory, pages: Pages) -> Bool {
   @done.matches(memory.words, memory.starts, @pending, @depth)
     and @done.matches_crossings(memory)
     and @done.matches_pages(pages)
-    and is_packed(@done.before, @done.places, pages.next())
+    and is_packed(@done.before, @done.places, pages.state.open.next)
     and pages.used_words() <= room_for_copies(@done.before, @done.places)
     and lists_held_pages(@is_held, @done.before, @done.stack)
 }

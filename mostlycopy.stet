@@ -53,7 +53,7 @@ pub type Heap {
 
   // A collection is due when this many words are in use.
   due_at_words: Int,
-} where pages.limit() <= memory.words.size
+} where pages.state.open.limit <= memory.words.size
   // Objects don't overlap, the tables find each of them, and no reference dangles.
   claim @memory.is_sound()
   // No object's space can be handed out again.
@@ -106,8 +106,8 @@ pub inline fn Heap.allocate(edit self, layout: Layout) -> Address {
 
   // The fast path clears `small_words` words for any object, so it needs room for that many.
   at = if layout.words() <= small_words and @pages.room() >= small_words {
-    proof free_words_are_vacant(@pages, @memory, @pages.next(), @pages.next() + small_words)
     next = @pages.advance(layout.words())
+    proof free_words_are_vacant(old @pages, @memory, next, next + small_words)
     @memory.create_small(next, layout)
     next
   } else {
@@ -124,7 +124,7 @@ pub inline fn Heap.allocate(edit self, layout: Layout) -> Address {
 // `allocate` so that only the fast path is inlined in the runtime.
 fn create_by_slow_path(edit memory: Memory, edit pages: Pages, layout: Layout) -> Size {
   proved require memory.is_sound() and pages.is_valid() and pages.accounts_for(memory)
-  claim pages.limit() <= memory.words.size
+  claim pages.state.open.limit <= memory.words.size
   claim memory.is_sound() and memory.adds(old memory, result, layout)
   claim not (old memory).starts_at(result) and memory.words.size >= old memory.words.size
   claim pages.hands_out(old pages, result, result + layout.words())
@@ -136,7 +136,10 @@ fn create_by_slow_path(edit memory: Memory, edit pages: Pages, layout: Layout) -
   memory.create(at, layout)
 
   // This is Heap's `where`, which would otherwise be tested wherever `allocate` is inlined.
-  if pages.limit() > memory.words.size { panic("the open run goes past the end of the heap") }
+  if pages.state.open.limit > memory.words.size {
+    panic("the open run goes past the end of the heap")
+  }
+
   at
 }
 

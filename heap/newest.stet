@@ -37,7 +37,7 @@ pub spec fn Newest.has_right_pages_before(self, memory: Memory, pages: Pages) ->
   memory.is_object(@object)
     and pages.can_undo(@pages_before, at)
     and @pages_before.is_valid()
-    and @pages_before.limit() <= memory.words.size
+    and @pages_before.state.open.limit <= memory.words.size
     and (every word in at..memory.end_of(at) { @pages_before.is_free(word) })
     and every other in 0..memory.words.size {
       if other != at and memory.starts_at(other) {

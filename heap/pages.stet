@@ -24,7 +24,7 @@ pub type Pages {
 
   // The runs in use, apart from the open one.
   closed: List<Run> = [],
-  state: State = State {},
+  pub readonly state: State = State {},
 
   // This is none if the words that were handed out last fitted in the open run.
   undo: Undo? = none,
@@ -32,7 +32,7 @@ pub type Pages {
 
 // All that's known of the pages apart from the two lists of runs. An Undo copies it whole, so a new
 // field that allocation changes belongs here.
-type State {
+pub data State {
   // Every page from here up is free.
   top: Size = 0,
 
@@ -43,7 +43,7 @@ type State {
 
 // The run that objects are going into, in words. It's full from `start` to `next`, and has room up
 // to `limit`.
-type OpenRun {
+pub data OpenRun {
   start: Size,
   next: Size,
   limit: Size,
@@ -70,30 +70,25 @@ type Undo {
 const emptied_hole = Run { first: 0, end: 0 }
 
 pub fn Pages.new() -> Pages {
-  claim result.is_valid() and result.limit() == 0
+  claim result.is_valid() and result.state.open.limit == 0
 
   Pages {}
 }
 
-// Where the open run's room begins and ends. Both are 0 if no run is open.
-pub fn Pages.next(self) -> Size { @state.open.next }
-
-pub fn Pages.limit(self) -> Size { @state.open.limit }
-
 // The words that have been handed out and not freed, with the gaps between them.
-pub fn Pages.used_words(self) -> Int { @state.closed_words + @next() - @state.open.start }
+pub fn Pages.used_words(self) -> Int { @state.closed_words + @state.open.next - @state.open.start }
 
 // The free words that are left in the open run.
-pub fn Pages.room(self) -> Int { @limit() - @next() }
+pub fn Pages.room(self) -> Int { @state.open.limit - @state.open.next }
 
 // Returns the position of `size` free words, and grows the memory if there are none.
 pub inline fn Pages.reserve(edit self, edit memory: Memory, size: Int) -> Size {
   claim memory.extends(old memory)
   claim if (old self).is_valid() and size > 0 { @hands_out(old self, result, result + size) }
-  claim @next() == result + size or @next() == 0 and is_over_eight_pages(size)
+  claim @state.open.next == result + size or @state.open.next == 0 and is_over_eight_pages(size)
   claim if (old self).is_valid() {
-    result == (old self).next()
-      or result % 64 == 0 and size > (old self).limit() - (old self).next()
+    result == old @state.open.next
+      or result % 64 == 0 and size > old @state.open.limit - old @state.open.next
   }
 
   claim if (old self).is_valid() { @used_words() <= (old self).used_words() + with_gaps(size) }
@@ -114,10 +109,12 @@ fn Pages.reserve_in_new_room(edit self, edit memory: Memory, size: Int) -> Size 
   at
 }
 
-// Hands out the next `size` words of the open run. To take those back needs no Undo.
+// Hands out the next `size` words of the open run, which has to have room for them. To take those
+// back needs no Undo.
 pub inline fn Pages.advance(edit self, size: Size) -> Size {
-  require size <= @room()
-  claim result == (old self).next() and @next() == result + size and @limit() == (old self).limit()
+  claim result == old @state.open.next
+    and @state.open.next == result + size
+    and @state.open.limit == old @state.open.limit
   claim if (old self).is_valid() { @hands_out(old self, result, result + size) }
   claim @can_undo(old self, result)
 
@@ -128,7 +125,7 @@ pub inline fn Pages.advance(edit self, size: Size) -> Size {
 inline fn Pages.take_words(edit self, size: Size) -> Size {
   require size <= @room()
 
-  at = @next()
+  at = @state.open.next
   @state.open.next += size
   at
 }
@@ -156,7 +153,7 @@ fn Pages.restore(edit self, undo: Undo) {
 fn Pages.make_room(edit self, edit memory: Memory, needed: Int) -> (Int, Run)? {
   claim memory.extends(old memory)
   claim if (old self).is_valid() { @follows(old self) }
-  claim @next() == (old self).next() or @next() % 64 == 0
+  claim @state.open.next == old @state.open.next or @state.open.next % 64 == 0
   claim if (old self).is_valid() { @used_words() <= 64 * (old self).used_pages() }
 
   if @holes.lowest_fit(needed) is some(index) {
@@ -178,7 +175,7 @@ fn Pages.make_room(edit self, edit memory: Memory, needed: Int) -> (Int, Run)? {
   none
 }
 
-fn Pages.is_open_at_top(self) -> Bool { @limit() == @state.top * page_words }
+fn Pages.is_open_at_top(self) -> Bool { @state.open.limit == @state.top * page_words }
 
 fn Pages.is_above_wide_hole(self) -> Bool {
   @holes.lowest_fit(wide_hole_pages) is some(index)
@@ -197,8 +194,8 @@ fn Pages.close(edit self) {
     @follows(old self) and @used_pages() == (old self).used_pages()
   }
 
-  filled = Run { first: @state.open.start / page_words, end: @next().ceil_div(page_words) }
-  spare = Run { first: filled.end, end: @limit() / page_words }
+  filled = Run { first: @state.open.start / page_words, end: @state.open.next.ceil_div(page_words) }
+  spare = Run { first: filled.end, end: @state.open.limit / page_words }
   if filled.page_count() > 0 { @mark_used(filled) }
   if @state.open.hole is some(index) {
     @holes.set(index, spare)
@@ -216,7 +213,7 @@ fn Pages.mark_used(edit self, run: Run) {
 
 // Returns the runs that are in use. None of their pages is handed out before `end_collection`.
 pub fn Pages.begin_collection(edit self) -> List<Run> {
-  claim @limit() == 0 and @used_words() == 0
+  claim @state.open.limit == 0 and @used_words() == 0
   claim if (old self).is_valid() {
     @is_valid() and every at: Size {
       if (old self).is_used(at) { is_in_runs(result, at / 64) and not @is_free_page(at / 64) }
@@ -230,7 +227,7 @@ pub fn Pages.begin_collection(edit self) -> List<Run> {
 
 // Frees every page, except those that are held and those handed out since `begin_collection`.
 pub fn Pages.end_collection(edit self, held: [Run]) {
-  claim @limit() == 0
+  claim @state.open.limit == 0
   claim if (old self).is_valid() {
     @is_valid() and every at: Size {
       if (old self).is_used(at) or is_in_runs(held, at / 64) { @is_used(at) }
@@ -283,7 +280,7 @@ pub spec fn total_pages(runs: [Run]) -> Int { runs.sum(run => run.end - run.firs
 
 // The count of pages that have any used word.
 pub spec fn Pages.used_pages(self) -> Int {
-  total_pages(@closed) + (@next() - @state.open.start + 63) / 64
+  total_pages(@closed) + (@state.open.next - @state.open.start + 63) / 64
 }
 
 // Whether a page is free, and isn't in the open run.
@@ -292,11 +289,11 @@ pub spec fn Pages.is_free_page(self, page: Int) -> Bool {
 }
 
 pub spec fn Pages.is_free(self, at: Int) -> Bool {
-  @next() <= at < @limit() or @is_free_page(at / 64)
+  @state.open.next <= at < @state.open.limit or @is_free_page(at / 64)
 }
 
 pub spec fn Pages.is_used(self, at: Int) -> Bool {
-  @state.open.start <= at < @next() or is_in_runs(@closed, at / 64)
+  @state.open.start <= at < @state.open.next or is_in_runs(@closed, at / 64)
 }
 
 // A run has none of the pages from `first` up to `end`.
