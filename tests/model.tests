@@ -4,6 +4,7 @@
 import random
 
 import ../mostlycopy { DoubtfulWord, Handle, Heap, Layout }
+import ./draws { Weighted, draw }
 
 type Object { address: u64, references: List<Size?>, numbers: List<u64> }
 
@@ -319,41 +320,52 @@ test "the heap agrees with the model" (steps: List<Step>) {
   collect_and_compare(edit model, edit heap)
 }
 
+// A run draws its steps from one or more of these groups.
+type Group = objects | handles | offers
+
+fn Group.steps(self, edit rng: random.Rng) -> Weighted<Step> {
+  [a, b, c] = rng.bytes(3) else panic("three bytes were asked for")
+  target: u8? = if rng.chance(0.125) { none } else { b }
+  match self {
+    :objects => [
+      (20, :allocate_small(a, b)),
+      (4, :allocate_large(a, b)),
+      (1, :allocate_huge(a, b)),
+      (63, :link(a, b, c)),
+      (5, :push_near(a, u16(rng.below(4096)))),
+      (5, :drop_word(a)),
+      (2, :collect),
+    ]
+    :handles => [
+      (8, :make_handle(rng.chance(0.3), target)),
+      (4, :set_target(a, target)),
+      (6, :release(a)),
+    ]
+    :offers => [(2, :offer(a)), (11, :offer_last(rng.chance(0.5)))]
+  }
+}
+
 // Generated lists are short, and seldom build a tangled graph or a heap that's full of holes.
-fn take_random_steps(seed: u64, count: Size, has_handles: Bool, has_offers: Bool) {
+fn take_random_steps(seed: u64, count: Size, groups: [Group]) {
   var model = Model {}, heap = Heap.new(), rng = random.new(seed)
   for _ in 0..count {
-    [a, b, c] = rng.bytes(3) else panic("three bytes were asked for")
-    target: u8? = if c < 32 { none } else { b }
-    step: Step = match rng.below(if has_handles { 118 } else { 100 }) {
-      0..=19 => :allocate_small(a, b)
-      20..=23 => :allocate_large(a, b)
-      24 => :allocate_huge(a, b)
-      25..=87 => :link(a, b, c)
-      88..=92 => :push_near(a, u16(rng.below(4096)))
-      93..=97 => :drop_word(a)
-      98..=99 => :collect
-      100..=107 => :make_handle(rng.chance(0.3), target)
-      108..=111 => :set_target(a, target)
-      else => :release(a)
-    }
-
-    take_step(edit model, edit heap, step)
-    if has_offers and rng.chance(0.1) {
-      take_step(edit model, edit heap, if c < 32 { :offer(a) } else { :offer_last(c % 2 == 0) })
-    }
+    steps = groups.flat_map(group => group.steps(edit rng))
+    take_step(edit model, edit heap, draw(edit rng, steps))
   }
 }
 
 test "the heap agrees with the model over a long run" {
-  take_random_steps(u64(each(0..12)), 2000, each(false, true), has_offers: false)
+  groups: List<Group> = each([:objects], [:objects, :handles])
+  take_random_steps(u64(each(0..12)), 2000, groups)
 }
 
 test "the heap agrees with the model over a long run with offers" {
-  take_random_steps(u64(each(0..12)), 2000, has_handles: true, has_offers: true)
+  take_random_steps(u64(each(0..12)), 2250, [:objects, :handles, :offers])
 }
 
 // This is the one that `stet test --for` can vary.
 test "the heap agrees with the model from any seed" (seed: u64) {
-  take_random_steps(seed, 400, each(false, true), each(false, true))
+  groups: List<Group> =
+    each([:objects], [:objects, :handles], [:objects, :offers], [:objects, :handles, :offers])
+  take_random_steps(seed, 460, groups)
 }

@@ -4,6 +4,7 @@
 import random
 
 import ../mostlycopy { Address, Handle, Heap, Layout, null }
+import ./draws { Weighted, draw }
 import ./plain { PlainHandle, PlainHeap }
 
 type Pair { heap: Heap, plain: PlainHeap, objects: List<Address> = [], stack: List<u64> = [] }
@@ -91,9 +92,12 @@ fn Pair.pick_handle(self, choice: u8) -> Handle? {
   if count == 0 { none } else { @plain.handles.key_at(Int(choice) % count) }
 }
 
+type ArrayLength = Int where 0 <= it < 1500
+
 type Step =
   | allocate_small(u8, u8)
   | allocate_large(u8, u8)
+  | allocate_array(ArrayLength)
   | link(u16, u8, u16)
   | unlink(u16, u8)
   | push_near(u16, u8)
@@ -110,6 +114,7 @@ fn Pair.take_step(edit self, step: Step) {
     :allocate_small(references, numbers) =>
       @allocate(Layout { references: references % 5, numbers: numbers % 16 })
     :allocate_large(references, numbers) => @allocate(Layout { references, numbers })
+    :allocate_array(numbers) => @allocate(Layout { references: 1, numbers })
     :link(from, field, to) => @link(@pick(from) else return, field, @pick(to) else return)
     :unlink(from, field) => @link(@pick(from) else return, field, null)
     :push_near(choice, offset) => @stack.push((@pick(choice) else return) + u64(offset) - 1)
@@ -129,48 +134,59 @@ test "the heap gives the plain version's answers" (min_budget_bytes: u16, steps:
   pair.collect()
 }
 
-test "the heap gives the plain version's answers for a tangled graph" {
-  var pair = Pair.new(2000), rng = random.new(u64(each(0..8)))
-  has_handles = each(false, true)
-  for _ in 0..4000 {
-    (a, b, c) = (u16.wrap(rng.next()), u8.wrap(rng.next()), u16.wrap(rng.next()))
-    pair.take_step(match rng.below(if has_handles { 230 } else { 200 }) {
-      0..=39 => :allocate_small(u8.wrap(a), b)
-      40..=41 => :allocate_large(u8.wrap(a), b)
-      42..=179 => :link(a, b, c)
-      180..=183 => :unlink(a, b)
-      184..=190 => :push_near(a, b)
-      191..=197 => :drop_word(b)
-      198..=199 => :collect
-      200..=213 => :make_handle(rng.chance(0.3), a)
-      214..=218 => :set_target(b, a)
-      else => :release(b)
-    })
+// A run draws its steps from one or more of these groups.
+type Group = tangled_graph | handles | offers_among_holes
+
+// `last` is the choice that picks the last object.
+fn Group.steps(self, edit rng: random.Rng, last: u16) -> Weighted<Step> {
+  (a, b, c) = (u16.wrap(rng.next()), u8.wrap(rng.next()), u16.wrap(rng.next()))
+  match self {
+    :tangled_graph => [
+      (40, :allocate_small(u8.wrap(a), b)),
+      (2, :allocate_large(u8.wrap(a), b)),
+      (138, :link(a, b, c)),
+      (4, :unlink(a, b)),
+      (7, :push_near(a, b)),
+      (7, :drop_word(b)),
+      (2, :collect),
+    ]
+    :handles => [(14, :make_handle(rng.chance(0.3), a)), (5, :set_target(b, a)), (11, :release(b))]
+
+    // With few objects, the newest often gains and loses referrers. With many words and
+    // collections, large ones often pass over holes.
+    :offers_among_holes => [
+      (15, :allocate_small(u8.wrap(a), b)),
+      (10, :allocate_array(rng.below(1500))),
+      (5, :link(a, b, last)),
+      (20, :unlink(a, b)),
+      (3, :make_handle(rng.chance(0.3), last)),
+      (5, :set_target(b, c)),
+      (5, :release(b)),
+      (5, :push_near(a, b)),
+      (5, :drop_word(b)),
+      (3, :collect),
+      (4, :offer(a)),
+      (20, :offer_last),
+    ]
   }
 }
 
-// With few objects, the newest often gains and loses referrers. With many words and collections,
-// large ones often pass over holes.
-test "the heap gives the plain version's answers to offers among holes" {
-  var pair = Pair.new(2000), rng = random.new(u64(each(0..8)))
-  for _ in 0..2000 {
-    (a, b, c) = (u16.wrap(rng.next()), u8.wrap(rng.next()), u16.wrap(rng.next()))
-    last = pair.objects.last() else null
-    match rng.below(100) {
-      0..=14 => pair.take_step(:allocate_small(u8.wrap(a), b))
-      15..=24 => pair.allocate(Layout { references: 1, numbers: rng.below(1500) })
-      25..=29 => pair.link(pair.pick(a) else continue, b, last)
-      30..=49 => pair.take_step(:unlink(a, b))
-      50..=52 => pair.make_handle(rng.chance(0.3), last)
-      53..=57 => pair.take_step(:set_target(b, c))
-      58..=62 => pair.take_step(:release(b))
-      63..=67 => pair.take_step(:push_near(a, b))
-      68..=72 => pair.take_step(:drop_word(b))
-      73..=75 => pair.collect()
-      76..=79 => pair.take_step(:offer(a))
-      else => pair.take_step(:offer_last)
-    }
+fn take_random_steps(seed: u64, count: Size, groups: [Group]) {
+  var pair = Pair.new(2000), rng = random.new(seed)
+  for _ in 0..count {
+    last = u16(max(pair.objects.size - 1, 0))
+    steps = groups.flat_map(group => group.steps(edit rng, last))
+    pair.take_step(draw(edit rng, steps))
   }
+}
+
+test "the heap gives the plain version's answers for a tangled graph" {
+  groups: List<Group> = each([:tangled_graph], [:tangled_graph, :handles])
+  take_random_steps(u64(each(0..8)), 4000, groups)
+}
+
+test "the heap gives the plain version's answers to offers among holes" {
+  take_random_steps(u64(each(0..8)), 2000, [:offers_among_holes])
 }
 
 // The short cuts read and write a fixed number of words, which could run past the end.
