@@ -17,6 +17,77 @@ fn pages_of(at: Size, size: Size) -> List<Int> {
   List.filled_by((at + size).ceil_div(64) - at / 64, index => at / 64 + index)
 }
 
+// A run of free pages.
+type Hole { first: Int, page_count: Int }
+
+type PlainPages {
+  // The pages in use, apart from the open run's.
+  closed: Set<Int> = Set(),
+  holes: List<Hole> = [],
+
+  // Every page from here up is free.
+  top: Size = 0,
+
+  // The open run, in words. These are all 0 if there's none.
+  start: Size = 0,
+  next: Size = 0,
+  limit: Size = 0,
+}
+
+fn PlainPages.used_bytes(self) -> Int { 512 * @closed.size + 8 * (@next - @start) }
+
+// Keeps the open run if it has room, or else opens the lowest hole that fits, or raises the top.
+fn PlainPages.make_room(edit self, size: Size) {
+  if size <= @limit - @next { return }
+
+  needed = size.ceil_div(64)
+  if @holes.filter(hole => hole.page_count >= needed).min_by(hole => hole.first) is some(lowest) {
+    @holes.retain(hole => hole != lowest)
+    @close()
+    (@start, @next) = (64 * lowest.first, 64 * lowest.first)
+    @limit = 64 * (lowest.first + lowest.page_count)
+    return
+  }
+
+  if @limit != 64 * @top {
+    @close()
+    (@start, @next) = (64 * @top, 64 * @top)
+  }
+
+  @top += max(needed, 64)
+  @limit = 64 * @top
+}
+
+// Returns the position of the open run's next words. No run stays open above a hole of 8 pages.
+fn PlainPages.take_words(edit self, size: Size) -> Size {
+  at = @next
+  @next += size
+  if @holes.any(hole => hole.page_count >= 8 and 64 * hole.first < at) { @close() }
+  at
+}
+
+fn PlainPages.close(edit self) {
+  spare = @next.ceil_div(64)
+  for page in @start / 64..spare { @closed.add(page) }
+  if @limit == 64 * @top {
+    @top = spare
+  } else if spare < @limit / 64 {
+    @holes.push(Hole { first: spare, page_count: @limit / 64 - spare })
+  }
+
+  (@start, @next, @limit) = (0, 0, 0)
+}
+
+// Frees every page that isn't closed.
+fn PlainPages.free_the_rest(edit self) {
+  @holes.clear()
+  @top = 0
+  for page in @closed.keys().sorted() {
+    if page > @top { @holes.push(Hole { first: @top, page_count: page - @top }) }
+    @top = page + 1
+  }
+}
+
 pub data PlainHandle { is_strong: Bool, target: Address }
 
 pub type PlainHeap {
@@ -25,34 +96,26 @@ pub type PlainHeap {
 
   // Each object, by the position of its first word.
   objects: Map<Size, Object> = Map(),
-  newest: Address? = none,
+  newest: Newest? = none,
 
   // The unreleased handles, in the order in which they're traced, and all that were ever made.
   pub handles: Map<Handle, PlainHandle> = Map(),
   made: List<Handle> = [],
 
-  // The pages in use, apart from the open run's, and the free runs as (page count, first page).
-  closed: Set<Int> = Set(),
-  holes: List<(Int, Int)> = [],
+  pages: PlainPages = PlainPages {},
 
-  // Every page from `top` up is free, and `peak` is the highest that it has been.
-  top: Size = 0,
+  // The highest that the pages' top has been.
   peak: Size = 0,
-
-  // The open run, in words.
-  start: Size = 0,
-  next: Size = 0,
-  limit: Size = 0,
-
-  // A copy of `closed`, `holes`, `top` and the open run, from just before the newest was made.
-  before_newest: (Set<Int>, List<(Int, Int)>, Size, Size, Size, Size)? = none,
 }
+
+// The last object that was allocated, and a copy of the pages from just before.
+type Newest { address: Address, pages_before: PlainPages }
 
 pub fn PlainHeap.new(min_budget_bytes: Size) -> PlainHeap {
   PlainHeap { min_budget_bytes, due_at_bytes: min_budget_bytes }
 }
 
-pub fn PlainHeap.used_bytes(self) -> Int { 512 * @closed.size + 8 * (@next - @start) }
+pub fn PlainHeap.used_bytes(self) -> Int { @pages.used_bytes() }
 
 pub fn PlainHeap.reserved_bytes(self) -> Int { 512 * @peak }
 
@@ -77,25 +140,26 @@ pub fn PlainHeap.references(self, object: Address) -> edit [Address] { @object(o
 pub fn PlainHeap.numbers(self, object: Address) -> edit [u64] { @object(object).numbers }
 
 pub fn PlainHeap.allocate(edit self, layout: Layout) -> Address {
-  @before_newest = (@closed, @holes, @top, @start, @next, @limit)
+  pages_before = @pages
   address = @place(Object {
     references: List.filled(layout.references, 0),
     numbers: List.filled(layout.numbers, 0),
   })
 
-  @newest = address
+  @newest = Newest { address, pages_before }
   address
 }
 
 pub fn PlainHeap.give_back(edit self, address: Address) -> Bool {
   at = position_of(address)
-  if address != @newest
+  newest = @newest else return false
+  if address != newest.address
       or @handles.any((_, entry) => entry.target == address)
       or @objects.any((other, object) => other != at and object.references.has(address)) {
     return false
   }
 
-  (@closed, @holes, @top, @start, @next, @limit) = @before_newest else panic("none was made")
+  @pages = newest.pages_before
   @objects.swap_remove(at)
   @newest = none
   true
@@ -107,43 +171,12 @@ pub fn PlainHeap.add_handle(edit self, handle: Handle, entry: PlainHandle) {
   @made.push(handle)
 }
 
-// Uses the open run, or else the lowest hole that fits, or else raises the top.
 fn PlainHeap.place(edit self, take object: Object) -> Address {
-  needed = object.size().ceil_div(64)
-  if object.size() > @limit - @next {
-    if @holes.filter(hole => hole.0 >= needed).min_by(hole => hole.1) is some((count, first)) {
-      @holes.retain(hole => hole.1 != first)
-      @close()
-      (@start, @next, @limit) = (64 * first, 64 * first, 64 * (first + count))
-    } else {
-      if @limit != 64 * @top {
-        @close()
-        (@start, @next) = (64 * @top, 64 * @top)
-      }
-
-      @top += max(needed, 64)
-      @limit = 64 * @top
-      @peak = max(@peak, @top)
-    }
-  }
-
-  at = @next
-  @next += object.size()
-  if @holes.any(((count, first)) => count >= 8 and 64 * first < at) { @close() }
+  @pages.make_room(object.size())
+  @peak = max(@peak, @pages.top)
+  at = @pages.take_words(object.size())
   @objects[at] = object
   address_of(at)
-}
-
-fn PlainHeap.close(edit self) {
-  spare = @next.ceil_div(64)
-  for page in @start / 64..spare { @closed.add(page) }
-  if @limit == 64 * @top {
-    @top = spare
-  } else if spare < @limit / 64 {
-    @holes.push((@limit / 64 - spare, spare))
-  }
-
-  (@start, @next, @limit) = (0, 0, 0)
 }
 
 type Collection {
@@ -199,8 +232,8 @@ pub fn PlainHeap.collect(edit self, stack: [u64]) -> Report {
     collection.held.extend(pages)
   }
 
-  @close()
-  @closed.clear()
+  @pages.close()
+  @pages.closed.clear()
   @objects.clear()
   @newest = none
   var handle_bytes = 0, live_bytes = List<Size>()
@@ -211,15 +244,9 @@ pub fn PlainHeap.collect(edit self, stack: [u64]) -> Report {
   }
 
   for (_, root, _) in roots { live_bytes.push(@trace(edit collection, root)) }
-  @close()
-  @closed.add_all(collection.held)
-
-  @holes.clear()
-  @top = 0
-  for page in @closed.keys().sorted() {
-    if page > @top { @holes.push((page - @top, @top)) }
-    @top = page + 1
-  }
+  @pages.close()
+  @pages.closed.add_all(collection.held)
+  @pages.free_the_rest()
 
   cleared = @update_handles(collection)
   counted = @handles.count((handle, _) => not cleared.has(handle))
