@@ -1,5 +1,3 @@
-import random
-
 import ../mostlycopy { Address, Heap, Layout, null }
 
 // Allocates an object of `words` words, with one reference.
@@ -212,22 +210,4 @@ test "a new heap's first collection is due once its least budget is used, even i
   expect heap.should_collect()
 
   expect Heap.new(min_budget_bytes: 0).should_collect()
-}
-
-test "a steady turnover of mixed sizes among held pages doesn't keep growing the heap" {
-  var heap = Heap.new(min_budget_bytes: 0), stack = List.filled(40, null), rng = random.new(1)
-  var most_kept = 0
-  for _ in 0..30_000 {
-    if heap.should_collect() {
-      heap.collect(stack)
-      most_kept = max(most_kept, heap.used_bytes())
-    }
-
-    root = block(edit heap, rng.between(2, 10))
-    child = block(edit heap, rng.between(2, if rng.chance(0.1) { 3000 } else { 60 }))
-    heap.set_reference(root, 0, child)
-    stack[rng.below(40)] = root
-  }
-
-  expect heap.reserved_bytes() <= 4 * most_kept
 }

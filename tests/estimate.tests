@@ -1,11 +1,12 @@
-// Checks README.md's estimate of the heap's size, in runs that follow its advice.
+// Checks README.md's estimate of the heap's size, in runs that follow its advice. That's the only
+// bound that users are promised. growth.tests holds particular runs to bounds of its own.
 
 import random
 
 import ../mostlycopy { Address, Handle, Heap, Layout, null }
 
 const cell = Layout { numbers: 1 }
-const buffer = Layout { numbers: 8191 }
+const buffer_of_64_kb = Layout { numbers: 8191 }
 
 // A runtime that collects when it's due, and expects the estimate to hold after each call.
 type Runtime {
@@ -61,7 +62,7 @@ test "the estimate covers words that each cut off nearly a buffer's worth of pag
   }
 
   runtime.collect()
-  runtime.allocate_until_due(buffer)
+  runtime.allocate_until_due(buffer_of_64_kb)
   expect runtime.heap.reserved_bytes() == 2_097_152
 }
 
@@ -86,12 +87,15 @@ test "the estimate covers copies that cut off pages, with nothing on the stack" 
     runtime.collect()
   }
 
-  runtime.allocate_until_due(buffer)
+  runtime.allocate_until_due(buffer_of_64_kb)
   expect runtime.kept_bytes == 8192 and runtime.heap.reserved_bytes() > 2_000_000
 }
 
 // What a runtime does with an object that it has just made.
 type Use = push | keep_by_handle | keep_by_field | watch | give_back | drop
+
+const uses_that_keep: List<Use> = [:push, :keep_by_handle, :keep_by_field]
+const uses_that_discard: List<Use> = [:watch, :give_back, :drop]
 
 fn Runtime.use(edit self, object: Address, use: Use) {
   match use {
@@ -121,8 +125,8 @@ fn Runtime.run_phase(edit self, edit rng: random.Rng, bytes: Int) {
   words = 1 + draw_scale(edit rng, 15)
   total = bytes.ceil_div(8 * words)
   spacing = max(total / draw_scale(edit rng, 6), draw_scale(edit rng, 8))
-  rare = Use.all[rng.below(3)]
-  common = Use.all[rng.between(3, 5)]
+  rare = uses_that_keep[rng.below(uses_that_keep.size)]
+  common = uses_that_discard[rng.below(uses_that_discard.size)]
   for count in 1..=total {
     object = @allocate(Layout { references: 1, numbers: words - 2 })
     @use(object, if count % spacing == 0 { rare } else { common })

@@ -1,47 +1,76 @@
-// Held pages can't move, so they cut the free pages into holes. These check that the heap still
-// stays in proportion to what it keeps.
+// Held pages can't move, so they cut the free pages into holes. These runs check that objects are
+// placed so as to keep those holes useful, and that nothing else makes the heap grow.
+//
+// Their bounds aren't promises. The only promise is README.md's estimate, which estimate.tests
+// checks. But that allows for the worst run, in which every word cuts off the largest object's
+// worth of pages, so a heap that placed objects badly could still meet it here. Each bound below is
+// one that its own runs meet with good placement.
+
+import random
 
 import ../mostlycopy { Heap, Layout, null }
 
-const buffer = Layout { numbers: 10_000 }
+const buffer_of_80_kb = Layout { numbers: 10_000 }
 const buffer_bytes = 80_008
 const cell = Layout { numbers: 1 }
+
+// How many times larger the heap may be than what one of these runs keeps and makes at once.
+const allowed_ratio = 4
 
 test "a small object on the stack doesn't strand the dead buffer that was made before it" {
   var heap = Heap.new(), stack = List<u64>()
   for _ in 0..50 {
-    _ = heap.allocate(buffer)
+    _ = heap.allocate(buffer_of_80_kb)
     stack.push(heap.allocate(cell))
     heap.collect(stack)
   }
 
-  expect heap.reserved_bytes() <= 4 * (heap.used_bytes() + buffer_bytes)
+  expect heap.reserved_bytes() <= allowed_ratio * (heap.used_bytes() + buffer_bytes)
 }
 
 test "a small object on the stack doesn't strand the old copy of a buffer" {
   var heap = Heap.new()
   root = heap.allocate(Layout { references: 2, numbers: 61 })
   var stack: List<u64> = [root]
-  heap.set_reference(root, 0, heap.allocate(buffer))
+  heap.set_reference(root, 0, heap.allocate(buffer_of_80_kb))
   for _ in 0..50 {
     heap.set_reference(root, 1, heap.allocate(cell))
     heap.collect(stack)
     stack.push(heap.reference(root, 1))
   }
 
-  expect heap.reserved_bytes() <= 4 * heap.used_bytes()
+  expect heap.reserved_bytes() <= allowed_ratio * heap.used_bytes()
 }
 
 test "a small object on the stack doesn't follow a buffer that was given back up the heap" {
   var heap = Heap.new(), stack = List<u64>()
   for _ in 0..50 {
-    _ = heap.allocate(buffer)
-    expect heap.give_back(heap.allocate(buffer))
+    _ = heap.allocate(buffer_of_80_kb)
+    expect heap.give_back(heap.allocate(buffer_of_80_kb))
     stack.push(heap.allocate(cell))
     heap.collect(stack)
   }
 
-  expect heap.reserved_bytes() <= 4 * (heap.used_bytes() + buffer_bytes)
+  expect heap.reserved_bytes() <= allowed_ratio * (heap.used_bytes() + buffer_bytes)
+}
+
+test "a steady turnover of mixed sizes among held pages doesn't keep growing the heap" {
+  var heap = Heap.new(min_budget_bytes: 0), stack = List.filled(40, null), rng = random.new(1)
+  var most_kept = 0
+  for _ in 0..30_000 {
+    if heap.should_collect() {
+      heap.collect(stack)
+      most_kept = max(most_kept, heap.used_bytes())
+    }
+
+    root = heap.allocate(Layout { references: 1, numbers: rng.between(0, 8) })
+    most_numbers = if rng.chance(0.1) { 2998 } else { 58 }
+    child = heap.allocate(Layout { references: 1, numbers: rng.between(0, most_numbers) })
+    heap.set_reference(root, 0, child)
+    stack[rng.below(40)] = root
+  }
+
+  expect heap.reserved_bytes() <= allowed_ratio * most_kept
 }
 
 type Numbers = Int where 0 <= it <= 12_000
@@ -86,7 +115,8 @@ fn expect_heap_in_proportion(level: [Step], growth: Int) {
 
   // Here a word's object is small, and only goes above holes of under 4 KB. The heap grows by 32 KB
   // at a time.
-  expect heap.reserved_bytes() <= 4 * (most_kept + most_made) + 4096 * stack.size + 32_768
+  expect heap.reserved_bytes()
+    <= allowed_ratio * (most_kept + most_made) + 4096 * stack.size + 32_768
 }
 
 test "the heap stays in proportion to what it keeps, whatever a recursion allocates" (
