@@ -46,11 +46,11 @@ pub fn Report.copied_bytes(self) -> Int { @live_bytes() - (@held_bytes() - @wast
 // A table with the costliest word first, and then the totals.
 pub Report is Shown {
   fn text(self) -> Text {
-    widths = column_widths(@words)
+    widths = Column.all.map(column => column.width_for(@words))
     var out = ""
-    add_row(edit out, ["slot", "word", "held", "wasted", "live", "held back"], widths)
+    add_row(edit out, widths, column => column.heading)
     for row in @words.sorted_by(word => -word.held_back_bytes()) {
-      add_row(edit out, entries(row.slot, row.word, row.sizes()), widths)
+      add_row(edit out, widths, column => column.format(column.number_in(row)))
     }
 
     if @handle_bytes > 0 {
@@ -63,38 +63,60 @@ pub Report is Shown {
   }
 }
 
-fn DoubtfulWord.sizes(self) -> [Int; 4] {
-  [@held_bytes, @wasted_bytes, @live_bytes, @held_back_bytes()]
+type Notation = digits | hex | with_commas
+type Side = left | right
+
+// The printed table's columns, from left to right. `side` is the one that a column's entries are
+// aligned on, and `gap` is the number of spaces before it.
+table Column | heading: Str | notation: Notation | side: Side | least_width: Int | gap: Int {
+  slot       | "slot"       | :digits            | :right     | 6                | 0
+  word       | "word"       | :hex               | :left      | 14               | 2
+  held       | "held"       | :with_commas       | :right     | 11               | 1
+  wasted     | "wasted"     | :with_commas       | :right     | 11               | 1
+  live       | "live"       | :with_commas       | :right     | 11               | 1
+  held_back  | "held back"  | :with_commas       | :right     | 11               | 1
 }
 
-fn entries(slot: Size, word: u64, sizes: [Int; 4]) -> [Text; 6] {
-  [held, wasted, live, held_back] = sizes
-  [
-    "{slot}",
-    "0x{word.hex(12)}",
-    held.with_commas(),
-    wasted.with_commas(),
-    live.with_commas(),
-    held_back.with_commas(),
-  ]
+fn Column.number_in(self, row: DoubtfulWord) -> u64 {
+  match self {
+    :slot => u64(row.slot)
+    :word => row.word
+    :held => u64(row.held_bytes)
+    :wasted => u64(row.wasted_bytes)
+    :live => u64(row.live_bytes)
+    :held_back => u64(row.held_back_bytes())
+  }
 }
 
-const least_widths = [6, 14, 11, 11, 11, 11]
+fn Column.format(self, number: u64) -> Text {
+  match @notation {
+    :digits => "{number}"
+    :hex => "0x{number.hex(12)}"
+    :with_commas => Int(number).with_commas()
+  }
+}
 
 // A column's widest entry is its largest number, so no other has to be formatted.
-fn column_widths(rows: [DoubtfulWord]) -> List<Int> {
-  var slot: Size = 0, word: u64 = 0, sizes = [0; 4]
-  for row in rows {
-    (slot, word) = (max(slot, row.slot), max(word, row.word))
-    for column, size in row.sizes() { sizes[column] = max(sizes[column], size) }
-  }
-
-  widest = entries(slot, word, sizes)
-  List.filled_by(widest.size, column => max(least_widths[column], widest[column].size))
+fn Column.width_for(self, rows: [DoubtfulWord]) -> Int {
+  var largest = u64(0)
+  for row in rows { largest = max(largest, @number_in(row)) }
+  max(@least_width, @format(largest).size)
 }
 
-fn add_row(edit out: Text, row: [Text; 6], widths: [Int]) {
-  out.add("{row[0].pad_start(widths[0])}  {row[1].pad_end(widths[1])}")
-  for column in 2..row.size { out.add(row[column].pad_start(widths[column] + 1)) }
+// `widths` has an entry for each column.
+fn add_row(edit out: Text, widths: [Int], entry_in: fn(Column) -> Text) {
+  for index, column in Column.all {
+    entry = entry_in(column)
+    padding = widths[index] - entry.size
+    (before, after) = match column.side {
+      :left => (0, padding)
+      :right => (padding, 0)
+    }
+
+    for _ in 0..column.gap + before { out.push(' ') }
+    out.add(entry)
+    for _ in 0..after { out.push(' ') }
+  }
+
   out.add("\n")
 }
