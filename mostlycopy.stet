@@ -121,7 +121,7 @@ pub inline fn Heap.allocate(edit self, layout: Layout) -> Address {
 }
 
 // Makes an object of any size, in other pages if need be, and returns its position. It's apart from
-// `allocate` so that only the fast path is inlined in the runtime.
+// `allocate`, which is inlined at every call, so as to keep that small.
 fn create_by_slow_path(edit memory: Memory, edit pages: Pages, layout: Layout) -> Size {
   proved require memory.is_sound() and pages.is_valid() and pages.accounts_for(memory)
   claim pages.state.open.limit <= memory.words.size
@@ -131,15 +131,15 @@ fn create_by_slow_path(edit memory: Memory, edit pages: Pages, layout: Layout) -
   claim pages.can_undo(old pages, result)
 
   at = pages.reserve(edit memory, layout.words())
-  proof free_words_are_vacant(old pages, old memory, at, at + layout.words())
-  proof growth_keeps_objects(old memory, memory, at, at + layout.words())
-  memory.create(at, layout)
 
   // This is Heap's `where`, which would otherwise be tested wherever `allocate` is inlined.
   if pages.state.open.limit > memory.words.size {
     panic("the open run goes past the end of the heap")
   }
 
+  proof free_words_are_vacant(old pages, old memory, at, at + layout.words())
+  proof growth_keeps_objects(old memory, memory, at, at + layout.words())
+  memory.create(at, layout)
   at
 }
 
