@@ -114,6 +114,27 @@ test "scattered survivors end up side by side" {
   expect heap.used_bytes() == 512 + 64 * 33 * 8
 }
 
+// This is README.md's example of a limit on tight packing.
+test "copies that go to single free pages can leave nearly half of each as a gap" {
+  var heap = Heap.new(), stack = List<u64>()
+  for _ in 0..1000 {
+    _ = block(edit heap, 64)
+    stack.push(block(edit heap, 64))
+  }
+
+  chain = heap.strong_handle(null)
+  for _ in 0..1000 {
+    link = block(edit heap, 33)
+    heap.set_reference(link, 0, heap.target(chain))
+    heap.set_target(chain, link)
+  }
+
+  heap.collect(stack)
+  report = heap.collect(stack)
+  expect report.copied_bytes() == 264_000 and report.wasted_bytes() == 0
+  expect heap.used_bytes() - report.held_bytes() == 512_000
+}
+
 test "freed pages are used again, and new objects in them are blank" {
   var heap = Heap.new()
   first = block(edit heap, 3)

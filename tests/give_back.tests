@@ -45,6 +45,15 @@ test "only the newest object is taken back, and the one before it doesn't become
   expect tasks.isolated(() => offer_to_copy(heap, word)) fails tasks.StopReport { .. }
 }
 
+test "a second offer of an address takes back the object that has taken its place" {
+  var heap = Heap.new()
+  a = heap.allocate(cell)
+  expect heap.give_back(a)
+  b = heap.allocate(cell)
+  expect heap.give_back(a)
+  expect heap.find(b) is none
+}
+
 test "no object is the newest after a collection" {
   var heap = Heap.new()
   a = heap.allocate(cell)
